@@ -1,0 +1,22 @@
+# Notes
+
+## Open questions
+SPEC.md leaves the game's details open. These are the answers that the program takes, and a
+different one could change how many rangers a map needs.
+
+- **Who moves when?** Everyone moves at once. Each ranger walks one trail or stays, and the pony runs
+  as many trails as its speed, or fewer, or none. It ends every turn in a clearing.
+- **Does seeing the pony count as catching it?** Yes.
+- **Does a lookout see a pony that only runs through?** Only if its ranger stays for the whole turn.
+- **Can a fast pony cross a clearing that a ranger is walking to or from?** Yes, by other trails. This
+  favors the pony, so a plan doesn't depend on how quickly the rangers walk.
+- **Where do the rangers start?** Wherever suits them.
+
+## Rules that must always hold
+1. A printed plan catches the pony however it moves. Meeting a ranger along a trail catches it.
+2. Each turn's shaded clearings are exactly those that the pony could still occupy.
+3. Rangers can follow a printed plan: each one stays, or walks a single trail of the map.
+4. No smaller team than the printed one can be sure of catching the pony.
+5. Running out of memory is never reported as proof that more rangers are needed.
+
+## Other rules
