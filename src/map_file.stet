@@ -1,0 +1,124 @@
+// Reads the text in which staff describe a park:
+//
+//     speed 2
+//     trail Gate, Old Oak, Pond  # Two trails, which meet at Old Oak.
+//     lookout Gate: Pond
+import unicode
+import ./park { Clearing, Clearings, Park, Speed, max_clearings, only }
+
+pub table Problem    | message: LogLine {
+  unknown_keyword    | "expected a line that begins with trail, lookout or speed"
+  bad_name           | "a clearing's name can't be empty, or hold a comma, a colon or a control character"
+  short_trail        | "a trail needs two or more clearings, as in: trail Gate, Pond"
+  looped_trail       | "a trail can't lead from a clearing straight back to it"
+  too_many_clearings | "a map can have at most 64 clearings"
+  bad_lookout        | "expected a lookout and what it sees, as in: lookout Tower: Gate, Pond"
+  bad_speed          | "the speed has to be a whole number, from 0 to 2^63 - 1"
+  second_speed       | "the speed was already given"
+}
+
+pub type MapError =
+  | bad_line(number: Int, Problem)
+  | unknown_clearing(line_number: Int, name: Text)
+  | no_trails
+  | no_speed
+
+pub MapError is Shown {
+  fn text(self) -> LogLine {
+    match self {
+      :bad_line(number, problem) => "line {number}: {problem.message}"
+      :unknown_clearing(number, name) => "line {number}: no trail leads to {name}"
+      :no_trails => "the map has no trails"
+      :no_speed => "the map needs the pony's speed, as in: speed 1"
+    }
+  }
+}
+
+type SightLine { line_number: Int, from: Text, to: Text }
+
+// A sight line can come before the trails that name its ends, so it's kept by name until the end.
+type Draft {
+  names: List<Text> = [],
+  by_key: Map<Text, Clearing> = Map(),
+  trails: [Clearings; max_clearings] = [0; max_clearings],
+  sight_lines: List<SightLine> = [],
+  speed: Speed? = none,
+}
+
+pub fn parse(text: Str) -> Park {
+  var draft = Draft {}
+  for index, line in text.trim_prefix("\u{feff}").lines() {
+    draft.add_line(line, index + 1) catch problem { fail MapError.bad_line(index + 1, problem) }
+  }
+
+  if draft.names.is_empty() { fail MapError.no_trails }
+  speed = draft.speed else fail MapError.no_speed
+  var sights = [u64(0); max_clearings]
+  for sight in draft.sight_lines {
+    from = draft.find(sight.from, sight.line_number)
+    sights[from] |= only(draft.find(sight.to, sight.line_number))
+  }
+
+  Park { names: draft.names, trails: draft.trails, sights, speed }
+}
+
+fn Draft.add_line(edit self, line: Str, line_number: Int) {
+  content = unicode.trim(line.cut('#').0)
+  keyword = content.words().first() else return
+  rest = content.trim_prefix(keyword)
+  match keyword.lower_ascii() {
+    "trail" => @add_trails(rest)
+    "lookout" => @add_lookout(rest, line_number)
+    "speed" => @set_speed(rest)
+    else => fail Problem.unknown_keyword
+  }
+}
+
+fn Draft.add_trails(edit self, list: Str) {
+  var stops = List<Clearing>()
+  for name in list.split(',') { stops.push(@find_or_add(parse_name(name))) }
+  if stops.size < 2 { fail Problem.short_trail }
+  for i in 1..stops.size {
+    (a, b) = (stops[i - 1], stops[i])
+    if a == b { fail Problem.looped_trail }
+    @trails[a] |= only(b)
+    @trails[b] |= only(a)
+  }
+}
+
+fn Draft.add_lookout(edit self, text: Str, line_number: Int) {
+  (from, some(list)) = text.cut(':') else fail Problem.bad_lookout
+  for to in list.split(',') {
+    @sight_lines.push(SightLine { line_number, from: parse_name(from), to: parse_name(to) })
+  }
+}
+
+fn Draft.set_speed(edit self, text: Str) {
+  if @speed is not none { fail Problem.second_speed }
+  number = text.trim().to_int() else fail Problem.bad_speed
+  speed = Speed.of(number) else fail Problem.bad_speed
+  @speed = speed
+}
+
+fn Draft.find_or_add(edit self, name: Str) -> Clearing {
+  key = unicode.name_key(name)
+  if @by_key.get(key) is some(known) { return known }
+  clearing = Clearing.of(@names.size) else fail Problem.too_many_clearings
+  @names.push(name)
+  @by_key[key] = clearing
+  clearing
+}
+
+fn Draft.find(self, name: Str, line_number: Int) -> Clearing {
+  @by_key.get(unicode.name_key(name)) else fail MapError.unknown_clearing(line_number, name)
+}
+
+fn parse_name(text: Str) -> Str {
+  name = unicode.trim(text)
+  if name.is_empty() { fail Problem.bad_name }
+  for c in name.chars {
+    if c is ',' | ':' or c.is_unsafe_to_print() { fail Problem.bad_name }
+  }
+
+  name
+}

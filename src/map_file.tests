@@ -1,0 +1,47 @@
+test "trails lead both ways, and sight lines only one" {
+  park = parse("speed 2\ntrail Gate, Old Oak, Pond\nlookout Gate: Pond")
+  expect park.names == ["Gate", "Old Oak", "Pond"] and park.speed == 2
+  expect park.trails[..4] == [0b010, 0b101, 0b010, 0]
+  expect park.sights[..4] == [0b100, 0, 0, 0]
+}
+
+test "order, case, spacing, comments and repeats make no difference" {
+  untidy =
+    "\u{feff}# A map\r\nLookout ÉTANG :b\r\n\r\n trail\tÉtang ,B # x\ntrail b, étang\nSPEED  0"
+  expect parse(untidy) == parse("speed 0\ntrail Étang, B\nlookout Étang: B")
+}
+
+test "a bad line is refused, with its number" {
+  expect parse("\npath A, B") fails :bad_line(2, :unknown_keyword)
+  expect parse("trail A B") fails :bad_line(1, :short_trail)
+  expect parse("trail A, a") fails :bad_line(1, :looped_trail)
+  expect parse("lookout A, B") fails :bad_line(1, :bad_lookout)
+  expect parse("speed 1\nspeed 1") fails :bad_line(2, :second_speed)
+  for line in ["trail", "trail A,", "trail A, B:C", "trail A, B\u{1b}C", "lookout A, B: C"] {
+    expect parse(line) fails :bad_line(1, :bad_name)
+  }
+
+  for speed in ["", "-1", "1.5", "fast", "9223372036854775808"] {
+    expect parse("speed {speed}") fails :bad_line(1, :bad_speed)
+  }
+}
+
+test "a map that leaves something out is refused" {
+  expect parse("speed 1") fails :no_trails
+  expect parse("trail A, B") fails :no_speed
+  expect parse("speed 1\nlookout A: C\ntrail A, B") fails :unknown_clearing(2, "C")
+  expect parse("speed 1\ntrail A, B\nlookout C: A") fails :unknown_clearing(3, "C")
+}
+
+test "a map can have as many clearings as a word has bits" {
+  full = "speed 1\ntrail " + List.filled_by(64, i => "c{i}").join(", ")
+  expect parse(full).everywhere() == u64.max_value()
+  expect parse(full + ", another") fails :bad_line(2, :too_many_clearings)
+}
+
+test "a damaged map is read or refused, without a panic" (position: u8, inserted: Text) {
+  text = "speed 2\ntrail A, B, C # note\nlookout A: C, B\n"
+  at = Int(position) % text.size
+  park = parse("{text[..at]}{inserted}{text[at + 1..]}") catch _ { return }
+  expect park.trails.all(ends => ends & ~park.everywhere() == 0)
+}
