@@ -28,6 +28,22 @@ pub inline fn has(clearings: Clearings, clearing: Clearing) -> Bool {
   (clearings >> clearing) & 1 == 1
 }
 
+pub inline fn union(a: Clearings, b: Clearings) -> Clearings {
+  claim every c in 0..max_clearings {
+    has_bit(result, c) == (has_bit(a, c) or has_bit(b, c))
+  } by bits
+
+  a | b
+}
+
+pub inline fn without(a: Clearings, b: Clearings) -> Clearings {
+  claim every c in 0..max_clearings {
+    has_bit(result, c) == (has_bit(a, c) and not has_bit(b, c))
+  } by bits
+
+  a & ~b
+}
+
 pub fn Park.everywhere(self) -> Clearings {
   claim every c in 0..max_clearings { has_bit(result, c) == (c < @names.size) }
 
@@ -35,7 +51,13 @@ pub fn Park.everywhere(self) -> Clearings {
 }
 
 // What a ranger can see from a clearing, which includes the clearing itself.
-pub inline fn Park.view(self, from: Clearing) -> Clearings { only(from) | @sights[from] }
+pub inline fn Park.view(self, from: Clearing) -> Clearings {
+  claim every c in 0..max_clearings {
+    has_bit(result, c) == (c == from or has_bit(@sights[from], c))
+  }
+
+  union(only(from), @sights[from])
+}
 
 fn lowest_bits(count: Int) -> u64 {
   require 0 <= count <= 64

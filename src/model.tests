@@ -1,0 +1,75 @@
+// A slow, plain version of the game for tests to compare with. It uses no bitmasks, and calls none
+// of the program's code.
+import random
+
+pub data World { size: Int, trails: List<(Int, Int)>, sights: List<(Int, Int)>, speed: Int }
+
+// Every clearing is on a trail, but the map may be in several pieces.
+pub fn World.random(edit rng: random.Rng, max_size: Int) -> World {
+  size = 2 + rng.below(max_size - 1)
+  speeds = [0, 1, 1, 1, 2, 2, 3, 64]
+  var world = World { size, trails: [], sights: [], speed: speeds[rng.below(speeds.size)] }
+  var next = 0
+  while next < size {
+    starts_piece = next == 0 or (next + 1 < size and rng.below(12) == 0)
+    world.trails.push(if starts_piece { (next, next + 1) } else { (rng.below(next), next) })
+    next += if starts_piece { 2 } else { 1 }
+  }
+
+  for _ in 0..rng.below(1 + size * rng.below(4)) {
+    (a, b) = (rng.below(size), rng.below(size))
+    if a != b { world.trails.push((a, b)) }
+  }
+
+  for _ in 0..rng.below(1 + size * rng.below(2)) {
+    world.sights.push((rng.below(size), rng.below(size)))
+  }
+
+  world
+}
+
+// The trails mention the clearings in order, so the program numbers them as the model does.
+pub fn World.map_text(self) -> Text {
+  var text = "speed {@speed}\n"
+  for (a, b) in @trails { text.add("trail {a}, {b}\n") }
+  for (a, b) in @sights { text.add("lookout {a}: {b}\n") }
+  text
+}
+
+// Where a ranger or the pony can be after one trail, or none.
+pub fn World.choices(self, from: Int) -> List<Int> {
+  var found: List<Int> = [from]
+  for (a, b) in @trails {
+    if a == from { found.push_unique(b) }
+    if b == from { found.push_unique(a) }
+  }
+
+  found
+}
+
+fn World.sees(self, ranger: Int, pony: Int) -> Bool {
+  ranger == pony or @sights.has((ranger, pony))
+}
+
+pub fn World.hiding_places(self, rangers: [Int]) -> List<Int> {
+  List.filled_by(@size, c => c).filter(c => not rangers.any(ranger => @sees(ranger, c)))
+}
+
+// Follows every pony through a turn in which each ranger goes from one clearing to another.
+pub fn World.survivors(self, ponies: [Int], moves: [(Int, Int)]) -> List<Int> {
+  var places = Set.of(ponies)
+  for _ in 0..min(@speed, @size) {
+    for here in places.keys() {
+      for there in @choices(here) {
+        is_caught = moves.any(((from, to)) => {
+          if from == to { return @sees(from, there) }
+          (from, to) == (here, there) or (from, to) == (there, here)
+        })
+
+        if not is_caught { places.add(there) }
+      }
+    }
+  }
+
+  @hiding_places(moves.map(move => move.1)).filter(c => places.has(c))
+}
