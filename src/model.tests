@@ -73,3 +73,14 @@ pub fn World.survivors(self, ponies: [Int], moves: [(Int, Int)]) -> List<Int> {
 
   @hiding_places(moves.map(move => move.1)).filter(c => places.has(c))
 }
+
+// Every way for the rangers to move in one turn.
+pub fn World.turns(self, rangers: [Int]) -> List<List<(Int, Int)>> {
+  from = rangers.last() else return [[]]
+  var found = List<List<(Int, Int)>>()
+  for others in @turns(rangers[..rangers.size - 1]) {
+    for to in @choices(from) { found.push(others + [(from, to)]) }
+  }
+
+  found
+}

@@ -44,6 +44,15 @@ pub inline fn without(a: Clearings, b: Clearings) -> Clearings {
   a & ~b
 }
 
+// Visits the clearings in rising order.
+pub inline fn each_clearing(clearings: Clearings, visit: fn(Clearing)) {
+  var left = clearings
+  while left != 0 {
+    visit(left.trailing_zeros())
+    left &= left - 1
+  }
+}
+
 pub fn Park.everywhere(self) -> Clearings {
   claim every c in 0..max_clearings { has_bit(result, c) == (c < @names.size) }
 
