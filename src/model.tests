@@ -84,3 +84,29 @@ pub fn World.turns(self, rangers: [Int]) -> List<List<(Int, Int)>> {
 
   found
 }
+
+// Tries every plan in order of length, and discards a state only if it's an exact repeat.
+pub fn World.fewest_turns(self, ranger_count: Int) -> Int? {
+  var layer = List<(List<Int>, List<Int>)>()
+  for code in 0..@size.pow(ranger_count) {
+    rangers = List.filled_by(ranger_count, i => code / @size.pow(i) % @size)
+    if rangers.is_sorted() { layer.push((rangers, @hiding_places(rangers))) }
+  }
+
+  var seen = Set.of(layer), turn_count = 0
+  while not layer.is_empty() {
+    if layer.any(((_, ponies)) => ponies.is_empty()) { return turn_count }
+    var next = List<(List<Int>, List<Int>)>()
+    for (rangers, ponies) in layer {
+      for moves in @turns(rangers) {
+        state = (moves.map(move => move.1).sorted(), @survivors(ponies, moves))
+        if seen.add(state) { next.push(state) }
+      }
+    }
+
+    layer = next
+    turn_count += 1
+  }
+
+  none
+}
