@@ -2,7 +2,7 @@
 //
 // It explores the state with the fewest shaded clearings first. That heads straight for a plan if
 // there is one. If there isn't, it finds small masks early, and they rule out the most states.
-import ./memory { Budget }
+import ./memory { Budget, OutOfMemory }
 import ./park { Clearing, Clearings, Park }
 import ./plan { Plan }
 import ./rules { Move }
@@ -22,6 +22,12 @@ type Search {
 // Returns none only once every state has been explored. Fails if they don't fit in `memory_bytes`.
 pub fn find_plan(park: Park, ranger_count: Size, memory_bytes: Size) -> Plan? {
   require 1 <= ranger_count <= park.names.size
+  claim if succeeds and result is some(plan) {
+    plan.park == park and plan.ranger_count() == ranger_count
+  }
+
+  // A search that was refused memory gives no answer.
+  claim if succeeds { Budget.spend never failed OutOfMemory }
 
   var search = Search.new(park, ranger_count, memory_bytes)
   end = try search.best_first(park)
@@ -42,6 +48,8 @@ fn Search.new(park: Park, ranger_count: Size, memory_bytes: Size) -> Search {
 
 // Returns a state with nothing shaded, if there is one.
 fn Search.best_first(edit self, park: Park) -> State? {
+  claim if succeeds { Budget.spend never failed OutOfMemory }
+
   var placement: List<Clearing> = List.filled(@rangers.size, 0)
   loop {
     if @explore_start(park, placement) is some(end) { return end }
@@ -71,6 +79,8 @@ fn Search.explore_start(edit self, park: Park, placement: [Clearing]) -> State? 
 // Queues the new states that are one turn on, unless one has nothing shaded, which it returns. Most
 // starts lead nowhere, so a start has no id until it needs one.
 fn Search.explore(edit self, park: Park, state: State, id: StateId?) -> State? {
+  claim if succeeds { Budget.spend never failed OutOfMemory }
+
   var parent = id, end: State? = none
   state.team.unpack(edit @rangers)
   @successors.each(park, @rangers, state.shaded, (destinations, shaded) => {

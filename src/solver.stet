@@ -1,0 +1,32 @@
+// Finds the fewest rangers that can catch the pony.
+import ./memory { OutOfMemory }
+import ./park { Park }
+import ./plan { Plan }
+import ./search { find_plan }
+
+// `undecided` has the number of rangers whose search ran out of memory. Any fewer are too few.
+pub type Answer = fewest(Plan) | undecided(ranger_count: Int)
+
+pub fn solve(park: Park, memory_bytes: Size) -> Answer {
+  require park.names.size > 0
+
+  // An answer only rules a team out if that team's search ran to its end and found no plan.
+  claim every smaller in 1..fewest_possible(result) { find_plan(park, smaller, _) returned none }
+
+  // Once memory has run out, no larger team is called the fewest.
+  claim (result is :undecided(_)) == (find_plan failed OutOfMemory)
+
+  for count in 1..=park.names.size {
+    found = find_plan(park, count, memory_bytes) catch OutOfMemory {} { return :undecided(count) }
+    if found is some(plan) { return :fewest(plan) }
+  }
+
+  panic("a ranger in every clearing catches the pony at the start")
+}
+
+spec fn fewest_possible(answer: Answer) -> Int {
+  match answer {
+    :fewest(plan) => plan.ranger_count()
+    :undecided(ranger_count) => ranger_count
+  }
+}
