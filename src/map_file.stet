@@ -22,6 +22,7 @@ pub type MapError =
   | unknown_clearing(line_number: Int, name: Text)
   | no_trails
   | no_speed
+  | not_utf8
 
 pub MapError is Shown {
   fn text(self) -> LogLine {
@@ -30,6 +31,7 @@ pub MapError is Shown {
       :unknown_clearing(number, name) => "line {number}: no trail leads to {name}"
       :no_trails => "the map has no trails"
       :no_speed => "the map needs the pony's speed, as in: speed 1"
+      :not_utf8 => "the map isn't UTF-8 text"
     }
   }
 }

@@ -1,0 +1,95 @@
+import random
+import server/scenarios { CommandResult, run_command, write_file }
+import ./model { World }
+
+const ring = "speed 1\ntrail Gate, Old Oak, Pond, Gate\n"
+
+fn with_tool(scene: fn()) {
+  scenarios.run(main, autostart: false, files: [("ring", ring)], scene)
+}
+
+test "it prints the rangers, their moves and the shading" with scenarios {
+  expected = """
+    Fewest rangers: 1
+    Turns: 2
+
+    Start
+      Ranger 1 starts at Gate
+      Shaded: Old Oak, Pond
+
+    Turn 1
+      Ranger 1 walks from Gate to Old Oak
+      Shaded: Pond
+
+    Turn 2
+      Ranger 1 walks from Old Oak to Pond
+      Nothing is shaded. The pony is caught.
+
+    """
+  with_tool(() => {
+    expect run_command("-", input: "speed 1\ntrail Gate, Old Oak, Pond")
+      == CommandResult { stdout: expected }
+  })
+}
+
+test "running out of memory gives no number of rangers" with scenarios {
+  with_tool(() => {
+    expect run_command("ring --memory 0") == CommandResult {
+      exit_code: 3,
+      stderr: "pony: memory ran out, so it's unknown whether a team of 1 is enough. No smaller team is. Try a larger --memory.\n",
+    }
+
+    expect run_command("ring --memory 1M").stdout.starts_with("Fewest rangers: 2\n")
+  })
+}
+
+test "a bad map or command line is explained" with scenarios {
+  with_tool(() => {
+    expect run_command("-", input: "{ring}lookout Gate: Old Elm")
+      == CommandResult { exit_code: 1, stderr: "pony: line 3: no trail leads to \"Old Elm\"\n" }
+    write_file("binary", [u8(0xff)])
+    expect run_command("binary")
+      == CommandResult { exit_code: 1, stderr: "pony: the map isn't UTF-8 text\n" }
+    expect run_command("x")
+      == CommandResult { exit_code: 2, stderr: "pony: \"x\": no such file or folder\n" }
+    for arguments in ["", "ring --memory lots", "ring --memory 8000P"] {
+      expect run_command(arguments).exit_code == 2
+    }
+  })
+}
+
+// Reads a line such as "Ranger 1 walks from 3 to 4", in which the clearings' names are numbers.
+fn read_move(line: Str) -> (Int, Int) {
+  numbers = line.words().filter_map(word => word.to_int())
+  (numbers[1], numbers[numbers.size - 1])
+}
+
+test "the model can follow a printed plan, and agrees with its shading" (seed: u32) with scenarios {
+  var rng = random.new(seed)
+  world = World.random(edit rng, 9)
+  with_tool(() => {
+    sections =
+      run_command("-", input: world.map_text()).stdout.split_text("\n\n").map(part => copy part)
+    var rangers = List<Int>(), ponies = world.hiding_places([])
+    for turn, section in sections[1..] {
+      lines = section.lines()
+      moves = lines[1..lines.size - 1].map(read_move)
+      if turn > 0 {
+        expect moves.map(move => move.0) == rangers
+        expect moves.all(((from, to)) => world.choices(from).has(to))
+      }
+
+      rangers = moves.map(move => move.1)
+      ponies = if turn == 0 { world.hiding_places(rangers) } else { world.survivors(ponies, moves) }
+      expect lines[lines.size - 1]
+        == if ponies.is_empty() {
+          "  Nothing is shaded. The pony is caught."
+        } else {
+          "  Shaded: {ponies.map(pony => "{pony}").join(", ")}"
+        }
+    }
+
+    expect ponies.is_empty()
+    expect sections[0].starts_with("Fewest rangers: {rangers.size}\nTurns: {sections.size - 2}")
+  })
+}
