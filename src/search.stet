@@ -2,19 +2,17 @@
 //
 // It explores the state with the fewest shaded clearings first. That heads straight for a plan if
 // there is one. If there isn't, it finds small masks early, and they rule out the most states.
+import ./frontier { Frontier, Origin }
 import ./memory { Budget, OutOfMemory }
 import ./park { Clearing, Clearings, Park }
 import ./plan { Plan }
 import ./rules { Move }
-import ./states { State, StateId, States }
+import ./states { State }
 import ./successors { Successors }
 import ./team { Team, next_placement }
-import ./visited { Visited }
 
 type Search {
-  budget: Budget,
-  visited: Visited,
-  states: States,
+  frontier: Frontier,
   successors: Successors,
   rangers: List<Clearing>,  // scratch space, for the state that's being explored
 }
@@ -35,12 +33,8 @@ pub fn find_plan(park: Park, ranger_count: Size, memory_bytes: Size) -> Plan? {
 }
 
 fn Search.new(park: Park, ranger_count: Size, memory_bytes: Size) -> Search {
-  var budget = Budget { bytes_left: memory_bytes }
-  visited = Visited.new(edit budget)
   Search {
-    budget,
-    visited,
-    states: States.new(),
+    frontier: Frontier.new(memory_bytes),
     successors: Successors.new(park, ranger_count),
     rangers: List.filled(ranger_count, 0),
   }
@@ -52,50 +46,37 @@ fn Search.best_first(edit self, park: Park) -> State? {
 
   var placement: List<Clearing> = List.filled(@rangers.size, 0)
   loop {
-    if @explore_start(park, placement) is some(end) { return end }
-    while @states.dequeue() is some(id) {
-      if @is_superseded(id) { continue }
-      if @explore(park, @states.get(id), id) is some(end) { return end }
-    }
+    start = start_at(park, placement)
+    if start.shaded == 0 { return start }
 
+    // A start has the largest mask that its team can have.
+    if not @frontier.has_reached(start.team) { @explore(park, Origin { state: start }) }
+    while @frontier.goal is none and @frontier.next() is some(origin) { @explore(park, origin) }
+    if @frontier.goal is some(goal) { return goal }
     if not next_placement(edit placement, park.names.size) { return none }
   }
 }
 
-// A smaller mask has been found for this state's team since it was queued.
-fn Search.is_superseded(self, id: StateId) -> Bool {
-  state = @states.get(id)
-  not @visited.masks_of(state.team).has(state.shaded)
-}
-
-fn Search.explore_start(edit self, park: Park, placement: [Clearing]) -> State? {
+fn start_at(park: Park, placement: [Clearing]) -> State {
   var shaded = park.everywhere()
   for clearing in placement { shaded &= ~park.view(clearing) }
-  start = State { team: Team.of(placement), shaded }
-  if shaded == 0 { return start }
-  @explore(park, start, none)
+  State { team: Team.of(placement), shaded }
 }
 
-// Queues the new states that are one turn on, unless one has nothing shaded, which it returns. Most
-// starts lead nowhere, so a start has no id until it needs one.
-fn Search.explore(edit self, park: Park, state: State, id: StateId?) -> State? {
+fn Search.explore(edit self, park: Park, from: Origin) {
   claim if succeeds { Budget.spend never failed OutOfMemory }
 
-  var parent = id, end: State? = none
-  state.team.unpack(edit @rangers)
-  @successors.each(park, @rangers, state.shaded, (destinations, shaded) => {
-    team = Team.of(destinations)
-    if end is not none or not @visited.add(team, shaded, edit @budget) { return }
-    if parent is none { parent = @states.add(state, edit @budget) }
-    next = State { team, shaded, parent }
-    if shaded == 0 { end = next } else { @states.enqueue(next, shaded.count_ones(), edit @budget) }
+  var origin = from
+  from.state.team.unpack(edit @rangers)
+  @successors.each(park, @rangers, from.state.shaded, (destinations, shaded) => {
+    @frontier.offer(Team.of(destinations), shaded, edit origin)
   })
 
-  end
+  @frontier.flush(edit origin)
 }
 
 fn Search.plan_to(edit self, park: Park, end: State) -> Plan {
-  path = @states.path_to(end)
+  path = @frontier.path_to(end)
   path[0].team.unpack(edit @rangers)
   var turns: List<List<Move>> = [@rangers.map(here => Move { from: here, to: here })]
   for t in 1..path.size {

@@ -31,7 +31,11 @@ pub fn Visited.new(edit budget: Budget) -> Visited {
 pub inline fn Visited.add(edit self, team: Team, shaded: Clearings, edit budget: Budget) -> Bool {
   require team.occupied != 0
 
-  if @masks_of(team).any(earlier => is_within(earlier, shaded)) { return false }
+  // The newest masks are the likeliest to rule this one out.
+  for earlier in reverse @masks_of(team) {
+    if is_within(earlier, shaded) { return false }
+  }
+
   @insert(team, shaded, edit budget)
   true
 }
@@ -40,6 +44,8 @@ pub inline fn Visited.masks_of(self, team: Team) -> [Clearings] {
   slot = @slots[find_slot(@slots, team)]
   @masks[slot.start..slot.start + slot.size]
 }
+
+pub inline fn Visited.prefetch(self, team: Team) { @slots.prefetch(home_slot(@slots, team)) }
 
 inline fn is_within(inner: Clearings, outer: Clearings) -> Bool { inner & ~outer == 0 }
 
@@ -91,13 +97,17 @@ fn free_slots(count: Size, edit budget: Budget) -> List<Slot> {
 inline fn find_slot(slots: [Slot], team: Team) -> Int {
   require slots.size > 0
 
-  var at = Int(hash(team) & u64(slots.size - 1))
+  var at = home_slot(slots, team)
   while slots[at].team != team and slots[at].team.occupied != 0 { at = (at + 1) & (slots.size - 1) }
   at
 }
 
 // A team has very few bits set, so it takes two rounds of mixing to spread teams evenly.
-inline fn hash(team: Team) -> u64 { mix(mix(team.occupied) ^ team.sharing) }
+inline fn home_slot(slots: [Slot], team: Team) -> Int {
+  require slots.size > 0
+
+  Int(mix(mix(team.occupied) ^ team.sharing) & u64(slots.size - 1))
+}
 
 inline fn mix(word: u64) -> u64 {
   odd_factor = u64(0xd6e8_feb8_6659_fd93)
