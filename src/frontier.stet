@@ -1,7 +1,7 @@
 // Decides which states are worth exploring, and which comes next.
 import ./memory { Budget, OutOfMemory }
 import ./park { Clearings }
-import ./states { State, StateId, States }
+import ./states { Priority, State, StateId, States }
 import ./team { Team }
 import ./visited { Visited }
 
@@ -12,7 +12,10 @@ const batch_size = 64
 // one.
 pub data Origin { state: State, id: StateId? = none }
 
+pub type Order = least_shaded_first | oldest_first
+
 pub type Frontier {
+  order: Order,
   budget: Budget,
   visited: Visited,
   states: States,
@@ -20,10 +23,10 @@ pub type Frontier {
   pub readonly goal: State? = none,  // the first state with nothing shaded
 }
 
-pub fn Frontier.new(memory_bytes: Size) -> Frontier {
+pub fn Frontier.new(order: Order, memory_bytes: Size) -> Frontier {
   var budget = Budget { bytes_left: memory_bytes }
   visited = Visited.new(edit budget)
-  Frontier { budget, visited, states: States.new() }
+  Frontier { order, budget, visited, states: States.new() }
 }
 
 // Takes a state that's one turn on from the origin. Call `flush` after the origin's last one.
@@ -44,22 +47,34 @@ pub fn Frontier.flush(edit self, edit origin: Origin) {
     if shaded == 0 {
       @goal = state
     } else {
-      @states.enqueue(state, shaded.count_ones(), edit @budget)
+      @states.enqueue(state, @priority(shaded), edit @budget)
     }
   }
 
   @batch.clear()
 }
 
-// Skips a state if a smaller mask has been found for its team since it was queued.
+// Skips a state if a smaller mask has been found for its team since it was queued, unless the
+// order is by age, where the smaller one may have taken a turn longer to reach.
 pub fn Frontier.next(edit self) -> Origin? {
   loop {
     id = try @states.dequeue()
     state = @states.get(id)
-    if @visited.masks_of(state.team).has(state.shaded) { return Origin { state, id } }
+    if @order is :oldest_first or @visited.masks_of(state.team).has(state.shaded) {
+      return Origin { state, id }
+    }
   }
 }
 
 pub fn Frontier.has_reached(self, team: Team) -> Bool { not @visited.masks_of(team).is_empty() }
 
+pub fn Frontier.comparisons(self) -> Int { @visited.comparisons }
+
 pub fn Frontier.path_to(self, end: State) -> List<State> { @states.path_to(end) }
+
+fn Frontier.priority(self, shaded: Clearings) -> Priority {
+  match @order {
+    :least_shaded_first => shaded.count_ones()
+    :oldest_first => 0
+  }
+}

@@ -1,8 +1,5 @@
-// Decides whether a given number of rangers can catch the pony.
-//
-// It explores the state with the fewest shaded clearings first. That heads straight for a plan if
-// there is one. If there isn't, it finds small masks early, and they rule out the most states.
-import ./frontier { Frontier, Origin }
+// Decides whether a given number of rangers can catch the pony, and how.
+import ./frontier { Frontier, Order, Origin }
 import ./memory { Budget, OutOfMemory }
 import ./park { Clearing, Clearings, Park }
 import ./plan { Plan }
@@ -10,6 +7,14 @@ import ./rules { Move }
 import ./states { State }
 import ./successors { Successors }
 import ./team { Team, next_placement }
+
+// How hard to look for a shorter plan, which comes to about a second. It only affects
+// a plan's length, and never the number of rangers.
+const shortening_effort = 20_000_000
+
+// The unit of effort is one start or turn that's tried, which costs about this many mask
+// comparisons.
+const comparisons_per_effort = 32
 
 type Search {
   frontier: Frontier,
@@ -27,20 +32,48 @@ pub fn find_plan(park: Park, ranger_count: Size, memory_bytes: Size) -> Plan? {
   // A search that was refused memory gives no answer.
   claim if succeeds { Budget.spend never failed OutOfMemory }
 
-  var search = Search.new(park, ranger_count, memory_bytes)
+  var search = Search.new(park, ranger_count, :least_shaded_first, memory_bytes)
   end = try search.best_first(park)
   search.plan_to(park, end)
 }
 
-fn Search.new(park: Park, ranger_count: Size, memory_bytes: Size) -> Search {
+// Returns the shortest plan for as many rangers, or the same plan if that's too costly to find.
+pub fn shorten(take plan: Plan, memory_bytes: Size, max_effort: Int = shortening_effort) -> Plan {
+  claim result.park == plan.park and result.ranger_count() == plan.ranger_count()
+
+  shortest = find_shortest(
+    plan.park,
+    plan.ranger_count(),
+    memory_bytes,
+    max_effort,
+  ) catch OutOfMemory {} {
+    none
+  }
+
+  if shortest is some(found) and found.turn_count() < plan.turn_count() { found } else { plan }
+}
+
+fn find_shortest(park: Park, ranger_count: Size, memory_bytes: Size, max_effort: Int) -> Plan? {
+  claim if succeeds and result is some(plan) {
+    plan.park == park and plan.ranger_count() == ranger_count
+  }
+
+  var search = Search.new(park, ranger_count, :oldest_first, memory_bytes)
+  end = try search.breadth_first(park, max_effort)
+  search.plan_to(park, end)
+}
+
+fn Search.new(park: Park, ranger_count: Size, order: Order, memory_bytes: Size) -> Search {
   Search {
-    frontier: Frontier.new(memory_bytes),
+    frontier: Frontier.new(order, memory_bytes),
     successors: Successors.new(park, ranger_count),
     rangers: List.filled(ranger_count, 0),
   }
 }
 
-// Returns a state with nothing shaded, if there is one.
+// Returns a state with nothing shaded, if there is one. Exploring the least shaded states first
+// heads straight for a plan. If there's none, it finds small masks early, and they rule out the
+// most states.
 fn Search.best_first(edit self, park: Park) -> State? {
   claim if succeeds { Budget.spend never failed OutOfMemory }
 
@@ -55,6 +88,28 @@ fn Search.best_first(edit self, park: Park) -> State? {
     if @frontier.goal is some(goal) { return goal }
     if not next_placement(edit placement, park.names.size) { return none }
   }
+}
+
+// Returns the nearest state with nothing shaded. It may give up, so none doesn't rule a plan out.
+fn Search.breadth_first(edit self, park: Park, max_effort: Int) -> State? {
+  var placement: List<Clearing> = List.filled(@rangers.size, 0), starts_tried = 0
+  while starts_tried + @effort() < max_effort {
+    start = start_at(park, placement)
+    if start.shaded == 0 { return start }
+    if @frontier.goal is none { @explore(park, Origin { state: start }) }
+    starts_tried += 1
+    if not next_placement(edit placement, park.names.size) { break }
+  }
+
+  while @frontier.goal is none and starts_tried + @effort() < max_effort {
+    @explore(park, try @frontier.next())
+  }
+
+  @frontier.goal
+}
+
+fn Search.effort(self) -> Int {
+  @successors.turns_tried + @frontier.comparisons() / comparisons_per_effort
 }
 
 fn start_at(park: Park, placement: [Clearing]) -> State {

@@ -2,7 +2,7 @@
 import ./memory { OutOfMemory }
 import ./park { Park }
 import ./plan { Plan }
-import ./search { find_plan }
+import ./search { find_plan, shorten }
 
 // `undecided` has the number of rangers whose search ran out of memory. Any fewer are too few.
 pub type Answer = fewest(Plan) | undecided(ranger_count: Int)
@@ -18,7 +18,7 @@ pub fn solve(park: Park, memory_bytes: Size) -> Answer {
 
   for count in 1..=park.names.size {
     found = find_plan(park, count, memory_bytes) catch OutOfMemory {} { return :undecided(count) }
-    if found is some(plan) { return :fewest(plan) }
+    if found is some(plan) { return :fewest(shorten(plan, memory_bytes)) }
   }
 
   panic("a ranger in every clearing catches the pony at the start")

@@ -20,6 +20,8 @@ pub type Visited {
   team_count: Size = 0,
   masks: List<Clearings> = [],
   masks_capacity: Size = 0,
+  // an estimate, which counts all of the team's masks in each `add`
+  pub readonly comparisons: Int = 0,
 } where slots.size > 0
 
 pub fn Visited.new(edit budget: Budget) -> Visited {
@@ -31,8 +33,11 @@ pub fn Visited.new(edit budget: Budget) -> Visited {
 pub inline fn Visited.add(edit self, team: Team, shaded: Clearings, edit budget: Budget) -> Bool {
   require team.occupied != 0
 
+  slot = @slots[find_slot(@slots, team)]
+  @comparisons += slot.size
+
   // The newest masks are the likeliest to rule this one out.
-  for earlier in reverse @masks_of(team) {
+  for earlier in reverse @masks[slot.start..slot.start + slot.size] {
     if is_within(earlier, shaded) { return false }
   }
 
