@@ -52,7 +52,7 @@ pub inline fn Successors.each<E>(
       seen |= park.view(here)
       watched |= park.view(here)
       @destinations[ranger] = here
-      @choices[ranger] = Choice { untried: park.trails[here], seen, watched }
+      @choices[ranger] = Choice { untried: @trails_to_try(park, rangers, ranger), seen, watched }
     }
 
     var reached = first.certain & ~watched
@@ -73,6 +73,20 @@ pub inline fn Successors.each<E>(
     @choices[walker] = Choice { untried: untried & (untried - 1), seen, watched }
     decided = walker + 1
   }
+}
+
+// It makes no difference which of two rangers in one clearing takes which trail, so the second
+// never gets further through the choices than the first.
+inline fn Successors.trails_to_try(
+  self,
+  park: Park,
+  rangers: [Clearing],
+  ranger: Int,
+) -> Clearings {
+  here = rangers[ranger]
+  if ranger == 0 or rangers[ranger - 1] != here { return park.trails[here] }
+  last = @destinations[ranger - 1]
+  if last == here { 0 } else { park.trails[here] & (only(last) | (only(last) - 1)) }
 }
 
 // The pony doesn't begin where a ranger does, so a ranger can only meet it on its first trail if

@@ -19,12 +19,13 @@ test "it finds the model's turns, apart from those that make no progress" (seed:
     if rng.below(5) <= density { ponies.push(clearing) }
   }
 
-  var expected = List<(List<Int>, Clearings)>(), found = List<(List<Int>, Clearings)>()
+  // Sorting a turn's moves forgets which of the rangers in one clearing took which trail.
+  var expected = Set<(List<(Int, Int)>, Clearings)>(), found = Set<(List<(Int, Int)>, Clearings)>()
   for moves in world.turns(rangers) {
     destinations = moves.map(move => move.1)
     survivors = world.survivors(ponies, moves)
     if survivors != world.hiding_places(destinations) {
-      expected.push((destinations, mask_of(survivors)))
+      expected.add((moves.sorted(), mask_of(survivors)))
     }
   }
 
@@ -34,9 +35,20 @@ test "it finds the model's turns, apart from those that make no progress" (seed:
     park,
     rangers.map(ranger => Clearing(ranger)),
     mask_of(ponies),
-    (destinations, shaded) => { found.push((destinations.map(to => Int(to)), shaded)) },
+    (destinations, shaded) => {
+      found.add(
+        (List.filled_by(rangers.size, i => (rangers[i], Int(destinations[i]))).sorted(), shaded)
+      )
+    },
   )
 
-  expect found.sorted() == expected.sorted()
+  expect found == expected
   expect successors.open_trails == park.trails
+}
+
+test "rangers who share a clearing try each combination of trails once" {
+  park = map_file.parse("speed 0\ntrail A, Hub, B\ntrail Hub, C")
+  var successors = Successors.new(park, 3)
+  successors.each(park, [1, 1, 1], 0b1101, (_, _) => {})
+  expect successors.turns_tried == 20
 }
