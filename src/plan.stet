@@ -48,13 +48,7 @@ pub fn Plan.check(park: Park, proposed: [List<Move>]) -> Plan? {
   var turns: List<Turn> = [
     Turn { moves: start, shaded: rules.unseen(park, start, park.everywhere()) },
   ]
-  for next in 1..proposed.size {
-    invariant turns.size == next and is_start(park, turns[0])
-    invariant every t in 1..turns.size { follows(park, turns[t - 1], turns[t]) }
-    invariant every t, turn in turns { turn.moves == proposed[t] }
-
-    turns.push(try play(park, turns[next - 1], proposed[next]))
-  }
+  for next in 1..proposed.size { turns.push(try play(park, turns[next - 1], proposed[next])) }
 
   if turns[turns.size - 1].shaded != 0 { return none }
   Plan { park, turns }

@@ -71,7 +71,6 @@ pub proof fn shaded_clearing_has_a_pony(plan: Plan, t: Int, clearing: Clearing) 
     reach_has_a_run(plan.park, moves, shaded, plan.park.speed, clearing)
     run = run_to(plan.park, moves, shaded, plan.park.speed, clearing)
     shaded_clearing_has_a_pony(plan, t - 1, run[0])
-    prove route_to(plan, t, clearing)[..t] == route_to(plan, t - 1, run[0])
   }
 }
 

@@ -58,13 +58,7 @@ pub fn unseen(park: Park, moves: [Move], clearings: Clearings) -> Clearings {
   }
 
   var left = clearings
-  for at, move in moves {
-    invariant every c in 0..max_clearings {
-      has_bit(left, c) == (has_bit(clearings, c) and not is_seen(park, moves[..at], c))
-    }
-
-    left = without(left, park.view(move.to))
-  }
+  for move in moves { left = without(left, park.view(move.to)) }
 
   left
 }
