@@ -25,3 +25,6 @@ different one could change how many rangers a map needs.
 - A map's lines can come in any order. Repeating a trail or a sight line changes nothing.
 - A map is refused if it has no trail, a trail from a clearing to itself, no speed or two speeds, or
   a lookout line that names a clearing which is on no trail, since that's probably a misspelling.
+- Rangers may share a clearing or a trail. A speed of 0 is allowed, and so is a map in separate pieces.
+- When memory runs out, larger teams aren't tried. If it only runs out while a plan is being
+  shortened, the longer plan is printed.
