@@ -5,9 +5,6 @@ import ./states { Priority, State, StateId, States }
 import ./team { Team }
 import ./visited { Visited }
 
-// New states are looked up in batches, so that their cache misses overlap.
-const batch_size = 64
-
 // The state that's being explored. Most starts lead nowhere, so a start has no id until it needs
 // one.
 pub data Origin { state: State, id: StateId? = none }
@@ -19,7 +16,6 @@ pub type Frontier {
   budget: Budget,
   visited: Visited,
   states: States,
-  batch: List<(Team, Clearings)> = [],
   pub readonly goal: State? = none,  // the first state with nothing shaded
 }
 
@@ -29,19 +25,16 @@ pub fn Frontier.new(order: Order, memory_bytes: Size) -> Frontier {
   Frontier { order, budget, visited, states: States.new() }
 }
 
-// Takes a state that's one turn on from the origin. Call `flush` after the origin's last one.
-pub inline fn Frontier.offer(edit self, team: Team, shaded: Clearings, edit origin: Origin) {
-  @visited.prefetch(team)
-  @batch.push((team, shaded))
-  if @batch.size == batch_size { @flush(edit origin) }
-}
+// Takes states that are one turn on from the origin.
+pub fn Frontier.offer(edit self, states: [(Team, Clearings)], edit origin: Origin) {
+  tested claim if succeeds { Budget.spend never failed OutOfMemory }
 
-pub fn Frontier.flush(edit self, edit origin: Origin) {
-  claim if succeeds { Budget.spend never failed OutOfMemory }
-
-  for (team, shaded) in @batch {
+  for (team, _) in states { @visited.prefetch(team) }
+  for (team, shaded) in states {
     if @goal is not none { break }
-    if not @visited.add(team, shaded, edit @budget) { continue }
+    if @visited.covers(team, shaded) { continue }
+    @visited.make_room(1, edit @budget)
+    @visited.add(team, shaded)
     if origin.id is none { origin.id = @states.add(origin.state, edit @budget) }
     state = State { team, shaded, parent: origin.id }
     if shaded == 0 {
@@ -50,8 +43,6 @@ pub fn Frontier.flush(edit self, edit origin: Origin) {
       @states.enqueue(state, @priority(shaded), edit @budget)
     }
   }
-
-  @batch.clear()
 }
 
 // Skips a state if a smaller mask has been found for its team since it was queued, unless the
@@ -60,15 +51,13 @@ pub fn Frontier.next(edit self) -> Origin? {
   loop {
     id = try @states.dequeue()
     state = @states.get(id)
-    if @order is :oldest_first or @visited.masks_of(state.team).has(state.shaded) {
+    if @order is :oldest_first or @visited.has(state.team, state.shaded) {
       return Origin { state, id }
     }
   }
 }
 
-pub fn Frontier.has_reached(self, team: Team) -> Bool { not @visited.masks_of(team).is_empty() }
-
-pub fn Frontier.comparisons(self) -> Int { @visited.comparisons }
+pub fn Frontier.has_reached(self, team: Team) -> Bool { @visited.has_team(team) }
 
 pub fn Frontier.path_to(self, end: State) -> List<State> { @states.path_to(end) }
 

@@ -11,7 +11,7 @@ pub type Priority = Int where 0 <= it < 64
 
 type Entry { state: State, next_in_line: StateId? = none }
 
-const entry_bytes = 40
+const entry_bytes = 32
 
 // The states of one priority, linked in the order that they came.
 type Line { first: StateId = 0, last: StateId = 0 }

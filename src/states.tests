@@ -2,7 +2,7 @@ test "states leave by priority, and then in the order that they came" (steps: Li
   var states = States.new(), budget = Budget { bytes_left: 1 << 20 }, waiting = List<(Int, Int)>()
   for time, step in steps {
     if step is some(priority) {
-      states.enqueue(State { team: Team.of([0]), shaded: u64(time) }, priority, edit budget)
+      states.enqueue(State { team: 1, shaded: u64(time) }, priority, edit budget)
       waiting.push((priority, time))
     } else {
       waiting = waiting.sorted().reversed()

@@ -1,149 +1,221 @@
 // The search's inner loop, which tries every way for the rangers to move. It follows the same rules
 // as rules.stet, but works out once whatever a state's turns have in common.
-import ./park { Clearing, Clearings, Park, each_clearing, max_clearings, only }
+//
+// Only some rangers, the blockers, can change where the pony gets to in a way that depends on each
+// other. The pony is run once for each of their combinations of moves. The others' combinations are
+// listed once, as endings that fit any of those.
+import ./park { Clearing, Clearings, each_clearing, max_clearings, only }
+import ./team { Numbering, Team, prime_of }
+import ./terrain { Terrain }
 
-// Where one trail can take the pony, leaving aside what the rangers can see.
-type FirstTrail {
-  certain: Clearings,  // whichever trails the rangers walk
-  // unless the rangers who leave these clearings take every trail that the pony could
-  contested: Clearings,
-}
+// The most turns that one call of `Successors.advance` visits.
+pub const max_endings = 256
 
-// One ranger's place in the loop over all turns. The masks include the rangers before this one.
-type Choice { untried: Clearings = 0, seen: Clearings = 0, watched: Clearings = 0 }
+// One combination of moves for the rangers who aren't blockers.
+type Ending { team: Team = 1, seen: Clearings = 0, saved: Clearings = 0 }
 
-// Scratch space for a team of one size, which is reused so that trying turns allocates nothing.
+// One blocker's place in the loop over all turns.
+type Blocker { from: Clearing, to: Clearing, untried: Clearings }
+
+// A position in one state's turns. It's reused, so that trying turns allocates nothing.
 pub type Successors {
-  destinations: List<Clearing>,
-  choices: List<Choice>,
-  open_trails: [Clearings; max_clearings],
-  pub readonly turns_tried: Int = 0,
+  blockers: List<Blocker> = [],
+  posts: Clearings = 0,  // the blockers' clearings
+  endings: [Ending; max_endings] = [Ending {}; max_endings],
+  ending_count: Size = 0,
+  can_endings_save: Bool = false,
+  shaded: Clearings = 0,
+  after_first_trail: Clearings = 0,  // leaving aside the posts, and what the rangers can see
+  open_trails: [Clearings; max_clearings] = [0; max_clearings],
+  pub readonly is_done: Bool = true,
 }
 
-pub fn Successors.new(park: Park, ranger_count: Size) -> Successors {
-  Successors {
-    destinations: List.filled(ranger_count, 0),
-    choices: List.filled(ranger_count, Choice {}),
-    open_trails: park.trails,
-  }
-}
+pub fn Successors.new() -> Successors { Successors {} }
 
-// Calls visit with the rangers' destinations and the shading after each turn that makes progress. A
-// turn makes none if the pony could then be anywhere out of sight, since the rangers might as well
-// have started there. No clearing in `shaded` may be in the rangers' sight.
-pub inline fn Successors.each<E>(
+// The rangers are in rising order, and no clearing in `shaded` may be in their sight.
+pub fn Successors.begin(
   edit self,
-  park: Park,
+  terrain: Terrain,
+  numbering: Numbering,
   rangers: [Clearing],
   shaded: Clearings,
-  visit: fn([Clearing], Clearings) fails E,
 ) {
-  require rangers.size > 0, rangers.size == @choices.size, rangers.size == @destinations.size
+  savable = terrain.savable(rangers, shaded)
+  @is_done = savable == 0
+  if @is_done { return }
 
-  everywhere = park.everywhere()
-  first = first_trail(park, rangers, shaded)
-  if first.certain == everywhere { return }
+  @blockers.clear()
+  (@posts, @endings[0], @ending_count, @can_endings_save) = (0, Ending {}, 1, false)
 
-  // This counts through the turns like an odometer, with each ranger's first choice being to stay.
-  var decided = 0, seen = u64(0), watched = u64(0)
-  loop {
-    for ranger in decided..rangers.size {
-      here = rangers[ranger]
-      seen |= park.view(here)
-      watched |= park.view(here)
-      @destinations[ranger] = here
-      @choices[ranger] = Choice { untried: @trails_to_try(park, rangers, ranger), seen, watched }
-    }
-
-    var reached = first.certain & ~watched
-    if reached | seen != everywhere and (first.contested != 0 or park.speed > 1) {
-      reached = @run_pony(park, rangers, shaded, first, watched, everywhere & ~seen)
-    }
-
-    @turns_tried += 1
-    if reached | seen != everywhere { visit(@destinations, reached & ~seen) }
-
-    walker = @choices.find_last_where(choice => choice.untried != 0) else return
-    untried = @choices[walker].untried
-    earlier = if walker == 0 { Choice {} } else { @choices[walker - 1] }
-    to = untried.trailing_zeros()
-    seen = earlier.seen | park.view(to)
-    watched = earlier.watched
-    @destinations[walker] = to
-    @choices[walker] = Choice { untried: untried & (untried - 1), seen, watched }
-    decided = walker + 1
+  // Only the clearings that the pony could run through on its way to a savable one are worth
+  // blocking.
+  clear = terrain.everywhere & ~shaded
+  routes = if terrain.speed < 2 {
+    0
+  } else {
+    terrain.spread(savable, clear, terrain.speed - 1)
+      & terrain.spread(shaded, clear, terrain.speed)
+      & ~lone_clearings(terrain, rangers, clear)
   }
-}
 
-// It makes no difference which of two rangers in one clearing takes which trail, so the second
-// never gets further through the choices than the first.
-inline fn Successors.trails_to_try(
-  self,
-  park: Park,
-  rangers: [Clearing],
-  ranger: Int,
-) -> Clearings {
-  here = rangers[ranger]
-  if ranger == 0 or rangers[ranger - 1] != here { return park.trails[here] }
-  last = @destinations[ranger - 1]
-  if last == here { 0 } else { park.trails[here] & (only(last) | (only(last) - 1)) }
-}
-
-// The pony doesn't begin where a ranger does, so a ranger can only meet it on its first trail if
-// it's heading for the clearing that the ranger has left.
-fn first_trail(park: Park, rangers: [Clearing], shaded: Clearings) -> FirstTrail {
-  var first = FirstTrail { certain: shaded, contested: 0 }
-  if park.speed == 0 { return first }
-  each_clearing(park.everywhere() & ~shaded, clearing => {
-    ways_in = park.trails[clearing] & shaded
-    if ways_in == 0 { return }
-    if ways_in.count_ones() > rangers.count(ranger => ranger == clearing) {
-      first.certain |= only(clearing)
-    } else {
-      first.contested |= only(clearing)
+  for i, here in rangers {
+    is_shared = (i > 0 and rangers[i - 1] == here) or rangers.get(i + 1) == here
+    if is_shared
+        or terrain.views[here] & routes != 0
+        or not numbering.is_by_primes
+        or not @add_to_endings(terrain, here, shaded) {
+      @blockers.push(Blocker { from: here, to: here, untried: 0 })
+      @posts |= only(here)
     }
-  })
+  }
 
-  first
+  @shaded = shaded
+  @after_first_trail = if terrain.speed == 0 { shaded } else { terrain.around(shaded) & ~@posts }
+  @restart_blockers(terrain, 0)
 }
 
-// Returns where the pony can get to by the trails that no ranger walks. It stops early once that
-// includes all of `unseen`.
-inline fn Successors.run_pony(
+// The rangers' clearings that have no unshaded neighbor, and so lie on the way to nowhere.
+inline fn lone_clearings(terrain: Terrain, rangers: [Clearing], clear: Clearings) -> Clearings {
+  var lone = u64(0)
+  for here in rangers {
+    lone |= if terrain.trails[here] & clear == 0 { only(here) } else { 0 }
+  }
+
+  lone
+}
+
+// Returns false if there would be too many endings.
+inline fn Successors.add_to_endings(
   edit self,
-  park: Park,
-  rangers: [Clearing],
+  terrain: Terrain,
+  here: Clearing,
   shaded: Clearings,
-  first: FirstTrail,
-  watched: Clearings,
-  unseen: Clearings,
-) -> Clearings {
-  for ranger, from in rangers {
-    to = @destinations[ranger]
-    @open_trails[from] &= ~only(to)
-    @open_trails[to] &= ~only(from)
+) -> Bool {
+  trails = terrain.trails[here]
+  earlier = @ending_count
+  if earlier * (trails.count_ones() + 1) > max_endings { return false }
+
+  // A ranger saves the clearing behind them by taking the only trail that the pony could come by.
+  ways_in = trails & shaded
+  can_save = ways_in.is_power_of_two() and (terrain.speed == 1 or ways_in == trails)
+  @can_endings_save = @can_endings_save or can_save
+
+  var count = earlier
+  each_clearing(trails, to => {
+    saved = if can_save & (ways_in == only(to)) { only(here) } else { 0 }
+    move = Ending { team: prime_of(to), seen: terrain.views[to], saved }
+    for i in 0..earlier { @endings[count + i] = @endings[i].with_move(move) }
+    count += earlier
+  })
+
+  stay = Ending { team: prime_of(here), seen: terrain.views[here] }
+  for edit ending in @endings[..earlier] { ending = ending.with_move(stay) }
+  @ending_count = count
+  true
+}
+
+// The product can't overflow, since teams are only numbered by primes if every product fits.
+inline fn Ending.with_move(self, move: Ending) -> Ending {
+  Ending { team: @team * move.team, seen: @seen | move.seen, saved: @saved | move.saved }
+}
+
+// Visits the next few turns, with the team and the shading after each, and whether it makes
+// progress. A turn makes none if the pony could then be anywhere out of sight, since the rangers
+// might as well have started there. Such turns may be left out.
+pub inline fn Successors.advance(
+  edit self,
+  terrain: Terrain,
+  numbering: Numbering,
+  visit: fn(Team, Clearings, Bool),
+) {
+  require not @is_done
+
+  var seen = u64(0), watched = u64(0)
+  for blocker in @blockers {
+    seen |= terrain.views[blocker.to]
+    watched |= if blocker.from == blocker.to { terrain.views[blocker.to] } else { 0 }
   }
 
-  var reached = first.certain
-  each_clearing(first.contested, clearing => {
-    if @open_trails[clearing] & shaded != 0 { reached |= only(clearing) }
-  })
+  unseen = terrain.everywhere & ~seen
+  shaded = @run_pony(terrain, watched) & unseen
+  if shaded != unseen or @can_endings_save {
+    team = @team_of_blockers(numbering)
+    for ending in @endings[..@ending_count] {
+      after = shaded & ~(ending.seen | ending.saved)
+      visit(team * ending.team, after, after != unseen & ~ending.seen)
+    }
+  }
+
+  @next_moves(terrain)
+}
+
+inline fn Successors.team_of_blockers(self, numbering: Numbering) -> Team {
+  if not numbering.is_by_primes {
+    return numbering.team_of(@blockers.map(blocker => blocker.to))
+  }
+
+  var team = u64(1)
+  for blocker in @blockers { team *= prime_of(blocker.to) }
+  team
+}
+
+// Returns where the pony can get to by the trails that no blocker walks.
+inline fn Successors.run_pony(edit self, terrain: Terrain, watched: Clearings) -> Clearings {
+  if terrain.speed == 0 { return @shaded }
+
+  // Every trail that's walked has a post at one end, so only the posts' trails are kept up.
+  for blocker in @blockers { @open_trails[blocker.from] = terrain.trails[blocker.from] }
+  for blocker in @blockers {
+    @open_trails[blocker.from] &= ~only(blocker.to)
+    @open_trails[blocker.to] &= ~only(blocker.from)
+  }
+
+  var reached = @after_first_trail
+  for blocker in @blockers {
+    reached |= u64(@open_trails[blocker.from] & @shaded != 0) << blocker.from
+  }
 
   reached &= ~watched
-  var frontier = reached & ~shaded
-  for _ in 1..park.speed {
-    if frontier == 0 or unseen & ~reached == 0 { break }
-    var next = u64(0)
-    each_clearing(frontier, clearing => { next |= @open_trails[clearing] })
-    frontier = next & ~(reached | watched)
-    reached |= frontier
-  }
+  for _ in 1..terrain.speed {
+    var further = reached | (terrain.around(reached & ~@posts) & ~@posts)
+    for blocker in @blockers {
+      open = @open_trails[blocker.from]
+      further |= u64(open & reached != 0) << blocker.from
+      further |= open & (0 -% ((reached >> blocker.from) & 1))
+    }
 
-  for ranger, from in rangers {
-    to = @destinations[ranger]
-    @open_trails[from] = park.trails[from]
-    @open_trails[to] = park.trails[to]
+    further &= ~watched
+    if terrain.speed > 3 and further == reached { break }
+    reached = further
   }
 
   reached
+}
+
+// Counts through the blockers' moves like an odometer.
+inline fn Successors.next_moves(edit self, terrain: Terrain) {
+  walker = @blockers.find_last_where(blocker => blocker.untried != 0) else {
+    @is_done = true
+    return
+  }
+
+  edit blocker = @blockers[walker]
+  blocker.to = blocker.untried.trailing_zeros()
+  blocker.untried &= blocker.untried - 1
+  @restart_blockers(terrain, walker + 1)
+}
+
+// A blocker's first choice is to stay. It makes no difference which of two in one clearing takes
+// which trail, so the second never gets further through the choices than the first.
+inline fn Successors.restart_blockers(edit self, terrain: Terrain, first: Size) {
+  for i in first..@blockers.size {
+    here = @blockers[i].from
+    var untried = terrain.trails[here]
+    if i > 0 and @blockers[i - 1].from == here {
+      last = @blockers[i - 1].to
+      untried &= if last == here { 0 } else { only(last) | (only(last) - 1) }
+    }
+
+    @blockers[i] = Blocker { from: here, to: here, untried }
+  }
 }

@@ -8,6 +8,37 @@ fn mask_of(clearings: [Int]) -> Clearings {
   mask
 }
 
+// The rangers' clearings and the shading after each turn that makes progress.
+fn progress(map: Str, rangers: [Clearing], shaded: Clearings) -> List<(List<Clearing>, Clearings)> {
+  terrain = Terrain.of(map_file.parse(map))
+  numbering = Numbering.new(terrain.size, rangers.size)
+  var successors = Successors.new(), found = List<(List<Clearing>, Clearings)>()
+  successors.begin(terrain, numbering, rangers, shaded)
+  while not successors.is_done {
+    successors.advance(terrain, numbering, (team, after, is_progress) => {
+      var destinations = copy rangers
+      numbering.unpack(team, after, edit destinations)
+      if is_progress { found.push((destinations, after)) }
+    })
+  }
+
+  found
+}
+
+fn expect_models_turns(world: World, rangers: [Int], ponies: [Int]) {
+  var expected = Set<(List<Clearing>, Clearings)>()
+  for moves in world.turns(rangers) {
+    destinations = moves.map(move => move.1).sorted()
+    survivors = world.survivors(ponies, moves)
+    if survivors != world.hiding_places(destinations) {
+      expected.add((destinations.map(to => Clearing(to)), mask_of(survivors)))
+    }
+  }
+
+  found = progress(world.map_text(), rangers.map(here => Clearing(here)), mask_of(ponies))
+  expect Set.of(found) == expected
+}
+
 test "it finds the model's turns, apart from those that make no progress" (seed: u32) {
   var rng = random.new(seed)
   world = World.random(edit rng, each(5, 10, 64))
@@ -19,36 +50,21 @@ test "it finds the model's turns, apart from those that make no progress" (seed:
     if rng.below(5) <= density { ponies.push(clearing) }
   }
 
-  // Sorting a turn's moves forgets which of the rangers in one clearing took which trail.
-  var expected = Set<(List<(Int, Int)>, Clearings)>(), found = Set<(List<(Int, Int)>, Clearings)>()
-  for moves in world.turns(rangers) {
-    destinations = moves.map(move => move.1)
-    survivors = world.survivors(ponies, moves)
-    if survivors != world.hiding_places(destinations) {
-      expected.add((moves.sorted(), mask_of(survivors)))
-    }
+  expect_models_turns(world, rangers.sorted(), ponies)
+}
+
+test "it finds the turns of a team that has too many for the endings, or is too large for primes" {
+  rangers = each([0, 4, 8, 12, 16, 20], [0, 0, 0, 2, 2, 30, 63, 63])
+  line = World {
+    size: 64,
+    trails: List.filled_by(63, i => (i, i + 1)),
+    sights: [],
+    speed: each(1, 2),
   }
 
-  park = map_file.parse(world.map_text())
-  var successors = Successors.new(park, rangers.size)
-  successors.each(
-    park,
-    rangers.map(ranger => Clearing(ranger)),
-    mask_of(ponies),
-    (destinations, shaded) => {
-      found.add(
-        (List.filled_by(rangers.size, i => (rangers[i], Int(destinations[i]))).sorted(), shaded)
-      )
-    },
-  )
-
-  expect found == expected
-  expect successors.open_trails == park.trails
+  expect_models_turns(line, rangers, [1, 5, 7, 21, 62])
 }
 
 test "rangers who share a clearing try each combination of trails once" {
-  park = map_file.parse("speed 0\ntrail A, Hub, B\ntrail Hub, C")
-  var successors = Successors.new(park, 3)
-  successors.each(park, [1, 1, 1], 0b1101, (_, _) => {})
-  expect successors.turns_tried == 20
+  expect progress("speed 0\ntrail A, Hub, B\ntrail Hub, C, D", [1, 1, 1], 0b1101).size == 20
 }

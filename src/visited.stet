@@ -1,120 +1,102 @@
 // The masks that the search has reached with each team. A mask that contains another is never worth
 // exploring, since moves that would clear it also clear the smaller one. So only the smallest are
-// kept, side by side in memory, and a hash table with open addressing says where.
+// kept, in a hash table whose chains are made of blocks that each fill a cache line.
 import ./memory { Budget, OutOfMemory }
 import ./park { Clearings }
 import ./team { Team }
 
-const initial_slots = 16
-const slot_bytes = 32
-const mask_bytes = 8
+const block_bytes = 64
+const chain_bytes = 4
 
-// A team's masks are masks[start..start + size]. A slot is free if its team occupies no clearing.
-type Slot { team: Team, start: Size = 0, size: u32 = 0, capacity: u32 = 0 }
+// No state has this mask, since a ranger's clearing is never shaded.
+const no_mask = u64.max_value()
 
-const free_slot = Slot { team: Team { occupied: 0, sharing: 0 } }
+// Block 0 belongs to no team, and ends every chain.
+type BlockId = u32
+type Block { team: Team = 0, masks: [Clearings; 6] = [no_mask; 6], next: BlockId = 0 }
 
-// The number of slots is a power of two, and at least half of them are free.
-pub type Visited {
-  slots: List<Slot>,
-  team_count: Size = 0,
-  masks: List<Clearings> = [],
-  masks_capacity: Size = 0,
-  // an estimate, which counts all of the team's masks in each `add`
-  pub readonly comparisons: Int = 0,
-} where slots.size > 0
+// The number of chains is a power of two.
+pub type Visited { chains: List<BlockId>, blocks: List<Block> = [], capacity: Size = 0 }
+  where chains.size > 0
 
 pub fn Visited.new(edit budget: Budget) -> Visited {
-  Visited { slots: free_slots(initial_slots, edit budget) }
+  budget.spend(chain_bytes)
+  var visited = Visited { chains: [0] }
+  visited.make_room(1, edit budget)
+  visited.blocks.push(Block {})
+  visited
 }
 
-// Returns false if the mask contains one that was added earlier for the same team. Otherwise it
-// takes the place of those that contain it.
-pub inline fn Visited.add(edit self, team: Team, shaded: Clearings, edit budget: Budget) -> Bool {
-  require team.occupied != 0
+// Pays for this many calls of `add`.
+pub fn Visited.make_room(edit self, count: Size, edit budget: Budget) {
+  if @blocks.size + count > BlockId.max_value() { fail OutOfMemory {} }
+  budget.make_room(edit @blocks, edit @capacity, count, block_bytes)
+  if @chains.size >= 2 * @blocks.size { return }
 
-  slot = @slots[find_slot(@slots, team)]
-  @comparisons += slot.size
+  var chain_count = @chains.size
+  while chain_count < 4 * @blocks.size { chain_count *= 2 }
+  budget.spend(chain_count * chain_bytes)
+  budget.refund(@chains.size * chain_bytes)
+  @chains = List.filled(chain_count, 0)
+  for id in 1..@blocks.size {
+    edit first = @chains[@chain_of(@blocks[id].team)]
+    @blocks[id].next = first
+    first = BlockId(id)
+  }
+}
 
-  // The newest masks are the likeliest to rule this one out.
-  for earlier in reverse @masks[slot.start..slot.start + slot.size] {
-    if is_within(earlier, shaded) { return false }
+// Whether the mask contains one that was added for the same team.
+pub inline fn Visited.covers(self, team: Team, shaded: Clearings) -> Bool {
+  @has_mask_where(team, earlier => earlier & ~shaded)
+}
+
+// Whether the mask was added, and no other has taken its place.
+pub inline fn Visited.has(self, team: Team, shaded: Clearings) -> Bool {
+  @has_mask_where(team, earlier => earlier ^ shaded)
+}
+
+pub fn Visited.has_team(self, team: Team) -> Bool { @covers(team, no_mask) }
+
+// Adds a mask, in place of any that contain it.
+pub fn Visited.add(edit self, team: Team, shaded: Clearings) {
+  var id = @chains[@chain_of(team)], is_placed = false
+  while id != 0 {
+    edit block = @blocks[id]
+    id = block.next
+    if block.team != team { continue }
+    for edit mask in block.masks {
+      mask = if shaded & ~mask == 0 { no_mask } else { mask }
+    }
+
+    if not is_placed and block.masks.find(no_mask) is some(free) {
+      (block.masks[free], is_placed) = (shaded, true)
+    }
   }
 
-  @insert(team, shaded, edit budget)
-  true
+  if is_placed { return }
+  edit first = @chains[@chain_of(team)]
+  var block = Block { team, next: first }
+  block.masks[0] = shaded
+  first = BlockId(@blocks.size)
+  @blocks.push(block)
 }
 
-pub inline fn Visited.masks_of(self, team: Team) -> [Clearings] {
-  slot = @slots[find_slot(@slots, team)]
-  @masks[slot.start..slot.start + slot.size]
-}
+pub inline fn Visited.prefetch(self, team: Team) { @blocks.prefetch(@chains[@chain_of(team)]) }
 
-pub inline fn Visited.prefetch(self, team: Team) { @slots.prefetch(home_slot(@slots, team)) }
-
-inline fn is_within(inner: Clearings, outer: Clearings) -> Bool { inner & ~outer == 0 }
-
-fn Visited.insert(edit self, team: Team, shaded: Clearings, edit budget: Budget) {
-  if @team_count >= @slots.size / 2 { @grow(edit budget) }
-  edit slot = @slots[find_slot(@slots, team)]
-  if slot.team != team {
-    slot.team = team
-    @team_count += 1
+// Whether the team has a mask for which `difference` is 0.
+inline fn Visited.has_mask_where(self, team: Team, difference: fn(Clearings) -> u64) -> Bool {
+  var id = @chains[@chain_of(team)]
+  while id != 0 {
+    block = @blocks[id]
+    var smallest = u64.max_value()
+    for mask in block.masks { smallest = min(smallest, difference(mask)) }
+    if (block.team ^ team) | smallest == 0 { return true }
+    id = block.next
   }
 
-  var kept = 0
-  for at in slot.start..slot.start + slot.size {
-    mask = @masks[at]
-    @masks[slot.start + kept] = mask
-    kept += Int(not is_within(shaded, mask))
-  }
-
-  // A full run moves to the end. The gaps that it leaves add up to less than its new capacity.
-  if kept == slot.capacity {
-    capacity = u32.of(max(2 * kept, 1)) else fail OutOfMemory {}
-    budget.make_room(edit @masks, edit @masks_capacity, capacity, mask_bytes)
-    start = @masks.size
-    @masks.grow_by(capacity, 0)
-    @masks.copy_items(slot.start, start, kept)
-    (slot.start, slot.capacity) = (start, capacity)
-  }
-
-  @masks[slot.start + kept] = shaded
-  slot.size = u32(kept + 1)
+  false
 }
 
-fn Visited.grow(edit self, edit budget: Budget) {
-  var larger = free_slots(2 * @slots.size, edit budget)
-  for slot in @slots {
-    if slot.team.occupied != 0 { larger[find_slot(larger, slot.team)] = slot }
-  }
-
-  budget.refund(@slots.size * slot_bytes)
-  @slots = larger
-}
-
-fn free_slots(count: Size, edit budget: Budget) -> List<Slot> {
-  budget.spend(count * slot_bytes)
-  List.filled(count, free_slot)
-}
-
-// Returns the team's slot, or else the free one where it belongs.
-inline fn find_slot(slots: [Slot], team: Team) -> Int {
-  require slots.size > 0
-
-  var at = home_slot(slots, team)
-  while slots[at].team != team and slots[at].team.occupied != 0 { at = (at + 1) & (slots.size - 1) }
-  at
-}
-
-// A team has very few bits set, so it takes two rounds of mixing to spread teams evenly.
-inline fn home_slot(slots: [Slot], team: Team) -> Int {
-  require slots.size > 0
-
-  Int(mix(mix(team.occupied) ^ team.sharing) & u64(slots.size - 1))
-}
-
-inline fn mix(word: u64) -> u64 {
-  odd_factor = u64(0xd6e8_feb8_6659_fd93)
-  word.mul_high(odd_factor) ^ (word *% odd_factor)
+inline fn Visited.chain_of(self, team: Team) -> Int {
+  Int(((team *% 0x9e37_79b9_7f4a_7c15) >> 32) & u64(@chains.size - 1))
 }

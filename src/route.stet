@@ -1,0 +1,48 @@
+// Turns the states that the search went through into moves for each ranger.
+import ./park { Clearing, Clearings, Park, has }
+import ./rules { Move }
+
+// States don't record who walked where, so this finds it again, with as few walking as possible.
+// The rangers end in `destinations`, and nothing outside `goal` is left shaded.
+pub fn moves_between(
+  park: Park,
+  rangers: [Clearing],
+  shaded: Clearings,
+  destinations: [Clearing],
+  goal: Clearings,
+) -> List<Move>? {
+  var matching = Matching {
+    moves: rangers.map(here => Move { from: here, to: here }),
+    unassigned: copy destinations,
+    shaded,
+    goal,
+  }
+
+  for walker_count in 0..=rangers.size {
+    if matching.complete(park, walker_count) { return matching.moves }
+  }
+
+  none
+}
+
+// The first `unassigned.size` rangers have yet to be given a destination.
+type Matching { moves: List<Move>, unassigned: List<Clearing>, shaded: Clearings, goal: Clearings }
+
+fn Matching.complete(edit self, park: Park, walker_count: Int) -> Bool {
+  if not 0 <= walker_count <= @unassigned.size { return false }
+  if @unassigned.is_empty() {
+    return rules.shaded_after(park, @moves, @shaded) & ~@goal == 0
+  }
+
+  ranger = @unassigned.size - 1
+  from = @moves[ranger].from
+  for i in 0..@unassigned.size {
+    to = @unassigned[i]
+    if @unassigned[..i].has(to) or (to != from and not has(park.trails[from], to)) { continue }
+    @moves[ranger].to = @unassigned.remove(i)
+    if @complete(park, walker_count - Int(to != from)) { return true }
+    @unassigned.insert(i, to)
+  }
+
+  false
+}

@@ -1,0 +1,84 @@
+// A park in the form that the search uses, with tables that move a whole mask at once.
+import ./park { Clearing, Clearings, Park, max_clearings, only }
+
+pub type Terrain {
+  pub readonly size: Size,
+  pub readonly everywhere: Clearings,
+  pub readonly speed: Int,
+  pub readonly trails: [Clearings; max_clearings],
+  pub readonly views: [Clearings; max_clearings],
+  // For each byte of a mask and each value that it can have, where its clearings' trails lead.
+  trails_by_byte: [[Clearings; 256]; 8],
+}
+
+pub fn Terrain.of(park: Park) -> Terrain {
+  var views = [u64(0); max_clearings], trails_by_byte = [[u64(0); 256]; 8]
+  for clearing in 0..park.names.size {
+    views[clearing] = park.view(clearing)
+    edit row = trails_by_byte[clearing / 8]
+    bit = 1 << (clearing % 8)
+    for lower in 0..bit { row[bit + lower] = row[lower] | park.trails[clearing] }
+  }
+
+  Terrain {
+    size: park.names.size,
+    everywhere: park.everywhere(),
+    speed: park.speed,
+    trails: park.trails,
+    views,
+    trails_by_byte,
+  }
+}
+
+// These clearings, and those that are one trail from any of them.
+pub inline fn Terrain.around(self, clearings: Clearings) -> Clearings {
+  var found = clearings
+  for byte in 0..8 {
+    found |= @trails_by_byte[byte][u8.wrap(clearings >> (8 * byte))]
+  }
+
+  found
+}
+
+// Adds the clearings that can be reached by at most `steps` trails, without leaving `allowed`.
+pub inline fn Terrain.spread(
+  self,
+  from: Clearings,
+  allowed: Clearings,
+  steps: Int = max_clearings,
+) -> Clearings {
+  var reached = from
+  for _ in 0..steps {
+    further = reached | (@around(reached) & allowed)
+    if further == reached { break }
+    reached = further
+  }
+
+  reached
+}
+
+pub inline fn Terrain.seen_by(self, rangers: [Clearing]) -> Clearings {
+  var seen = u64(0)
+  for clearing in rangers { seen |= @views[clearing] }
+  seen
+}
+
+// The clearings that some turn might leave unshaded, other than by bringing them into view. If
+// there are none, the rangers can't make progress.
+pub inline fn Terrain.savable(self, rangers: [Clearing], shaded: Clearings) -> Clearings {
+  if @speed == 0 { return @everywhere & ~shaded }
+
+  // Nothing holds the pony back more than a ranger who stays.
+  before_last_trail = @spread(shaded, ~@seen_by(rangers), @speed - 1)
+  var savable = @everywhere & ~@around(before_last_trail)
+
+  // Rangers who leave a clearing save it if they take every trail that the pony could come by.
+  var sharing = 0
+  for i, here in rangers {
+    sharing = if i > 0 and rangers[i - 1] == here { sharing + 1 } else { 1 }
+    ways_in = (@trails[here] & before_last_trail).count_ones()
+    savable |= if ways_in <= sharing { only(here) } else { 0 }
+  }
+
+  savable
+}
