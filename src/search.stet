@@ -1,30 +1,29 @@
 // Decides whether a given number of rangers can catch the pony, and how.
-import ./frontier { Frontier, Order, Origin }
+import ./frontier { Frontier }
 import ./memory { Budget, OutOfMemory }
-import ./park { Clearing, Clearings, Park }
+import ./park { Clearing, Park }
 import ./plan { Plan }
 import ./route
 import ./rules { Move }
-import ./states { State }
-import ./successors { Successors }
-import ./team { Numbering, Team, next_placement }
+import ./states { Order, State }
+import ./team { Numbering, next_placement }
 import ./terrain { Terrain }
 
 // How hard to look for a shorter plan, which comes to about a second. It only affects
 // a plan's length, and never the number of rangers.
 const shortening_effort = 20_000_000
 
-// New states are looked up in batches, so that their cache misses overlap.
-const batch_size = 64
+// A larger round keeps the cores busier, but follows the queue's order less closely. So each round
+// is a small part of the work so far.
+const rounds_per_doubling = 16
+const max_round = 1024
 
 type Search {
   terrain: Terrain,
   numbering: Numbering,
   frontier: Frontier,
-  successors: Successors,
-  rangers: List<Clearing>,              // scratch space, for the state that's being explored
-  found: List<(Team, Clearings)> = [],  // and for those that it leads to
-  turns_tried: Int = 0,
+  next_start: List<Clearing>,
+  has_more_starts: Bool = true,
 }
 
 // Returns none only once every state has been explored. Fails if they don't fit in `memory_bytes`.
@@ -38,7 +37,7 @@ pub fn find_plan(park: Park, ranger_count: Size, memory_bytes: Size) -> Plan? {
   tested claim if succeeds { Budget.spend never failed OutOfMemory }
 
   var search = Search.new(park, ranger_count, :least_shaded_first, memory_bytes)
-  end = try search.best_first(park)
+  end = try search.best_first()
   search.plan_to(park, end)
 }
 
@@ -64,7 +63,7 @@ fn find_shortest(park: Park, ranger_count: Size, memory_bytes: Size, max_effort:
   }
 
   var search = Search.new(park, ranger_count, :oldest_first, memory_bytes)
-  end = try search.breadth_first(park, max_effort)
+  end = try search.breadth_first(max_effort)
   search.plan_to(park, end)
 }
 
@@ -73,82 +72,70 @@ fn Search.new(park: Park, ranger_count: Size, order: Order, memory_bytes: Size) 
     terrain: Terrain.of(park),
     numbering: Numbering.new(park.names.size, ranger_count),
     frontier: Frontier.new(order, memory_bytes),
-    successors: Successors.new(),
-    rangers: List.filled(ranger_count, 0),
+    next_start: List.filled(ranger_count, Clearing(0)),
   }
 }
 
 // Returns a state with nothing shaded, if there is one. Exploring the least shaded states first
 // heads straight for a plan. If there's none, it finds small masks early, and they rule out the
 // most states.
-fn Search.best_first(edit self, park: Park) -> State? {
+fn Search.best_first(edit self) -> State? {
   tested claim if succeeds { Budget.spend never failed OutOfMemory }
 
-  var placement: List<Clearing> = List.filled(@rangers.size, 0)
-  loop {
-    start = @start_at(placement)
-    if start.shaded == 0 { return start }
+  while @frontier.goal is none {
+    if not @frontier.add_queued(@round_size()) {
+      if not @has_more_starts { return none }
+      if @add_starts() is some(goal) { return goal }
+    }
 
-    // A start has the largest mask that its team can have.
-    if not @frontier.has_reached(start.team) { @explore(Origin { state: start }) }
-    while @frontier.goal is none and @frontier.next() is some(origin) { @explore(origin) }
-    if @frontier.goal is some(goal) { return goal }
-    if not next_placement(edit placement, park.names.size) { return none }
-  }
-}
-
-// Returns the nearest state with nothing shaded. It may give up, so none doesn't rule a plan out.
-fn Search.breadth_first(edit self, park: Park, max_effort: Int) -> State? {
-  var placement: List<Clearing> = List.filled(@rangers.size, 0), starts_tried = 0
-  while starts_tried + @turns_tried < max_effort {
-    start = @start_at(placement)
-    if start.shaded == 0 { return start }
-    if @frontier.goal is none { @explore(Origin { state: start }) }
-    starts_tried += 1
-    if not next_placement(edit placement, park.names.size) { break }
-  }
-
-  while @frontier.goal is none and starts_tried + @turns_tried < max_effort {
-    @explore(try @frontier.next())
+    @frontier.explore(@terrain, @numbering)
   }
 
   @frontier.goal
 }
 
-fn Search.start_at(self, placement: [Clearing]) -> State {
-  State {
-    team: @numbering.team_of(placement),
-    shaded: @terrain.everywhere & ~@terrain.seen_by(placement),
-  }
-}
-
-fn Search.explore(edit self, from: Origin) {
-  tested claim if succeeds { Budget.spend never failed OutOfMemory }
-
-  var origin = from
-  @numbering.unpack(from.state.team, from.state.shaded, edit @rangers)
-  @successors.begin(@terrain, @numbering, @rangers, from.state.shaded)
-  while not @successors.is_done {
-    @successors.advance(@terrain, @numbering, (team, shaded, is_progress) => {
-      @turns_tried += 1
-      if is_progress { @found.push((team, shaded)) }
-    })
-
-    if @successors.is_done or @found.size >= batch_size {
-      @frontier.offer(@found, edit origin)
-      @found.clear()
+// Returns the nearest state with nothing shaded. It may give up, so none doesn't rule a plan out.
+fn Search.breadth_first(edit self, max_effort: Int) -> State? {
+  while @frontier.explored_count + @frontier.turns_tried() < max_effort {
+    if @has_more_starts {
+      if @add_starts() is some(goal) { return goal }
+    } else if @frontier.goal is not none or not @frontier.add_queued(@round_size()) {
+      break
     }
+
+    @frontier.explore(@terrain, @numbering)
   }
+
+  @frontier.goal
 }
 
-fn Search.plan_to(edit self, park: Park, end: State) -> Plan {
+fn Search.round_size(self) -> Size {
+  (@frontier.explored_count / rounds_per_doubling).clamp(1, max_round)
+}
+
+// Fills a round with the next starts, unless one of them already has nothing shaded.
+fn Search.add_starts(edit self) -> State? {
+  for _ in 0..@round_size() {
+    team = @numbering.team_of(@next_start)
+    shaded = @terrain.everywhere & ~@terrain.seen_by(@next_start)
+    if shaded == 0 { return State { team, shaded } }
+    @frontier.add_start(team, shaded)
+    @has_more_starts = next_placement(edit @next_start, @terrain.size)
+    if not @has_more_starts { break }
+  }
+
+  none
+}
+
+fn Search.plan_to(self, park: Park, end: State) -> Plan {
   path = @frontier.path_to(end)
-  @numbering.unpack(path[0].team, path[0].shaded, edit @rangers)
-  var turns: List<List<Move>> = [@rangers.map(here => Move { from: here, to: here })]
+  var destinations = copy @next_start
+  @numbering.unpack(path[0].team, path[0].shaded, edit destinations)
+  var turns: List<List<Move>> = [destinations.map(here => Move { from: here, to: here })]
   for t in 1..path.size {
     rangers = turns[t - 1].map(move => move.to)
-    @numbering.unpack(path[t].team, path[t].shaded, edit @rangers)
-    moves = route.moves_between(park, rangers, path[t - 1].shaded, @rangers, path[t].shaded)
+    @numbering.unpack(path[t].team, path[t].shaded, edit destinations)
+    moves = route.moves_between(park, rangers, path[t - 1].shaded, destinations, path[t].shaded)
     turns.push(moves else panic("a state is one turn from its parent"))
   }
 

@@ -6,6 +6,11 @@ import ./team { Team }
 // A state that has no parent is one that the rangers can start in.
 pub data State { team: Team, shaded: Clearings, parent: StateId? = none }
 
+// A state that's about to be explored. Most starts lead nowhere, so a start has no id until it
+// needs one.
+pub data Origin { team: Team, shaded: Clearings, id: StateId? = none }
+
+pub type Order = least_shaded_first | oldest_first
 pub type StateId = u32
 pub type Priority = Int where 0 <= it < 64
 
@@ -25,13 +30,20 @@ pub type States {
 
 pub fn States.new() -> States { States {} }
 
-pub fn States.get(self, id: StateId) -> State { @entries[id].state }
+fn States.get(self, id: StateId) -> State { @entries[id].state }
 
 // Keeps a state without queuing it.
 pub fn States.add(edit self, state: State, edit budget: Budget) -> StateId {
   id = StateId.of(@entries.size) else fail OutOfMemory {}
   budget.make_room(edit @entries, edit @capacity, 1, entry_bytes)
   @entries.push(Entry { state })
+  id
+}
+
+pub fn States.id_of(edit self, edit origin: Origin, edit budget: Budget) -> StateId {
+  if origin.id is some(id) { return id }
+  id = @add(State { team: origin.team, shaded: origin.shaded }, edit budget)
+  origin.id = id
   id
 }
 
@@ -49,7 +61,7 @@ pub fn States.enqueue(edit self, state: State, priority: Priority, edit budget: 
 }
 
 // Takes the state that has waited longest, of those with the lowest priority number.
-pub fn States.dequeue(edit self) -> StateId? {
+pub fn States.dequeue(edit self) -> Origin? {
   if @lines_in_use == 0 { return none }
   edit line = @lines[@lines_in_use.trailing_zeros()]
   id = line.first
@@ -59,7 +71,7 @@ pub fn States.dequeue(edit self) -> StateId? {
     @lines_in_use &= @lines_in_use - 1
   }
 
-  id
+  Origin { team: @get(id).team, shaded: @get(id).shaded, id }
 }
 
 // Returns the states that lead from a start to this one.

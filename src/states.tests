@@ -6,8 +6,7 @@ test "states leave by priority, and then in the order that they came" (steps: Li
       waiting.push((priority, time))
     } else {
       waiting = waiting.sorted().reversed()
-      expect states.dequeue().map(id => Int(states.get(id).shaded))
-        == waiting.pop().map(next => next.1)
+      expect states.dequeue().map(origin => Int(origin.shaded)) == waiting.pop().map(next => next.1)
     }
   }
 }

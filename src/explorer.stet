@@ -1,0 +1,104 @@
+// One thread's share of a round: it tries the turns from some states, and passes on those that the
+// tables don't rule out. It only reads the tables, so any number of explorers can work at once.
+import ./park { Clearing }
+import ./shard { Candidate, Shard, shard_count, shard_of }
+import ./states { Origin }
+import ./successors { Successors, max_endings }
+import ./team { Numbering }
+import ./terrain { Terrain }
+
+// Turns are looked up this many at a time, so that their cache misses overlap.
+const lookup_batch = 64
+
+// An explorer pauses once it has this many candidates, since one state can have millions of turns.
+const max_candidates = 4096
+
+pub type Explorer {
+  successors: Successors,
+  rangers: List<Clearing>,
+  // the origins that it has yet to begin
+  next: Size = 0,
+  end: Size = 0,
+  unchecked: List<Candidate>,
+  unchecked_count: Size = 0,
+  candidate_count: Size = 0,
+  pub readonly candidates_by_shard: List<List<Candidate>>,
+  pub readonly turns_tried: Int = 0,
+}
+
+pub fn Explorer.new(ranger_count: Size) -> Explorer {
+  Explorer {
+    successors: Successors.new(),
+    rangers: List.filled(ranger_count, 0),
+    unchecked: List.filled(lookup_batch + max_endings, Candidate { team: 0, shaded: 0, origin: 0 }),
+    candidates_by_shard: List.filled(shard_count, List<Candidate>()),
+  }
+}
+
+pub fn Explorer.assign(edit self, first: Size, end: Size) { (@next, @end) = (first, end) }
+
+pub fn Explorer.is_done(self) -> Bool { @next == @end and @successors.is_done }
+
+// Replaces its candidates with the next ones.
+pub simd fn Explorer.run(
+  edit self,
+  terrain: Terrain,
+  numbering: Numbering,
+  shards: [Shard],
+  origins: [Origin],
+) {
+  for edit candidates in @candidates_by_shard { candidates.clear() }
+  @candidate_count = 0
+  while @candidate_count < max_candidates {
+    if not @successors.is_done {
+      @try_turns(terrain, numbering)
+      if @unchecked_count >= lookup_batch { @look_up(shards) }
+    } else if @next < @end {
+      @begin(terrain, numbering, shards, origins[@next])
+      @next += 1
+    } else {
+      break
+    }
+  }
+
+  @look_up(shards)
+}
+
+inline fn Explorer.begin(
+  edit self,
+  terrain: Terrain,
+  numbering: Numbering,
+  shards: [Shard],
+  origin: Origin,
+) {
+  if shards[shard_of(origin.team)].can_skip(origin) { return }
+  numbering.unpack(origin.team, origin.shaded, edit @rangers)
+  @successors.begin(terrain, numbering, @rangers, origin.shaded)
+}
+
+inline fn Explorer.try_turns(edit self, terrain: Terrain, numbering: Numbering) {
+  origin = u32(@next - 1)
+  var count = @unchecked_count, tried = 0
+  edit unchecked = @unchecked[..]
+  @successors.advance(terrain, numbering, (team, shaded, is_progress) => {
+    unchecked[count] = Candidate { team, shaded, origin }
+    count += Int(is_progress)
+    tried += 1
+  })
+
+  @unchecked_count = count
+  @turns_tried += tried
+}
+
+inline fn Explorer.look_up(edit self, shards: [Shard]) {
+  unchecked = @unchecked[..@unchecked_count]
+  for turn in unchecked { shards[shard_of(turn.team)].visited.prefetch(turn.team) }
+  for turn in unchecked {
+    shard = shard_of(turn.team)
+    if shards[shard].visited.covers(turn.team, turn.shaded) { continue }
+    @candidates_by_shard[shard].push(turn)
+    @candidate_count += 1
+  }
+
+  @unchecked_count = 0
+}
