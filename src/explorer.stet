@@ -73,7 +73,10 @@ inline fn Explorer.begin(
 ) {
   if shards[shard_of(origin.team)].can_skip(origin) { return }
   numbering.unpack(origin.team, origin.shaded, edit @rangers)
-  @successors.begin(terrain, numbering, @rangers, origin.shaded)
+  savable = terrain.savable(@rangers, origin.shaded)
+  if savable == 0 { return }
+  trimmed = terrain.trim(@rangers, origin.shaded, savable)
+  @successors.begin(terrain, numbering, @rangers, trimmed, savable & ~trimmed)
 }
 
 inline fn Explorer.try_turns(edit self, terrain: Terrain, numbering: Numbering) {

@@ -24,9 +24,9 @@ pub type Frontier {
   pub readonly goal: State? = none,  // the first state with nothing shaded
 }
 
-pub fn Frontier.new(order: Order, memory_bytes: Size) -> Frontier {
+pub fn Frontier.new(order: Order, ranger_count: Size, memory_bytes: Size) -> Frontier {
   var budget = Budget { bytes_left: memory_bytes }, shards = List<Shard>()
-  for _ in 0..shard_count { shards.push(Shard.new(order, edit budget)) }
+  for _ in 0..shard_count { shards.push(Shard.new(order, ranger_count, edit budget)) }
   Frontier { budget, shards, states: States.new() }
 }
 
@@ -57,7 +57,7 @@ pub fn Frontier.explore(edit self, terrain: Terrain, numbering: Numbering) {
       explorer.run(terrain, numbering, shards, origins)
     })
 
-    take_in(edit @shards, @explorers[..count], edit @budget)
+    take_in(terrain, numbering, edit @shards, @explorers[..count], edit @budget)
     @queue_discoveries()
   }
 
@@ -69,7 +69,13 @@ pub fn Frontier.turns_tried(self) -> Int { @explorers.sum(explorer => explorer.t
 
 pub fn Frontier.path_to(self, end: State) -> List<State> { @states.path_to(end) }
 
-fn take_in(edit shards: [Shard], explorers: [Explorer], edit budget: Budget) {
+fn take_in(
+  terrain: Terrain,
+  numbering: Numbering,
+  edit shards: [Shard],
+  explorers: [Explorer],
+  edit budget: Budget,
+) {
   var total = 0
   for i, edit shard in shards {
     count = explorers.sum(explorer => explorer.candidates_by_shard[i].size)
@@ -78,7 +84,9 @@ fn take_in(edit shards: [Shard], explorers: [Explorer], edit budget: Budget) {
   }
 
   each_on_cores(edit shards, total >= min_candidates_for_threads, (i, edit shard) => {
-    for explorer in explorers { shard.consider(explorer.candidates_by_shard[i]) }
+    for explorer in explorers {
+      shard.consider(terrain, numbering, explorer.candidates_by_shard[i])
+    }
   })
 }
 

@@ -71,7 +71,7 @@ fn Search.new(park: Park, ranger_count: Size, order: Order, memory_bytes: Size) 
   Search {
     terrain: Terrain.of(park),
     numbering: Numbering.new(park.names.size, ranger_count),
-    frontier: Frontier.new(order, memory_bytes),
+    frontier: Frontier.new(order, ranger_count, memory_bytes),
     next_start: List.filled(ranger_count, Clearing(0)),
   }
 }

@@ -1,9 +1,10 @@
 // The teams are dealt out among shards, so that several threads can add masks at once. The number
 // of shards is fixed, so the search takes the same course on any number of cores.
 import ./memory { Budget }
-import ./park { Clearings }
+import ./park { Clearing, Clearings }
 import ./states { Order, Origin, Priority }
-import ./team { Team }
+import ./team { Numbering, Team }
+import ./terrain { Terrain }
 import ./visited { Visited }
 
 pub const shard_count = 8
@@ -16,12 +17,13 @@ pub data Discovery { candidate: Candidate, priority: Priority }
 
 pub type Shard {
   order: Order,
+  rangers: List<Clearing>,  // scratch space
   pub readonly visited: Visited,
   pub readonly discoveries: List<Discovery> = [],
 }
 
-pub fn Shard.new(order: Order, edit budget: Budget) -> Shard {
-  Shard { order, visited: Visited.new(edit budget) }
+pub fn Shard.new(order: Order, ranger_count: Size, edit budget: Budget) -> Shard {
+  Shard { order, rangers: List.filled(ranger_count, 0), visited: Visited.new(edit budget) }
 }
 
 pub inline fn shard_of(team: Team) -> Int { Int((team *% 0x9e37_79b9_7f4a_7c15) >> 61) }
@@ -41,12 +43,39 @@ pub fn Shard.prepare(edit self, candidate_count: Size, edit budget: Budget) {
   @visited.make_room(candidate_count, edit budget)
 }
 
-pub simd fn Shard.consider(edit self, candidates: [Candidate]) {
+// A state that isn't worth exploring is still added, so that it's quickly discarded next time. But
+// it replaces no mask, since it may be relying on that one to be explored.
+pub simd fn Shard.consider(
+  edit self,
+  terrain: Terrain,
+  numbering: Numbering,
+  candidates: [Candidate],
+) {
   for candidate in candidates { @visited.prefetch(candidate.team) }
   for candidate in candidates {
     if @visited.covers(candidate.team, candidate.shaded) { continue }
-    @visited.add(candidate.team, candidate.shaded)
-    priority = if @order is :oldest_first { 0 } else { candidate.shaded.count_ones() }
-    @discoveries.push(Discovery { candidate, priority })
+    numbering.unpack(candidate.team, candidate.shaded, edit @rangers)
+    priority = @priority(terrain, candidate)
+    @visited.add(candidate.team, candidate.shaded, replaces: priority is not none)
+    if priority is some(known) { @discoveries.push(Discovery { candidate, priority: known }) }
+  }
+}
+
+// Returns none if the state can lead nowhere that an earlier one doesn't.
+inline fn Shard.priority(self, terrain: Terrain, state: Candidate) -> Priority? {
+  savable = terrain.savable(@rangers, state.shaded)
+  trimmed = terrain.trim(@rangers, state.shaded, savable)
+  if savable & ~trimmed == 0 { return none }
+  if trimmed != state.shaded and @visited.covers(state.team, trimmed) { return none }
+
+  match @order {
+    // Ground that the rangers can hold says more than ground that they're about to lose.
+    :least_shaded_first => terrain.settle(@rangers, trimmed).count_ones()
+    // Every start has been explored already.
+    :oldest_first => if trimmed | terrain.seen_by(@rangers) == terrain.everywhere {
+      none
+    } else {
+      0
+    }
   }
 }

@@ -32,15 +32,16 @@ pub type Successors {
 
 pub fn Successors.new() -> Successors { Successors {} }
 
-// The rangers are in rising order, and no clearing in `shaded` may be in their sight.
-pub fn Successors.begin(
+// The rangers are in rising order, and no clearing in `shaded` may be in their sight. `savable` is
+// as `Terrain.savable` gives it.
+pub inline fn Successors.begin(
   edit self,
   terrain: Terrain,
   numbering: Numbering,
   rangers: [Clearing],
   shaded: Clearings,
+  savable: Clearings,
 ) {
-  savable = terrain.savable(rangers, shaded)
   @is_done = savable == 0
   if @is_done { return }
 

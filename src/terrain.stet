@@ -1,5 +1,9 @@
 // A park in the form that the search uses, with tables that move a whole mask at once.
-import ./park { Clearing, Clearings, Park, max_clearings, only }
+import arrays
+import ./park { Clearing, Clearings, Park, max_clearings, each_clearing, only }
+
+// How many turns ahead `trim` follows an unshaded patch that no ranger is in.
+const lookahead = 4
 
 pub type Terrain {
   pub readonly size: Size,
@@ -9,6 +13,8 @@ pub type Terrain {
   pub readonly views: [Clearings; max_clearings],
   // For each byte of a mask and each value that it can have, where its clearings' trails lead.
   trails_by_byte: [[Clearings; 256]; 8],
+  // What a ranger in each clearing could see, or see next to, after one turn, two turns and so on.
+  influence: [[Clearings; lookahead]; max_clearings] = [[0; lookahead]; max_clearings],
 }
 
 pub fn Terrain.of(park: Park) -> Terrain {
@@ -20,7 +26,7 @@ pub fn Terrain.of(park: Park) -> Terrain {
     for lower in 0..bit { row[bit + lower] = row[lower] | park.trails[clearing] }
   }
 
-  Terrain {
+  var terrain = Terrain {
     size: park.names.size,
     everywhere: park.everywhere(),
     speed: park.speed,
@@ -28,6 +34,17 @@ pub fn Terrain.of(park: Park) -> Terrain {
     views,
     trails_by_byte,
   }
+
+  var influence = arrays.map(views, view => terrain.around(view))
+  for turn in 0..lookahead {
+    earlier = influence
+    for from in 0..terrain.size {
+      each_clearing(park.trails[from], to => { influence[from] |= earlier[to] })
+      terrain.influence[from][turn] = influence[from]
+    }
+  }
+
+  terrain
 }
 
 // These clearings, and those that are one trail from any of them.
@@ -81,4 +98,35 @@ pub inline fn Terrain.savable(self, rangers: [Clearing], shaded: Clearings) -> C
   }
 
   savable
+}
+
+// Shades the clearings that are bound to be shaded before they can do the rangers any good. The
+// same moves catch the pony, in the same number of turns, but far more states turn out to be alike.
+pub inline fn Terrain.trim(
+  self,
+  rangers: [Clearing],
+  shaded: Clearings,
+  savable: Clearings,
+) -> Clearings {
+  if @speed == 0 { return shaded }
+
+  // A clearing only matters if it keeps the pony a turn away from one that can be saved.
+  seen = @seen_by(rangers)
+  useful = @spread(savable, ~shaded, @speed) | seen
+  held = @spread(seen, useful)
+
+  // The rest are patches that shrink in every turn, and matter if a ranger can get to them in time.
+  var patches = useful & ~held, rescuable = u64(0)
+  for turn in 0..lookahead {
+    if patches == 0 { break }
+    patches &= ~@spread(@everywhere & ~patches, patches, @speed)
+    for here in rangers { rescuable |= patches & @influence[here][turn] }
+  }
+
+  @everywhere & ~(held | @spread(rescuable | patches, useful))
+}
+
+// Where the pony could get to if the rangers stayed where they are for good.
+pub inline fn Terrain.settle(self, rangers: [Clearing], shaded: Clearings) -> Clearings {
+  if @speed == 0 { shaded } else { @spread(shaded, ~@seen_by(rangers)) }
 }

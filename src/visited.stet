@@ -57,15 +57,17 @@ pub inline fn Visited.has(self, team: Team, shaded: Clearings) -> Bool {
 
 pub fn Visited.has_team(self, team: Team) -> Bool { @covers(team, no_mask) }
 
-// Adds a mask, in place of any that contain it.
-pub fn Visited.add(edit self, team: Team, shaded: Clearings) {
+// Adds a mask, either in place of any that contain it or beside them.
+pub inline fn Visited.add(edit self, team: Team, shaded: Clearings, replaces: Bool) {
   var id = @chains[@chain_of(team)], is_placed = false
   while id != 0 {
     edit block = @blocks[id]
     id = block.next
     if block.team != team { continue }
-    for edit mask in block.masks {
-      mask = if shaded & ~mask == 0 { no_mask } else { mask }
+    if replaces {
+      for edit mask in block.masks {
+        mask = if shaded & ~mask == 0 { no_mask } else { mask }
+      }
     }
 
     if not is_placed and block.masks.find(no_mask) is some(free) {

@@ -4,7 +4,7 @@ const plenty = Budget { bytes_left: 1 << 20 }
 fn Visited.offer(edit self, team: Team, shaded: Clearings, edit budget: Budget) -> Bool {
   if @covers(team, shaded) { return false }
   @make_room(1, edit budget)
-  @add(team, shaded)
+  @add(team, shaded, replaces: true)
   true
 }
 
@@ -29,6 +29,14 @@ test "a smaller mask replaces those that contain it" {
   masks: List<Clearings> = [0b0111, 0b1100, 0b1011, 0b0011]
   for mask in masks { expect visited.offer(3, mask, edit budget) }
   expect masks.filter(mask => visited.has(3, mask)) == [0b1100, 0b0011]
+}
+
+test "a mask can be added beside those that contain it" {
+  var budget = plenty
+  var visited = Visited.new(edit budget)
+  expect visited.offer(3, 0b11, edit budget)
+  visited.add(3, 0b01, replaces: false)
+  expect visited.has(3, 0b11) and visited.has(3, 0b01)
 }
 
 test "growing loses no mask, and every byte is paid for" {
