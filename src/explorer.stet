@@ -2,7 +2,7 @@
 // tables don't rule out. It only reads the tables, so any number of explorers can work at once.
 import ./park { Clearing }
 import ./shard { Candidate, Shard, shard_count, shard_of }
-import ./states { Origin }
+import ./states { Order, Origin }
 import ./successors { Successors, max_endings }
 import ./team { Numbering }
 import ./terrain { Terrain }
@@ -14,6 +14,7 @@ const lookup_batch = 64
 const max_candidates = 4096
 
 pub type Explorer {
+  order: Order,
   successors: Successors,
   rangers: List<Clearing>,
   // the origins that it has yet to begin
@@ -26,8 +27,9 @@ pub type Explorer {
   pub readonly turns_tried: Int = 0,
 }
 
-pub fn Explorer.new(ranger_count: Size) -> Explorer {
+pub fn Explorer.new(order: Order, ranger_count: Size) -> Explorer {
   Explorer {
+    order,
     successors: Successors.new(),
     rangers: List.filled(ranger_count, 0),
     unchecked: List.filled(lookup_batch + max_endings, Candidate { team: 0, shaded: 0, origin: 0 }),
@@ -71,7 +73,8 @@ inline fn Explorer.begin(
   shards: [Shard],
   origin: Origin,
 ) {
-  if shards[shard_of(origin.team)].can_skip(origin) { return }
+  // In order of age, the state that beats this one may have taken a turn longer to reach.
+  if @order is :least_shaded_first and shards[shard_of(origin.team)].is_beaten(origin) { return }
   numbering.unpack(origin.team, origin.shaded, edit @rangers)
   savable = terrain.savable(@rangers, origin.shaded)
   if savable == 0 { return }

@@ -3,8 +3,8 @@
 import ./explorer { Explorer }
 import ./memory { Budget, OutOfMemory }
 import ./park { Clearings }
-import ./shard { Shard, shard_count }
-import ./states { Order, Origin, State, States }
+import ./shard { Shard, shard_count, shard_of }
+import ./states { Order, Origin, State, States, Waypoint }
 import ./team { Numbering, Team }
 import ./terrain { Terrain }
 
@@ -15,19 +15,20 @@ const min_origins_per_explorer = 8
 const min_candidates_for_threads = 256
 
 pub type Frontier {
+  order: Order,
   budget: Budget,
   shards: List<Shard>,
   states: States,
   origins: List<Origin> = [],  // the next round's
   explorers: List<Explorer> = [],
   pub readonly explored_count: Int = 0,
-  pub readonly goal: State? = none,  // the first state with nothing shaded
+  meetings: List<Team> = [],  // teams that have two masks with nothing in common, or an empty one
 }
 
 pub fn Frontier.new(order: Order, ranger_count: Size, memory_bytes: Size) -> Frontier {
   var budget = Budget { bytes_left: memory_bytes }, shards = List<Shard>()
   for _ in 0..shard_count { shards.push(Shard.new(order, ranger_count, edit budget)) }
-  Frontier { budget, shards, states: States.new() }
+  Frontier { order, budget, shards, states: States.new() }
 }
 
 pub fn Frontier.add_start(edit self, team: Team, shaded: Clearings) {
@@ -40,17 +41,29 @@ pub fn Frontier.add_queued(edit self, count: Size) -> Bool {
   not @origins.is_empty()
 }
 
-// Tries every turn from the round's origins, unless it finds the goal first.
+// Moves all that's queued to the next round, apart from the states that are beaten by now.
+pub fn Frontier.add_layer(edit self) -> Bool {
+  while @states.dequeue() is some(origin) {
+    if not @shards[shard_of(origin.team)].is_beaten(origin) { @origins.push(origin) }
+  }
+
+  not @origins.is_empty()
+}
+
+// Tries every turn from the round's origins. If any plan will do, it stops at a meeting.
 pub fn Frontier.explore(edit self, terrain: Terrain, numbering: Numbering) {
   tested claim if succeeds { Budget.spend never failed OutOfMemory }
 
   count = (@origins.size / min_origins_per_explorer).clamp(1, max_explorers)
-  while @explorers.size < count { @explorers.push(Explorer.new(numbering.ranger_count)) }
+  while @explorers.size < count {
+    @explorers.push(Explorer.new(@order, numbering.ranger_count))
+  }
+
   for i in 0..count {
     @explorers[i].assign(@origins.size * i / count, @origins.size * (i + 1) / count)
   }
 
-  while @goal is none and not @explorers[..count].all(explorer => explorer.is_done()) {
+  while not @explorers[..count].all(explorer => explorer.is_done()) {
     shards = @shards[..]
     origins = @origins[..]
     each_on_cores(edit @explorers[..count], count > 1, (_, edit explorer) => {
@@ -59,6 +72,7 @@ pub fn Frontier.explore(edit self, terrain: Terrain, numbering: Numbering) {
 
     take_in(terrain, numbering, edit @shards, @explorers[..count], edit @budget)
     @queue_discoveries()
+    if @order is :least_shaded_first and @has_met() { break }
   }
 
   @explored_count += @origins.size
@@ -67,7 +81,9 @@ pub fn Frontier.explore(edit self, terrain: Terrain, numbering: Numbering) {
 
 pub fn Frontier.turns_tried(self) -> Int { @explorers.sum(explorer => explorer.turns_tried) }
 
-pub fn Frontier.path_to(self, end: State) -> List<State> { @states.path_to(end) }
+pub fn Frontier.has_met(self) -> Bool { not @meetings.is_empty() }
+
+pub fn Frontier.shortest_route(self) -> List<Waypoint>? { @states.shortest_route(@meetings) }
 
 fn take_in(
   terrain: Terrain,
@@ -96,8 +112,9 @@ fn Frontier.queue_discoveries(edit self) {
       found = discovery.candidate
       parent = @states.id_of(edit @origins[found.origin], edit @budget)
       state = State { team: found.team, shaded: found.shaded, parent }
-      if found.shaded == 0 and @goal is none { @goal = state }
-      @states.enqueue(state, discovery.priority, edit @budget)
+      if discovery.is_meeting { @meetings.push(found.team) }
+      id = @states.add(state, edit @budget)
+      if discovery.priority is some(priority) { @states.enqueue(id, priority) }
     }
   }
 }

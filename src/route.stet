@@ -1,10 +1,31 @@
 // Turns the states that the search went through into moves for each ranger.
 import ./park { Clearing, Clearings, Park, has }
 import ./rules { Move }
+import ./states { Waypoint }
+import ./team { Numbering }
+
+// Returns the start and each turn's moves, up to the turn that catches the pony.
+pub fn moves_along(park: Park, numbering: Numbering, route: [Waypoint]) -> List<List<Move>> {
+  var rangers: List<Clearing> = List.filled(numbering.ranger_count, 0)
+  numbering.unpack(route[0].team, 0, edit rangers)
+  var turns: List<List<Move>> = [rangers.map(here => Move { from: here, to: here })]
+  var shaded = rules.unseen(park, turns[0], park.everywhere()), destinations = copy rangers
+  for waypoint in route[1..] {
+    if shaded == 0 { break }
+    numbering.unpack(waypoint.team, 0, edit destinations)
+    moves = moves_between(park, rangers, shaded, destinations, waypoint.shaded)
+      else panic("each waypoint is one turn from the last")
+    rangers = moves.map(move => move.to)
+    shaded = rules.shaded_after(park, moves, shaded)
+    turns.push(moves)
+  }
+
+  turns
+}
 
 // States don't record who walked where, so this finds it again, with as few walking as possible.
 // The rangers end in `destinations`, and nothing outside `goal` is left shaded.
-pub fn moves_between(
+fn moves_between(
   park: Park,
   rangers: [Clearing],
   shaded: Clearings,

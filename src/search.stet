@@ -4,8 +4,7 @@ import ./memory { Budget, OutOfMemory }
 import ./park { Clearing, Park }
 import ./plan { Plan }
 import ./route
-import ./rules { Move }
-import ./states { Order, State }
+import ./states { Order, Waypoint }
 import ./team { Numbering, next_placement }
 import ./terrain { Terrain }
 
@@ -37,8 +36,7 @@ pub fn find_plan(park: Park, ranger_count: Size, memory_bytes: Size) -> Plan? {
   tested claim if succeeds { Budget.spend never failed OutOfMemory }
 
   var search = Search.new(park, ranger_count, :least_shaded_first, memory_bytes)
-  end = try search.best_first()
-  search.plan_to(park, end)
+  search.plan_along(park, try search.best_first())
 }
 
 // Returns the shortest plan for as many rangers, or the same plan if that's too costly to find.
@@ -63,8 +61,7 @@ fn find_shortest(park: Park, ranger_count: Size, memory_bytes: Size, max_effort:
   }
 
   var search = Search.new(park, ranger_count, :oldest_first, memory_bytes)
-  end = try search.breadth_first(max_effort)
-  search.plan_to(park, end)
+  search.plan_along(park, try search.breadth_first(max_effort))
 }
 
 fn Search.new(park: Park, ranger_count: Size, order: Order, memory_bytes: Size) -> Search {
@@ -76,49 +73,53 @@ fn Search.new(park: Park, ranger_count: Size, order: Order, memory_bytes: Size) 
   }
 }
 
-// Returns a state with nothing shaded, if there is one. Exploring the least shaded states first
+// Returns a way to catch the pony, if there is one. Exploring the least shaded states first
 // heads straight for a plan. If there's none, it finds small masks early, and they rule out the
 // most states.
-fn Search.best_first(edit self) -> State? {
+fn Search.best_first(edit self) -> List<Waypoint>? {
   tested claim if succeeds { Budget.spend never failed OutOfMemory }
 
-  while @frontier.goal is none {
+  while not @frontier.has_met() {
     if not @frontier.add_queued(@round_size()) {
       if not @has_more_starts { return none }
-      if @add_starts() is some(goal) { return goal }
+      if @add_starts() is some(start) { return [start] }
     }
 
     @frontier.explore(@terrain, @numbering)
   }
 
-  @frontier.goal
+  @frontier.shortest_route() else panic("a meeting has a route through it")
 }
 
-// Returns the nearest state with nothing shaded. It may give up, so none doesn't rule a plan out.
-fn Search.breadth_first(edit self, max_effort: Int) -> State? {
-  while @frontier.explored_count + @frontier.turns_tried() < max_effort {
-    if @has_more_starts {
-      if @add_starts() is some(goal) { return goal }
-    } else if @frontier.goal is not none or not @frontier.add_queued(@round_size()) {
-      break
-    }
-
+// Returns the quickest way to catch the pony. Each layer of states is a turn further from the
+// starts than the last, and the two halves of a plan meet in the middle one. It may give up, so
+// none doesn't rule a plan out.
+fn Search.breadth_first(edit self, max_effort: Int) -> List<Waypoint>? {
+  while @has_more_starts {
+    if @effort() >= max_effort { return none }
+    if @add_starts() is some(start) { return [start] }
     @frontier.explore(@terrain, @numbering)
   }
 
-  @frontier.goal
+  while not @frontier.has_met() and @effort() < max_effort and @frontier.add_layer() {
+    @frontier.explore(@terrain, @numbering)
+  }
+
+  @frontier.shortest_route()
 }
+
+fn Search.effort(self) -> Int { @frontier.explored_count + @frontier.turns_tried() }
 
 fn Search.round_size(self) -> Size {
   (@frontier.explored_count / rounds_per_doubling).clamp(1, max_round)
 }
 
 // Fills a round with the next starts, unless one of them already has nothing shaded.
-fn Search.add_starts(edit self) -> State? {
+fn Search.add_starts(edit self) -> Waypoint? {
   for _ in 0..@round_size() {
     team = @numbering.team_of(@next_start)
     shaded = @terrain.everywhere & ~@terrain.seen_by(@next_start)
-    if shaded == 0 { return State { team, shaded } }
+    if shaded == 0 { return Waypoint { team, shaded } }
     @frontier.add_start(team, shaded)
     @has_more_starts = next_placement(edit @next_start, @terrain.size)
     if not @has_more_starts { break }
@@ -127,17 +128,7 @@ fn Search.add_starts(edit self) -> State? {
   none
 }
 
-fn Search.plan_to(self, park: Park, end: State) -> Plan {
-  path = @frontier.path_to(end)
-  var destinations = copy @next_start
-  @numbering.unpack(path[0].team, path[0].shaded, edit destinations)
-  var turns: List<List<Move>> = [destinations.map(here => Move { from: here, to: here })]
-  for t in 1..path.size {
-    rangers = turns[t - 1].map(move => move.to)
-    @numbering.unpack(path[t].team, path[t].shaded, edit destinations)
-    moves = route.moves_between(park, rangers, path[t - 1].shaded, destinations, path[t].shaded)
-    turns.push(moves else panic("a state is one turn from its parent"))
-  }
-
-  Plan.check(park, turns) else panic("the search proposed a plan that doesn't work")
+fn Search.plan_along(self, park: Park, waypoints: [Waypoint]) -> Plan {
+  Plan.check(park, route.moves_along(park, @numbering, waypoints))
+    else panic("the search proposed a plan that doesn't work")
 }

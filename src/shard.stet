@@ -12,8 +12,8 @@ pub const shard_count = 8
 // A state that's one turn on from one of the round's origins.
 pub data Candidate { team: Team, shaded: Clearings, origin: u32 }
 
-// A candidate that no earlier state rules out.
-pub data Discovery { candidate: Candidate, priority: Priority }
+// A candidate that no earlier state rules out. It has a priority if it's worth exploring.
+pub data Discovery { candidate: Candidate, priority: Priority?, is_meeting: Bool }
 
 pub type Shard {
   order: Order,
@@ -28,11 +28,9 @@ pub fn Shard.new(order: Order, ranger_count: Size, edit budget: Budget) -> Shard
 
 pub inline fn shard_of(team: Team) -> Int { Int((team *% 0x9e37_79b9_7f4a_7c15) >> 61) }
 
-// A state needn't be explored if a smaller mask has been found for its team, unless the order is by
-// age, where the smaller one may have taken a turn longer to reach. A start has the largest mask
-// that its team can have.
-pub inline fn Shard.can_skip(self, origin: Origin) -> Bool {
-  if @order is :oldest_first { return false }
+// A state needn't be explored if a smaller mask has been found for its team. A start has the
+// largest mask that its team can have.
+pub inline fn Shard.is_beaten(self, origin: Origin) -> Bool {
   if origin.id is none { return @visited.has_team(origin.team) }
   not @visited.has(origin.team, origin.shaded)
 }
@@ -56,8 +54,9 @@ pub simd fn Shard.consider(
     if @visited.covers(candidate.team, candidate.shaded) { continue }
     numbering.unpack(candidate.team, candidate.shaded, edit @rangers)
     priority = @priority(terrain, candidate)
+    is_meeting = candidate.shaded == 0 or @visited.meets(candidate.team, candidate.shaded)
     @visited.add(candidate.team, candidate.shaded, replaces: priority is not none)
-    if priority is some(known) { @discoveries.push(Discovery { candidate, priority: known }) }
+    @discoveries.push(Discovery { candidate, priority, is_meeting })
   }
 }
 

@@ -10,6 +10,9 @@ pub data State { team: Team, shaded: Clearings, parent: StateId? = none }
 // needs one.
 pub data Origin { team: Team, shaded: Clearings, id: StateId? = none }
 
+// After one of a plan's turns, this is where the rangers are and the most that's shaded.
+pub data Waypoint { team: Team, shaded: Clearings }
+
 pub type Order = least_shaded_first | oldest_first
 pub type StateId = u32
 pub type Priority = Int where 0 <= it < 64
@@ -47,8 +50,7 @@ pub fn States.id_of(edit self, edit origin: Origin, edit budget: Budget) -> Stat
   id
 }
 
-pub fn States.enqueue(edit self, state: State, priority: Priority, edit budget: Budget) {
-  id = @add(state, edit budget)
+pub fn States.enqueue(edit self, id: StateId, priority: Priority) {
   edit line = @lines[priority]
   if (@lines_in_use >> priority) & 1 == 1 {
     @entries[line.last].next_in_line = id
@@ -74,13 +76,44 @@ pub fn States.dequeue(edit self) -> Origin? {
   Origin { team: @get(id).team, shaded: @get(id).shaded, id }
 }
 
-// Returns the states that lead from a start to this one.
-pub fn States.path_to(self, end: State) -> List<State> {
-  var path: List<State> = [end], parent = end.parent
-  while parent is some(id) {
-    path.push(@get(id))
-    parent = @get(id).parent
+// The rules read the same backwards, so a pony that survives a plan also survives its reverse. If
+// two states have the same team and no shaded clearing in common, the rangers can therefore take
+// the way to one, and then the way to the other in reverse. This returns the shortest such plan
+// that passes through one of the teams.
+pub fn States.shortest_route(self, teams: [Team]) -> List<Waypoint>? {
+  var ends = Map.of(teams, team => (team, List<StateId>()))
+  for id, entry in @entries {
+    if edit ends.get(entry.state.team) is some(ids) { ids.push(StateId(id)) }
   }
 
-  path.reversed()
+  var shortest: List<Waypoint>? = none
+  for _, ids in ends {
+    for i, out in ids {
+      for back in ids[..=i] {
+        if @get(out).shaded & @get(back).shaded != 0 { continue }
+        route = @route_through(out, back)
+        if shortest is none or route.size < (shortest?.size else 0) { shortest = route }
+      }
+    }
+  }
+
+  shortest
+}
+
+fn States.route_through(self, out: StateId, back: StateId) -> List<Waypoint> {
+  var route = @lineage(out).reversed()
+  if @get(out).shaded == 0 { return route }
+  for state in @lineage(back)[1..] { route.push(Waypoint { ..state, shaded: ~state.shaded }) }
+  route
+}
+
+// The state, its parent, and so on back to a start.
+fn States.lineage(self, last: StateId) -> List<Waypoint> {
+  var found = List<Waypoint>(), next: StateId? = last
+  while next is some(id) {
+    found.push(Waypoint { team: @get(id).team, shaded: @get(id).shaded })
+    next = @get(id).parent
+  }
+
+  found
 }

@@ -55,6 +55,11 @@ pub inline fn Visited.has(self, team: Team, shaded: Clearings) -> Bool {
   @has_mask_where(team, earlier => earlier ^ shaded)
 }
 
+// Whether the team has a mask with no clearing in common with this one.
+pub inline fn Visited.meets(self, team: Team, shaded: Clearings) -> Bool {
+  @has_mask_where(team, earlier => earlier & shaded)
+}
+
 pub fn Visited.has_team(self, team: Team) -> Bool { @covers(team, no_mask) }
 
 // Adds a mask, either in place of any that contain it or beside them.
