@@ -24,7 +24,8 @@ pub type Explorer {
   unchecked_count: Size = 0,
   candidate_count: Size = 0,
   pub readonly candidates_by_shard: List<List<Candidate>>,
-  pub readonly turns_tried: Int = 0,
+  // the origins that it has begun, the turns that it has tried, and the blocks that it read in vain
+  pub readonly effort: Int = 0,
 }
 
 pub fn Explorer.new(order: Order, ranger_count: Size) -> Explorer {
@@ -58,6 +59,7 @@ pub simd fn Explorer.run(
     } else if @next < @end {
       @begin(terrain, numbering, shards, origins[@next])
       @next += 1
+      @effort += 1
     } else {
       break
     }
@@ -93,18 +95,20 @@ inline fn Explorer.try_turns(edit self, terrain: Terrain, numbering: Numbering) 
   })
 
   @unchecked_count = count
-  @turns_tried += tried
+  @effort += tried
 }
 
 inline fn Explorer.look_up(edit self, shards: [Shard]) {
   unchecked = @unchecked[..@unchecked_count]
   for turn in unchecked { shards[shard_of(turn.team)].visited.prefetch(turn.team) }
+  var misses = 0
   for turn in unchecked {
     shard = shard_of(turn.team)
-    if shards[shard].visited.covers(turn.team, turn.shaded) { continue }
+    if shards[shard].visited.covers_counting(turn.team, turn.shaded, edit misses) { continue }
     @candidates_by_shard[shard].push(turn)
     @candidate_count += 1
   }
 
   @unchecked_count = 0
+  @effort += misses
 }

@@ -2,7 +2,7 @@
 // round's origins, then the shards take in what they found, and then the new states are queued.
 import ./explorer { Explorer }
 import ./memory { Budget, OutOfMemory }
-import ./park { Clearings }
+import ./park { Clearings, max_clearings }
 import ./shard { Shard, shard_count, shard_of }
 import ./states { Order, Origin, State, States, Waypoint }
 import ./team { Numbering, Team }
@@ -21,6 +21,7 @@ pub type Frontier {
   states: States,
   origins: List<Origin> = [],  // the next round's
   explorers: List<Explorer> = [],
+  pub readonly fewest_shaded: Int = max_clearings,
   pub readonly explored_count: Int = 0,
   meetings: List<Team> = [],  // teams that have two masks with nothing in common, or an empty one
 }
@@ -50,8 +51,9 @@ pub fn Frontier.add_layer(edit self) -> Bool {
   not @origins.is_empty()
 }
 
-// Tries every turn from the round's origins. If any plan will do, it stops at a meeting.
-pub fn Frontier.explore(edit self, terrain: Terrain, numbering: Numbering) {
+// Tries every turn from the round's origins. If any plan will do, it stops at a meeting. It also
+// stops once the whole search has taken `max_effort`. After either, the search can't go on.
+pub fn Frontier.explore(edit self, terrain: Terrain, numbering: Numbering, max_effort: Int) {
   tested claim if succeeds { Budget.spend never failed OutOfMemory }
 
   count = (@origins.size / min_origins_per_explorer).clamp(1, max_explorers)
@@ -72,14 +74,14 @@ pub fn Frontier.explore(edit self, terrain: Terrain, numbering: Numbering) {
 
     take_in(terrain, numbering, edit @shards, @explorers[..count], edit @budget)
     @queue_discoveries()
-    if @order is :least_shaded_first and @has_met() { break }
+    if @effort() >= max_effort or (@order is :least_shaded_first and @has_met()) { break }
   }
 
   @explored_count += @origins.size
   @origins.clear()
 }
 
-pub fn Frontier.turns_tried(self) -> Int { @explorers.sum(explorer => explorer.turns_tried) }
+pub fn Frontier.effort(self) -> Int { @explorers.sum(explorer => explorer.effort) }
 
 pub fn Frontier.has_met(self) -> Bool { not @meetings.is_empty() }
 
@@ -112,6 +114,7 @@ fn Frontier.queue_discoveries(edit self) {
       found = discovery.candidate
       parent = @states.id_of(edit @origins[found.origin], edit @budget)
       state = State { team: found.team, shaded: found.shaded, parent }
+      @fewest_shaded = min(@fewest_shaded, found.shaded.count_ones())
       if discovery.is_meeting { @meetings.push(found.team) }
       id = @states.add(state, edit @budget)
       if discovery.priority is some(priority) { @states.enqueue(id, priority) }

@@ -1,4 +1,5 @@
 // Decides whether a given number of rangers can catch the pony, and how.
+import ./effort
 import ./frontier { Frontier }
 import ./memory { Budget, OutOfMemory }
 import ./park { Clearing, Park }
@@ -7,10 +8,6 @@ import ./route
 import ./states { Order, Waypoint }
 import ./team { Numbering, next_placement }
 import ./terrain { Terrain }
-
-// How hard to look for a shorter plan, which comes to about a second. It only affects
-// a plan's length, and never the number of rangers.
-const shortening_effort = 20_000_000
 
 // A larger round keeps the cores busier, but follows the queue's order less closely. So each round
 // is a small part of the work so far.
@@ -40,7 +37,7 @@ pub fn find_plan(park: Park, ranger_count: Size, memory_bytes: Size) -> Plan? {
 }
 
 // Returns the shortest plan for as many rangers, or the same plan if that's too costly to find.
-pub fn shorten(take plan: Plan, memory_bytes: Size, max_effort: Int = shortening_effort) -> Plan {
+pub fn shorten(take plan: Plan, memory_bytes: Size, max_effort: Int) -> Plan {
   claim result.park == plan.park and result.ranger_count() == plan.ranger_count()
 
   shortest = find_shortest(
@@ -85,7 +82,7 @@ fn Search.best_first(edit self) -> List<Waypoint>? {
       if @add_starts() is some(start) { return [start] }
     }
 
-    @frontier.explore(@terrain, @numbering)
+    @frontier.explore(@terrain, @numbering, Int.max_value())
   }
 
   @frontier.shortest_route() else panic("a meeting has a route through it")
@@ -95,20 +92,25 @@ fn Search.best_first(edit self) -> List<Waypoint>? {
 // starts than the last, and the two halves of a plan meet in the middle one. It may give up, so
 // none doesn't rule a plan out.
 fn Search.breadth_first(edit self, max_effort: Int) -> List<Waypoint>? {
-  while @has_more_starts {
-    if @effort() >= max_effort { return none }
+  if effort.first_layer(@terrain, @numbering.ranger_count) > F64(2 * max_effort) { return none }
+  while @has_more_starts and @frontier.effort() < max_effort {
     if @add_starts() is some(start) { return [start] }
-    @frontier.explore(@terrain, @numbering)
+    @frontier.explore(@terrain, @numbering, max_effort)
   }
 
-  while not @frontier.has_met() and @effort() < max_effort and @frontier.add_layer() {
-    @frontier.explore(@terrain, @numbering)
+  var layers_done = 1, earlier_effort = 0
+  while not @frontier.has_met() {
+    spent = @frontier.effort()
+    most_cleared = @terrain.size - @frontier.fewest_shaded
+    layers_left = effort.layers_left(layers_done, most_cleared, @terrain.size)
+    if spent + layers_left * (spent - earlier_effort) > max_effort { break }
+    if not @frontier.add_layer() { break }
+    @frontier.explore(@terrain, @numbering, max_effort)
+    (layers_done, earlier_effort) = (layers_done + 1, spent)
   }
 
   @frontier.shortest_route()
 }
-
-fn Search.effort(self) -> Int { @frontier.explored_count + @frontier.turns_tried() }
 
 fn Search.round_size(self) -> Size {
   (@frontier.explored_count / rounds_per_doubling).clamp(1, max_round)
@@ -118,7 +120,7 @@ fn Search.round_size(self) -> Size {
 fn Search.add_starts(edit self) -> Waypoint? {
   for _ in 0..@round_size() {
     team = @numbering.team_of(@next_start)
-    shaded = @terrain.everywhere & ~@terrain.seen_by(@next_start)
+    shaded = @terrain.shaded_at_start(@next_start)
     if shaded == 0 { return Waypoint { team, shaded } }
     @frontier.add_start(team, shaded)
     @has_more_starts = next_placement(edit @next_start, @terrain.size)

@@ -12,13 +12,14 @@ test "it finds a plan exactly when the model has one, and shortens it to the mod
   if ranger_count > world.size { return }
   park = map_file.parse(world.map_text())
   plan = find_plan(park, ranger_count, plenty)
-  expect plan.map(found => shorten(found, plenty).turn_count()) == world.fewest_turns(ranger_count)
+  expect plan.map(found => shorten(found, plenty, plenty).turn_count())
+    == world.fewest_turns(ranger_count)
 }
 
 test "a plan is kept if there isn't the time or the memory to shorten it" {
   park = map_file.parse("speed 0\ntrail A, B, C, D\nlookout D: A, B")
   plan = find_plan(park, 1, plenty) else panic("one ranger can sweep a line")
-  expect plan.turn_count() == 3 and shorten(plan, plenty).turn_count() == 1
-  expect shorten(plan, 0) == plan
+  expect plan.turn_count() == 3 and shorten(plan, plenty, plenty).turn_count() == 1
+  expect shorten(plan, 0, plenty) == plan
   expect shorten(plan, plenty, max_effort: 1) == plan
 }

@@ -1,4 +1,5 @@
 // Finds the fewest rangers that can catch the pony.
+import ./effort { shortening_effort }
 import ./memory { OutOfMemory }
 import ./park { Park }
 import ./plan { Plan }
@@ -18,7 +19,9 @@ pub fn solve(park: Park, memory_bytes: Size) -> Answer {
 
   for count in 1..=park.names.size {
     found = find_plan(park, count, memory_bytes) catch OutOfMemory {} { return :undecided(count) }
-    if found is some(plan) { return :fewest(shorten(plan, memory_bytes)) }
+    if found is some(plan) {
+      return :fewest(shorten(plan, memory_bytes, shortening_effort(park.speed)))
+    }
   }
 
   panic("a ranger in every clearing catches the pony at the start")

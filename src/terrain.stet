@@ -80,6 +80,10 @@ pub inline fn Terrain.seen_by(self, rangers: [Clearing]) -> Clearings {
   seen
 }
 
+pub inline fn Terrain.shaded_at_start(self, rangers: [Clearing]) -> Clearings {
+  @everywhere & ~@seen_by(rangers)
+}
+
 // The clearings that some turn might leave unshaded, other than by bringing them into view. If
 // there are none, the rangers can't make progress.
 pub inline fn Terrain.savable(self, rangers: [Clearing], shaded: Clearings) -> Clearings {

@@ -50,6 +50,16 @@ pub inline fn Visited.covers(self, team: Team, shaded: Clearings) -> Bool {
   @has_mask_where(team, earlier => earlier & ~shaded)
 }
 
+// The same, and counts the blocks that it looked at in vain.
+pub inline fn Visited.covers_counting(
+  self,
+  team: Team,
+  shaded: Clearings,
+  edit misses: Int,
+) -> Bool {
+  @walk(team, earlier => earlier & ~shaded, edit misses)
+}
+
 // Whether the mask was added, and no other has taken its place.
 pub inline fn Visited.has(self, team: Team, shaded: Clearings) -> Bool {
   @has_mask_where(team, earlier => earlier ^ shaded)
@@ -92,6 +102,16 @@ pub inline fn Visited.prefetch(self, team: Team) { @blocks.prefetch(@chains[@cha
 
 // Whether the team has a mask for which `difference` is 0.
 inline fn Visited.has_mask_where(self, team: Team, difference: fn(Clearings) -> u64) -> Bool {
+  var misses = 0
+  @walk(team, difference, edit misses)
+}
+
+inline fn Visited.walk(
+  self,
+  team: Team,
+  difference: fn(Clearings) -> u64,
+  edit misses: Int,
+) -> Bool {
   var id = @chains[@chain_of(team)]
   while id != 0 {
     block = @blocks[id]
@@ -99,6 +119,7 @@ inline fn Visited.has_mask_where(self, team: Team, difference: fn(Clearings) -> 
     for mask in block.masks { smallest = min(smallest, difference(mask)) }
     if (block.team ^ team) | smallest == 0 { return true }
     id = block.next
+    misses += 1
   }
 
   false

@@ -1,0 +1,44 @@
+// Decides how hard to look for the shortest plan. This only affects a plan's length, and never the
+// number of rangers. The unit of effort is roughly one turn that's tried.
+import random
+import ./park { Clearing }
+import ./terrain { Terrain }
+
+// Each of these was set to go a little further than a plain search does in 20 million turns, if it
+// doesn't trim its states or join two halves. Those gain the most against a slow pony.
+pub table shortening_effort(speed: Int) -> Int {
+  1      => 3_500_000
+  2 or 3 => 5_500_000
+  else   => 9_000_000
+}
+
+const sample_size = 256
+
+// Estimates the turns that there are to try from all of a team's starts.
+pub fn first_layer(terrain: Terrain, ranger_count: Size) -> F64 {
+  var rng = random.new(0), rangers: List<Clearing> = List.filled(ranger_count, 0), total = 0.0
+  for _ in 0..sample_size {
+    for edit here in rangers { here = rng.below(terrain.size) }
+    rangers.sort()
+    var turns = 1.0
+    if terrain.savable(rangers, terrain.shaded_at_start(rangers)) != 0 {
+      var sharing = 0
+      for i, here in rangers {
+        sharing = if i > 0 and rangers[i - 1] == here { sharing + 1 } else { 1 }
+        turns *= F64(terrain.trails[here].count_ones() + sharing) / F64(sharing)
+      }
+    }
+
+    total += turns
+  }
+
+  var start_count = 1.0
+  for i in 0..ranger_count { start_count *= F64(terrain.size + i) / F64(i + 1) }
+  start_count * total / F64(sample_size)
+}
+
+// A hopeful guess at how many more layers it will take for two halves of a plan to meet. Between
+// them they clear the whole map, with some overlap, and the first turns clear the most.
+pub fn layers_left(layers_done: Int, most_cleared: Int, clearing_count: Int) -> Int {
+  max(1, layers_done * (3 * clearing_count - 5 * most_cleared) / (5 * max(1, most_cleared)))
+}
