@@ -1,5 +1,5 @@
-// Decides how hard to look for the shortest plan. This only affects a plan's length, and never the
-// number of rangers. The unit of effort is roughly one turn that's tried.
+// Estimates a search's work, to decide what's worth trying. This can affect a plan's length, but
+// never the number of rangers. The unit of effort is roughly one turn that's tried.
 import random
 import ./park { Clearing }
 import ./terrain { Terrain }
@@ -25,20 +25,30 @@ pub fn first_layer(terrain: Terrain, ranger_count: Size) -> F64 {
       var sharing = 0
       for i, here in rangers {
         sharing = if i > 0 and rangers[i - 1] == here { sharing + 1 } else { 1 }
-        turns *= F64(terrain.trails[here].count_ones() + sharing) / F64(sharing)
+        turns *= F64(terrain.walks[here].count_ones() + sharing) / F64(sharing)
       }
     }
 
     total += turns
   }
 
-  var start_count = 1.0
-  for i in 0..ranger_count { start_count *= F64(terrain.size + i) / F64(i + 1) }
-  start_count * total / F64(sample_size)
+  multisets(terrain.size, ranger_count) * total / F64(sample_size)
 }
 
 // A hopeful guess at how many more layers it will take for two halves of a plan to meet. Between
 // them they clear the whole map, with some overlap, and the first turns clear the most.
 pub fn layers_left(layers_done: Int, most_cleared: Int, clearing_count: Int) -> Int {
   max(1, layers_done * (3 * clearing_count - 5 * most_cleared) / (5 * max(1, most_cleared)))
+}
+
+// The number of turns that a team can take, from all of its placements together.
+pub fn all_turns(terrain: Terrain, ranger_count: Size) -> F64 {
+  multisets(terrain.size + terrain.walks.sum(ends => ends.count_ones()), ranger_count)
+}
+
+// The ways to make this many choices among some kinds, with repeats and in no order.
+fn multisets(kinds: Int, choices: Int) -> F64 {
+  var ways = 1.0
+  for i in 0..choices { ways *= F64(kinds + i) / F64(i + 1) }
+  ways
 }

@@ -5,6 +5,7 @@ test "the first layer's estimate is close, if every start has turns to try" {
 
   // There are 30 moves, and so 465 ways to choose two.
   expect 440.0 < first_layer(terrain, 2) < 490.0
+  expect all_turns(terrain, 2) == 465.0
 }
 
 expect layers_left(4, most_cleared: 10, clearing_count: 50) == 8

@@ -83,6 +83,8 @@ pub fn Frontier.explore(edit self, terrain: Terrain, numbering: Numbering, max_e
 
 pub fn Frontier.effort(self) -> Int { @explorers.sum(explorer => explorer.effort) }
 
+pub fn Frontier.bytes_left(self) -> Size { @budget.bytes_left }
+
 pub fn Frontier.has_met(self) -> Bool { not @meetings.is_empty() }
 
 pub fn Frontier.shortest_route(self) -> List<Waypoint>? { @states.shortest_route(@meetings) }

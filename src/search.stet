@@ -1,4 +1,5 @@
 // Decides whether a given number of rangers can catch the pony, and how.
+import ./core
 import ./effort
 import ./frontier { Frontier }
 import ./memory { Budget, OutOfMemory }
@@ -14,15 +15,23 @@ import ./terrain { Terrain }
 const rounds_per_doubling = 16
 const max_round = 1024
 
+// A search that ends sooner than this takes less time than finding the map's cores would.
+const min_effort_for_cores = 50_000.0
+
+// The whole map's search gets one turn for every so many that a core's could take.
+const turns_per_chance = 8.0
+
 type Search {
   terrain: Terrain,
   numbering: Numbering,
   frontier: Frontier,
   next_start: List<Clearing>,
   has_more_starts: Bool = true,
+  route: List<Waypoint>? = none,  // the way to catch the pony that `best_first` found
 }
 
-// Returns none only once every state has been explored. Fails if they don't fit in `memory_bytes`.
+// Returns none only once every state has been explored, of the whole map or of one of its cores.
+// Fails if they don't fit in `memory_bytes`.
 pub fn find_plan(park: Park, ranger_count: Size, memory_bytes: Size) -> Plan? {
   require 1 <= ranger_count <= park.names.size
   claim if succeeds and result is some(plan) {
@@ -32,8 +41,28 @@ pub fn find_plan(park: Park, ranger_count: Size, memory_bytes: Size) -> Plan? {
   // A search that was refused memory gives no answer.
   tested claim if succeeds { Budget.spend never failed OutOfMemory }
 
-  var search = Search.new(park, ranger_count, :least_shaded_first, memory_bytes)
-  search.plan_along(park, try search.best_first())
+  var search = Search.new(Terrain.of(park), ranger_count, :least_shaded_first, memory_bytes)
+
+  // A plan usually turns up long before a search could rule one out. So each core is only tried
+  // once the whole map has had a fair chance.
+  if not search.best_first(min_effort_for_cores) {
+    for part in core.cores(search.terrain) {
+      confined = core.confine(search.terrain, part)
+      if search.best_first(effort.all_turns(confined, ranger_count) / turns_per_chance) { break }
+      if not can_catch(confined, ranger_count, search.frontier.bytes_left()) { return none }
+    }
+  }
+
+  _ = search.best_first()
+  search.plan_along(park, try search.route)
+}
+
+fn can_catch(take terrain: Terrain, ranger_count: Size, memory_bytes: Size) -> Bool {
+  tested claim if succeeds { Budget.spend never failed OutOfMemory }
+
+  var search = Search.new(terrain, ranger_count, :least_shaded_first, memory_bytes)
+  _ = search.best_first()
+  search.route is not none
 }
 
 // Returns the shortest plan for as many rangers, or the same plan if that's too costly to find.
@@ -57,35 +86,48 @@ fn find_shortest(park: Park, ranger_count: Size, memory_bytes: Size, max_effort:
     plan.park == park and plan.ranger_count() == ranger_count
   }
 
-  var search = Search.new(park, ranger_count, :oldest_first, memory_bytes)
+  var search = Search.new(Terrain.of(park), ranger_count, :oldest_first, memory_bytes)
   search.plan_along(park, try search.breadth_first(max_effort))
 }
 
-fn Search.new(park: Park, ranger_count: Size, order: Order, memory_bytes: Size) -> Search {
+fn Search.new(
+  take terrain: Terrain,
+  ranger_count: Size,
+  order: Order,
+  memory_bytes: Size,
+) -> Search {
   Search {
-    terrain: Terrain.of(park),
-    numbering: Numbering.new(park.names.size, ranger_count),
+    numbering: Numbering.new(terrain.size, ranger_count),
+    terrain,
     frontier: Frontier.new(order, ranger_count, memory_bytes),
     next_start: List.filled(ranger_count, Clearing(0)),
   }
 }
 
-// Returns a way to catch the pony, if there is one. Exploring the least shaded states first
+// Looks for a route, and returns true once it has one or there's nothing left to explore. If it
+// runs out of effort first, a later call can carry on. Exploring the least shaded states first
 // heads straight for a plan. If there's none, it finds small masks early, and they rule out the
 // most states.
-fn Search.best_first(edit self) -> List<Waypoint>? {
+fn Search.best_first(edit self, max_effort: F64 = F64.infinity()) -> Bool {
   tested claim if succeeds { Budget.spend never failed OutOfMemory }
 
-  while not @frontier.has_met() {
+  while @route is none {
+    if F64(@frontier.effort()) >= max_effort { return false }
     if not @frontier.add_queued(@round_size()) {
-      if not @has_more_starts { return none }
-      if @add_starts() is some(start) { return [start] }
+      if not @has_more_starts { break }
+      if @add_starts() is some(start) {
+        @route = [start]
+        break
+      }
     }
 
     @frontier.explore(@terrain, @numbering, Int.max_value())
+    if @frontier.has_met() {
+      @route = @frontier.shortest_route() else panic("a meeting has a route")
+    }
   }
 
-  @frontier.shortest_route() else panic("a meeting has a route through it")
+  true
 }
 
 // Returns the quickest way to catch the pony. Each layer of states is a turn further from the

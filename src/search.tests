@@ -23,3 +23,14 @@ test "a plan is kept if there isn't the time or the memory to shorten it" {
   expect shorten(plan, 0, plenty) == plan
   expect shorten(plan, plenty, max_effort: 1) == plan
 }
+
+test "a team that can catch the pony can also catch it in any core" (seed: u32) {
+  set_time_limit(120s)
+  var rng = random.new(seed)
+  (ranger_count, max_size) = each((1, 12), (2, 12), (3, 8))
+  terrain = Terrain.of(map_file.parse(World.random(edit rng, max_size).map_text()))
+  if not can_catch(terrain, ranger_count, plenty) { return }
+  for part in core.cores(terrain) + [1 + u64(rng.below(Int(terrain.everywhere)))] {
+    expect can_catch(core.confine(terrain, part), ranger_count, plenty)
+  }
+}

@@ -92,9 +92,9 @@ inline fn Successors.add_to_endings(
   here: Clearing,
   shaded: Clearings,
 ) -> Bool {
-  trails = terrain.trails[here]
+  (walks, trails) = (terrain.walks[here], terrain.trails[here])
   earlier = @ending_count
-  if earlier * (trails.count_ones() + 1) > max_endings { return false }
+  if earlier * (walks.count_ones() + 1) > max_endings { return false }
 
   // A ranger saves the clearing behind them by taking the only trail that the pony could come by.
   ways_in = trails & shaded
@@ -102,7 +102,7 @@ inline fn Successors.add_to_endings(
   @can_endings_save = @can_endings_save or can_save
 
   var count = earlier
-  each_clearing(trails, to => {
+  each_clearing(walks, to => {
     saved = if can_save & (ways_in == only(to)) { only(here) } else { 0 }
     move = Ending { team: prime_of(to), seen: terrain.views[to], saved }
     for i in 0..earlier { @endings[count + i] = @endings[i].with_move(move) }
@@ -211,7 +211,7 @@ inline fn Successors.next_moves(edit self, terrain: Terrain) {
 inline fn Successors.restart_blockers(edit self, terrain: Terrain, first: Size) {
   for i in first..@blockers.size {
     here = @blockers[i].from
-    var untried = terrain.trails[here]
+    var untried = terrain.walks[here]
     if i > 0 and @blockers[i - 1].from == here {
       last = @blockers[i - 1].to
       untried &= if last == here { 0 } else { only(last) | (only(last) - 1) }

@@ -5,41 +5,55 @@ import ./park { Clearing, Clearings, Park, max_clearings, each_clearing, only }
 // How many turns ahead `trim` follows an unshaded patch that no ranger is in.
 const lookahead = 4
 
+// The rangers can stand in any of the first `size` clearings, but the pony keeps to `everywhere`.
+pub data Layout {
+  speed: Int,
+  size: Size = 0,
+  everywhere: Clearings = 0,
+  walks: [Clearings; max_clearings] = [0; max_clearings],  // where a ranger can walk to
+  views: [Clearings; max_clearings] = [0; max_clearings],
+}
+
 pub type Terrain {
+  pub readonly speed: Int,
   pub readonly size: Size,
   pub readonly everywhere: Clearings,
-  pub readonly speed: Int,
-  pub readonly trails: [Clearings; max_clearings],
+  pub readonly walks: [Clearings; max_clearings],
   pub readonly views: [Clearings; max_clearings],
+  pub readonly trails: [Clearings; max_clearings] = [0; max_clearings],  // the pony's
   // For each byte of a mask and each value that it can have, where its clearings' trails lead.
-  trails_by_byte: [[Clearings; 256]; 8],
+  trails_by_byte: [[Clearings; 256]; 8] = [[0; 256]; 8],
   // What a ranger in each clearing could see, or see next to, after one turn, two turns and so on.
   influence: [[Clearings; lookahead]; max_clearings] = [[0; lookahead]; max_clearings],
 }
 
 pub fn Terrain.of(park: Park) -> Terrain {
-  var views = [u64(0); max_clearings], trails_by_byte = [[u64(0); 256]; 8]
-  for clearing in 0..park.names.size {
-    views[clearing] = park.view(clearing)
-    edit row = trails_by_byte[clearing / 8]
-    bit = 1 << (clearing % 8)
-    for lower in 0..bit { row[bit + lower] = row[lower] | park.trails[clearing] }
-  }
-
-  var terrain = Terrain {
+  var views = [u64(0); max_clearings]
+  for clearing in 0..park.names.size { views[clearing] = park.view(clearing) }
+  Terrain.new(Layout {
+    speed: park.speed,
     size: park.names.size,
     everywhere: park.everywhere(),
-    speed: park.speed,
-    trails: park.trails,
+    walks: park.trails,
     views,
-    trails_by_byte,
+  })
+}
+
+pub fn Terrain.new(layout: Layout) -> Terrain {
+  Layout { speed, size, everywhere, walks, views } = layout
+  var terrain = Terrain { speed, size, everywhere, walks, views }
+  each_clearing(everywhere, clearing => { terrain.trails[clearing] = walks[clearing] & everywhere })
+  for clearing in 0..size {
+    edit row = terrain.trails_by_byte[clearing / 8]
+    bit = 1 << (clearing % 8)
+    for lower in 0..bit { row[bit + lower] = row[lower] | terrain.trails[clearing] }
   }
 
   var influence = arrays.map(views, view => terrain.around(view))
   for turn in 0..lookahead {
     earlier = influence
     for from in 0..terrain.size {
-      each_clearing(park.trails[from], to => { influence[from] |= earlier[to] })
+      each_clearing(walks[from], to => { influence[from] |= earlier[to] })
       terrain.influence[from][turn] = influence[from]
     }
   }
@@ -101,7 +115,7 @@ pub inline fn Terrain.savable(self, rangers: [Clearing], shaded: Clearings) -> C
     savable |= if ways_in <= sharing { only(here) } else { 0 }
   }
 
-  savable
+  savable & @everywhere
 }
 
 // Shades the clearings that are bound to be shaded before they can do the rangers any good. The
