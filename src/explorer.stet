@@ -1,11 +1,11 @@
 // One thread's share of a round: it tries the turns from some states, and passes on those that the
 // tables don't rule out. It only reads the tables, so any number of explorers can work at once.
+import ./game { Game }
 import ./park { Clearing }
 import ./shard { Candidate, Shard, shard_count, shard_of }
 import ./states { Order, Origin }
 import ./successors { Successors, max_endings }
-import ./team { Numbering }
-import ./terrain { Terrain }
+import ./symmetry { lowest_team }
 
 // Turns are looked up this many at a time, so that their cache misses overlap.
 const lookup_batch = 64
@@ -43,21 +43,15 @@ pub fn Explorer.assign(edit self, first: Size, end: Size) { (@next, @end) = (fir
 pub fn Explorer.is_done(self) -> Bool { @next == @end and @successors.is_done }
 
 // Replaces its candidates with the next ones.
-pub simd fn Explorer.run(
-  edit self,
-  terrain: Terrain,
-  numbering: Numbering,
-  shards: [Shard],
-  origins: [Origin],
-) {
+pub simd fn Explorer.run(edit self, game: Game, shards: [Shard], origins: [Origin]) {
   for edit candidates in @candidates_by_shard { candidates.clear() }
   @candidate_count = 0
   while @candidate_count < max_candidates {
     if not @successors.is_done {
-      @try_turns(terrain, numbering)
-      if @unchecked_count >= lookup_batch { @look_up(shards) }
+      @try_turns(game)
+      if @unchecked_count >= lookup_batch { @look_up(game, shards) }
     } else if @next < @end {
-      @begin(terrain, numbering, shards, origins[@next])
+      @begin(game, shards, origins[@next])
       @next += 1
       @effort += 1
     } else {
@@ -65,30 +59,29 @@ pub simd fn Explorer.run(
     }
   }
 
-  @look_up(shards)
+  @look_up(game, shards)
 }
 
-inline fn Explorer.begin(
-  edit self,
-  terrain: Terrain,
-  numbering: Numbering,
-  shards: [Shard],
-  origin: Origin,
-) {
+inline fn Explorer.begin(edit self, game: Game, shards: [Shard], origin: Origin) {
   // In order of age, the state that beats this one may have taken a turn longer to reach.
   if @order is :least_shaded_first and shards[shard_of(origin.team)].is_beaten(origin) { return }
-  numbering.unpack(origin.team, origin.shaded, edit @rangers)
-  savable = terrain.savable(@rangers, origin.shaded)
+  game.numbering.unpack(origin.team, origin.shaded, edit @rangers)
+  if game.symmetries.size > 1
+      and lowest_team(game.symmetries, game.numbering, @rangers) < origin.team {
+    return
+  }
+
+  savable = game.terrain.savable(@rangers, origin.shaded)
   if savable == 0 { return }
-  trimmed = terrain.trim(@rangers, origin.shaded, savable)
-  @successors.begin(terrain, numbering, @rangers, trimmed, savable & ~trimmed)
+  trimmed = game.terrain.trim(@rangers, origin.shaded, savable)
+  @successors.begin(game.terrain, game.numbering, @rangers, trimmed, savable & ~trimmed)
 }
 
-inline fn Explorer.try_turns(edit self, terrain: Terrain, numbering: Numbering) {
+inline fn Explorer.try_turns(edit self, game: Game) {
   origin = u32(@next - 1)
   var count = @unchecked_count, tried = 0
   edit unchecked = @unchecked[..]
-  @successors.advance(terrain, numbering, (team, shaded, is_progress) => {
+  @successors.advance(game.terrain, game.numbering, (team, shaded, is_progress) => {
     unchecked[count] = Candidate { team, shaded, origin }
     count += Int(is_progress)
     tried += 1
@@ -98,17 +91,37 @@ inline fn Explorer.try_turns(edit self, terrain: Terrain, numbering: Numbering) 
   @effort += tried
 }
 
-inline fn Explorer.look_up(edit self, shards: [Shard]) {
-  unchecked = @unchecked[..@unchecked_count]
-  for turn in unchecked { shards[shard_of(turn.team)].visited.prefetch(turn.team) }
+inline fn Explorer.look_up(edit self, game: Game, shards: [Shard]) {
+  for turn in @unchecked[..@unchecked_count] {
+    shards[shard_of(turn.team)].visited.prefetch(turn.team)
+  }
+
   var misses = 0
-  for turn in unchecked {
-    shard = shard_of(turn.team)
-    if shards[shard].visited.covers_counting(turn.team, turn.shaded, edit misses) { continue }
-    @candidates_by_shard[shard].push(turn)
-    @candidate_count += 1
+  for i in 0..@unchecked_count {
+    turn = @unchecked[i]
+    if shards[shard_of(turn.team)].visited.covers_counting(turn.team, turn.shaded, edit misses) {
+      continue
+    }
+
+    if game.symmetries.size > 1 { @pass_on_images(game, turn) } else { @pass_on(turn) }
   }
 
   @unchecked_count = 0
   @effort += misses
+}
+
+inline fn Explorer.pass_on(edit self, candidate: Candidate) {
+  @candidates_by_shard[shard_of(candidate.team)].push(candidate)
+  @candidate_count += 1
+}
+
+// Several images can have the lowest team. They're all kept, as any might be the one that meets.
+fn Explorer.pass_on_images(edit self, game: Game, turn: Candidate) {
+  game.numbering.unpack(turn.team, turn.shaded, edit @rangers)
+  team = lowest_team(game.symmetries, game.numbering, @rangers)
+  if team != turn.team { @pass_on(Candidate { ..turn, has_lower_image: true }) }
+  for symmetry in game.symmetries {
+    if symmetry.team_of(game.numbering, @rangers) != team { continue }
+    @pass_on(Candidate { ..turn, team, shaded: symmetry.of_mask(turn.shaded) })
+  }
 }

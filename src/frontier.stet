@@ -1,12 +1,12 @@
 // Explores states a round at a time, on every core. First the explorers try the turns from the
 // round's origins, then the shards take in what they found, and then the new states are queued.
 import ./explorer { Explorer }
+import ./game { Game }
 import ./memory { Budget, OutOfMemory }
 import ./park { Clearings, max_clearings }
 import ./shard { Shard, shard_count, shard_of }
 import ./states { Order, Origin, State, States, Waypoint }
-import ./team { Numbering, Team }
-import ./terrain { Terrain }
+import ./team { Team }
 
 const max_explorers = 8
 
@@ -53,12 +53,12 @@ pub fn Frontier.add_layer(edit self) -> Bool {
 
 // Tries every turn from the round's origins. If any plan will do, it stops at a meeting. It also
 // stops once the whole search has taken `max_effort`. After either, the search can't go on.
-pub fn Frontier.explore(edit self, terrain: Terrain, numbering: Numbering, max_effort: Int) {
+pub fn Frontier.explore(edit self, game: Game, max_effort: Int) {
   tested claim if succeeds { Budget.spend never failed OutOfMemory }
 
   count = (@origins.size / min_origins_per_explorer).clamp(1, max_explorers)
   while @explorers.size < count {
-    @explorers.push(Explorer.new(@order, numbering.ranger_count))
+    @explorers.push(Explorer.new(@order, game.numbering.ranger_count))
   }
 
   for i in 0..count {
@@ -69,10 +69,10 @@ pub fn Frontier.explore(edit self, terrain: Terrain, numbering: Numbering, max_e
     shards = @shards[..]
     origins = @origins[..]
     each_on_cores(edit @explorers[..count], count > 1, (_, edit explorer) => {
-      explorer.run(terrain, numbering, shards, origins)
+      explorer.run(game, shards, origins)
     })
 
-    take_in(terrain, numbering, edit @shards, @explorers[..count], edit @budget)
+    take_in(game, edit @shards, @explorers[..count], edit @budget)
     @queue_discoveries()
     if @effort() >= max_effort or (@order is :least_shaded_first and @has_met()) { break }
   }
@@ -89,13 +89,7 @@ pub fn Frontier.has_met(self) -> Bool { not @meetings.is_empty() }
 
 pub fn Frontier.shortest_route(self) -> List<Waypoint>? { @states.shortest_route(@meetings) }
 
-fn take_in(
-  terrain: Terrain,
-  numbering: Numbering,
-  edit shards: [Shard],
-  explorers: [Explorer],
-  edit budget: Budget,
-) {
+fn take_in(game: Game, edit shards: [Shard], explorers: [Explorer], edit budget: Budget) {
   var total = 0
   for i, edit shard in shards {
     count = explorers.sum(explorer => explorer.candidates_by_shard[i].size)
@@ -104,9 +98,7 @@ fn take_in(
   }
 
   each_on_cores(edit shards, total >= min_candidates_for_threads, (i, edit shard) => {
-    for explorer in explorers {
-      shard.consider(terrain, numbering, explorer.candidates_by_shard[i])
-    }
+    for explorer in explorers { shard.consider(game, explorer.candidates_by_shard[i]) }
   })
 }
 

@@ -28,6 +28,20 @@ pub fn World.random(edit rng: random.Rng, max_size: Int) -> World {
   world
 }
 
+// Two copies of a random map, which are joined so that each is the other's mirror image.
+pub fn World.mirrored(edit rng: random.Rng, max_size: Int) -> World {
+  half = World.random(edit rng, max_size / 2)
+  var world = World { ..half, size: 2 * half.size }
+  for (a, b) in half.trails { world.trails.push((a + half.size, b + half.size)) }
+  for (a, b) in half.sights { world.sights.push((a + half.size, b + half.size)) }
+  for _ in 0..=rng.below(2) {
+    (a, b) = (rng.below(half.size), rng.below(half.size))
+    world.trails.extend([(a, b + half.size), (b, a + half.size)])
+  }
+
+  world
+}
+
 // The trails mention the clearings in order, so the program numbers them as the model does.
 pub fn World.map_text(self) -> Text {
   var text = "speed {@speed}\n"

@@ -1,26 +1,44 @@
 // Turns the states that the search went through into moves for each ranger.
+import ./game { Game }
 import ./park { Clearing, Clearings, Park, has }
 import ./rules { Move }
 import ./states { Waypoint }
-import ./team { Numbering }
 
 // Returns the start and each turn's moves, up to the turn that catches the pony.
-pub fn moves_along(park: Park, numbering: Numbering, route: [Waypoint]) -> List<List<Move>> {
-  var rangers: List<Clearing> = List.filled(numbering.ranger_count, 0)
-  numbering.unpack(route[0].team, 0, edit rangers)
-  var turns: List<List<Move>> = [rangers.map(here => Move { from: here, to: here })]
-  var shaded = rules.unseen(park, turns[0], park.everywhere()), destinations = copy rangers
-  for waypoint in route[1..] {
+pub fn moves_along(park: Park, game: Game, route: [Waypoint]) -> List<List<Move>> {
+  var turns: List<List<Move>> = [
+    rangers_at(game, route[0]).map(here => Move { from: here, to: here }),
+  ]
+  var shaded = rules.unseen(park, turns[0], park.everywhere())
+  for t in 1..route.size {
     if shaded == 0 { break }
-    numbering.unpack(waypoint.team, 0, edit destinations)
-    moves = moves_between(park, rangers, shaded, destinations, waypoint.shaded)
-      else panic("each waypoint is one turn from the last")
-    rangers = moves.map(move => move.to)
-    shaded = rules.shaded_after(park, moves, shaded)
-    turns.push(moves)
+    turns.push(moves_to(park, game, turns[t - 1].map(move => move.to), shaded, route[t]))
+    shaded = rules.shaded_after(park, turns[t], shaded)
   }
 
   turns
+}
+
+fn rangers_at(game: Game, waypoint: Waypoint) -> List<Clearing> {
+  var rangers: List<Clearing> = List.filled(game.numbering.ranger_count, 0)
+  game.numbering.unpack(waypoint.team, 0, edit rangers)
+  rangers
+}
+
+fn moves_to(
+  park: Park,
+  game: Game,
+  rangers: [Clearing],
+  shaded: Clearings,
+  waypoint: Waypoint,
+) -> List<Move> {
+  for symmetry in game.symmetries {
+    destinations = symmetry.of_rangers(rangers_at(game, waypoint))
+    goal = symmetry.of_mask(waypoint.shaded)
+    if moves_between(park, rangers, shaded, destinations, goal) is some(moves) { return moves }
+  }
+
+  panic("some image of each waypoint is one turn from the last")
 }
 
 // States don't record who walked where, so this finds it again, with as few walking as possible.

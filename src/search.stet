@@ -2,12 +2,13 @@
 import ./core
 import ./effort
 import ./frontier { Frontier }
+import ./game { Game }
 import ./memory { Budget, OutOfMemory }
 import ./park { Clearing, Park }
 import ./plan { Plan }
 import ./route
 import ./states { Order, Waypoint }
-import ./team { Numbering, next_placement }
+import ./team { next_placement }
 import ./terrain { Terrain }
 
 // A larger round keeps the cores busier, but follows the queue's order less closely. So each round
@@ -22,8 +23,7 @@ const min_effort_for_cores = 50_000.0
 const turns_per_chance = 8.0
 
 type Search {
-  terrain: Terrain,
-  numbering: Numbering,
+  game: Game,
   frontier: Frontier,
   next_start: List<Clearing>,
   has_more_starts: Bool = true,
@@ -46,8 +46,8 @@ pub fn find_plan(park: Park, ranger_count: Size, memory_bytes: Size) -> Plan? {
   // A plan usually turns up long before a search could rule one out. So each core is only tried
   // once the whole map has had a fair chance.
   if not search.best_first(min_effort_for_cores) {
-    for part in core.cores(search.terrain) {
-      confined = core.confine(search.terrain, part)
+    for part in core.cores(search.game.terrain) {
+      confined = core.confine(search.game.terrain, part)
       if search.best_first(effort.all_turns(confined, ranger_count) / turns_per_chance) { break }
       if not can_catch(confined, ranger_count, search.frontier.bytes_left()) { return none }
     }
@@ -97,8 +97,7 @@ fn Search.new(
   memory_bytes: Size,
 ) -> Search {
   Search {
-    numbering: Numbering.new(terrain.size, ranger_count),
-    terrain,
+    game: Game.new(terrain, ranger_count),
     frontier: Frontier.new(order, ranger_count, memory_bytes),
     next_start: List.filled(ranger_count, Clearing(0)),
   }
@@ -121,7 +120,7 @@ fn Search.best_first(edit self, max_effort: F64 = F64.infinity()) -> Bool {
       }
     }
 
-    @frontier.explore(@terrain, @numbering, Int.max_value())
+    @frontier.explore(@game, Int.max_value())
     if @frontier.has_met() {
       @route = @frontier.shortest_route() else panic("a meeting has a route")
     }
@@ -134,20 +133,23 @@ fn Search.best_first(edit self, max_effort: F64 = F64.infinity()) -> Bool {
 // starts than the last, and the two halves of a plan meet in the middle one. It may give up, so
 // none doesn't rule a plan out.
 fn Search.breadth_first(edit self, max_effort: Int) -> List<Waypoint>? {
-  if effort.first_layer(@terrain, @numbering.ranger_count) > F64(2 * max_effort) { return none }
+  if effort.first_layer(@game.terrain, @game.numbering.ranger_count) > F64(2 * max_effort) {
+    return none
+  }
+
   while @has_more_starts and @frontier.effort() < max_effort {
     if @add_starts() is some(start) { return [start] }
-    @frontier.explore(@terrain, @numbering, max_effort)
+    @frontier.explore(@game, max_effort)
   }
 
   var layers_done = 1, earlier_effort = 0
   while not @frontier.has_met() {
     spent = @frontier.effort()
-    most_cleared = @terrain.size - @frontier.fewest_shaded
-    layers_left = effort.layers_left(layers_done, most_cleared, @terrain.size)
+    most_cleared = @game.terrain.size - @frontier.fewest_shaded
+    layers_left = effort.layers_left(layers_done, most_cleared, @game.terrain.size)
     if spent + layers_left * (spent - earlier_effort) > max_effort { break }
     if not @frontier.add_layer() { break }
-    @frontier.explore(@terrain, @numbering, max_effort)
+    @frontier.explore(@game, max_effort)
     (layers_done, earlier_effort) = (layers_done + 1, spent)
   }
 
@@ -161,11 +163,11 @@ fn Search.round_size(self) -> Size {
 // Fills a round with the next starts, unless one of them already has nothing shaded.
 fn Search.add_starts(edit self) -> Waypoint? {
   for _ in 0..@round_size() {
-    team = @numbering.team_of(@next_start)
-    shaded = @terrain.shaded_at_start(@next_start)
+    team = @game.numbering.team_of(@next_start)
+    shaded = @game.terrain.shaded_at_start(@next_start)
     if shaded == 0 { return Waypoint { team, shaded } }
     @frontier.add_start(team, shaded)
-    @has_more_starts = next_placement(edit @next_start, @terrain.size)
+    @has_more_starts = next_placement(edit @next_start, @game.terrain.size)
     if not @has_more_starts { break }
   }
 
@@ -173,6 +175,6 @@ fn Search.add_starts(edit self) -> Waypoint? {
 }
 
 fn Search.plan_along(self, park: Park, waypoints: [Waypoint]) -> Plan {
-  Plan.check(park, route.moves_along(park, @numbering, waypoints))
+  Plan.check(park, route.moves_along(park, @game, waypoints))
     else panic("the search proposed a plan that doesn't work")
 }

@@ -8,7 +8,12 @@ test "it finds a plan exactly when the model has one, and shortens it to the mod
   set_time_limit(120s)
   var rng = random.new(seed)
   (ranger_count, max_size) = each((1, 12), (2, 8), (3, 5))
-  world = World.random(edit rng, max_size)
+  world = if each(false, true) {
+    World.mirrored(edit rng, max_size)
+  } else {
+    World.random(edit rng, max_size)
+  }
+
   if ranger_count > world.size { return }
   park = map_file.parse(world.map_text())
   plan = find_plan(park, ranger_count, plenty)

@@ -1,16 +1,18 @@
 // The teams are dealt out among shards, so that several threads can add masks at once. The number
 // of shards is fixed, so the search takes the same course on any number of cores.
+import ./game { Game }
 import ./memory { Budget }
 import ./park { Clearing, Clearings }
 import ./states { Order, Origin, Priority }
-import ./team { Numbering, Team }
+import ./team { Team }
 import ./terrain { Terrain }
 import ./visited { Visited }
 
 pub const shard_count = 8
 
-// A state that's one turn on from one of the round's origins.
-pub data Candidate { team: Team, shaded: Clearings, origin: u32 }
+// A state that's one turn on from one of the round's origins, or a mirror image of one. If its own
+// image has a lower team and is a candidate too, it's only noted so as to discard its repeats.
+pub data Candidate { team: Team, shaded: Clearings, origin: u32, has_lower_image: Bool = false }
 
 // A candidate that no earlier state rules out. It has a priority if it's worth exploring.
 pub data Discovery { candidate: Candidate, priority: Priority?, is_meeting: Bool }
@@ -43,17 +45,17 @@ pub fn Shard.prepare(edit self, candidate_count: Size, edit budget: Budget) {
 
 // A state that isn't worth exploring is still added, so that it's quickly discarded next time. But
 // it replaces no mask, since it may be relying on that one to be explored.
-pub simd fn Shard.consider(
-  edit self,
-  terrain: Terrain,
-  numbering: Numbering,
-  candidates: [Candidate],
-) {
+pub simd fn Shard.consider(edit self, game: Game, candidates: [Candidate]) {
   for candidate in candidates { @visited.prefetch(candidate.team) }
   for candidate in candidates {
     if @visited.covers(candidate.team, candidate.shaded) { continue }
-    numbering.unpack(candidate.team, candidate.shaded, edit @rangers)
-    priority = @priority(terrain, candidate)
+    if candidate.has_lower_image {
+      @visited.add(candidate.team, candidate.shaded, replaces: true)
+      continue
+    }
+
+    game.numbering.unpack(candidate.team, candidate.shaded, edit @rangers)
+    priority = @priority(game.terrain, candidate)
     is_meeting = candidate.shaded == 0 or @visited.meets(candidate.team, candidate.shaded)
     @visited.add(candidate.team, candidate.shaded, replaces: priority is not none)
     @discoveries.push(Discovery { candidate, priority, is_meeting })

@@ -140,7 +140,7 @@ pub inline fn Successors.advance(
   unseen = terrain.everywhere & ~seen
   shaded = @run_pony(terrain, watched) & unseen
   if shaded != unseen or @can_endings_save {
-    team = @team_of_blockers(numbering)
+    team = numbering.team_at(@blockers, blocker => blocker.to)
     for ending in @endings[..@ending_count] {
       after = shaded & ~(ending.seen | ending.saved)
       visit(team * ending.team, after, after != unseen & ~ending.seen)
@@ -148,16 +148,6 @@ pub inline fn Successors.advance(
   }
 
   @next_moves(terrain)
-}
-
-inline fn Successors.team_of_blockers(self, numbering: Numbering) -> Team {
-  if not numbering.is_by_primes {
-    return numbering.team_of(@blockers.map(blocker => blocker.to))
-  }
-
-  var team = u64(1)
-  for blocker in @blockers { team *= prime_of(blocker.to) }
-  team
 }
 
 // Returns where the pony can get to by the trails that no blocker walks.

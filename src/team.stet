@@ -38,9 +38,13 @@ pub fn Numbering.new(clearing_count: Size, ranger_count: Size) -> Numbering {
 pub inline fn prime_of(clearing: Clearing) -> u64 { primes[clearing].value }
 
 pub inline fn Numbering.team_of(self, rangers: [Clearing]) -> Team {
-  if not @is_by_primes { return @count_off(rangers) }
+  @team_at(rangers, here => here)
+}
+
+pub inline fn Numbering.team_at<T: Plain>(self, rangers: [T], place: fn(T) -> Clearing) -> Team {
+  if not @is_by_primes { return @count_off(rangers.map(place)) }
   var team = u64(1)
-  for clearing in rangers { team *= prime_of(clearing) }
+  for ranger in rangers { team *= prime_of(place(ranger)) }
   team
 }
 
