@@ -4,7 +4,9 @@ import ./explorer { Explorer }
 import ./game { Game }
 import ./memory { Budget, OutOfMemory }
 import ./park { Clearings, max_clearings }
-import ./shard { Shard, shard_count, shard_of }
+import ./priority { Priority, of_second_visit }
+import ./queue { Queue, Ticket }
+import ./shard { Shard, shard_count }
 import ./states { Order, Origin, State, States, Waypoint }
 import ./team { Team }
 
@@ -19,6 +21,7 @@ pub type Frontier {
   budget: Budget,
   shards: List<Shard>,
   states: States,
+  queue: Queue,
   origins: List<Origin> = [],  // the next round's
   explorers: List<Explorer> = [],
   pub readonly fewest_shaded: Int = max_clearings,
@@ -29,7 +32,7 @@ pub type Frontier {
 pub fn Frontier.new(order: Order, ranger_count: Size, memory_bytes: Size) -> Frontier {
   var budget = Budget { bytes_left: memory_bytes }, shards = List<Shard>()
   for _ in 0..shard_count { shards.push(Shard.new(order, ranger_count, edit budget)) }
-  Frontier { order, budget, shards, states: States.new() }
+  Frontier { order, budget, shards, states: States.new(), queue: Queue.new() }
 }
 
 pub fn Frontier.add_start(edit self, team: Team, shaded: Clearings) {
@@ -37,15 +40,23 @@ pub fn Frontier.add_start(edit self, team: Team, shaded: Clearings) {
 }
 
 // Moves up to this many states from the queue to the next round. Returns false if there are none.
-pub fn Frontier.add_queued(edit self, count: Size) -> Bool {
-  while @origins.size < count and @states.dequeue() is some(origin) { @origins.push(origin) }
-  not @origins.is_empty()
-}
+// If `is_cautious`, a state's first visit only tries the turns that keep its ground, and it's
+// queued again for the rest.
+pub fn Frontier.add_queued(edit self, count: Size, is_cautious: Bool = false) -> Bool {
+  var tickets = List<(Ticket, Priority)>()
+  while tickets.size < count and @queue.pop() is some(next) { tickets.push(next) }
+  for (Ticket { id, is_first_visit }, priority) in tickets {
+    keeps_ground = is_cautious and is_first_visit
+    @origins.push(Origin {
+      team: @states.get(id).team,
+      shaded: @states.get(id).shaded,
+      id,
+      keeps_ground,
+    })
 
-// Moves all that's queued to the next round, apart from the states that are beaten by now.
-pub fn Frontier.add_layer(edit self) -> Bool {
-  while @states.dequeue() is some(origin) {
-    if not @shards[shard_of(origin.team)].is_beaten(origin) { @origins.push(origin) }
+    if keeps_ground {
+      @queue.push(Ticket { id, is_first_visit: false }, of_second_visit(priority), edit @budget)
+    }
   }
 
   not @origins.is_empty()
@@ -61,17 +72,25 @@ pub fn Frontier.explore(edit self, game: Game, max_effort: Int) {
     @explorers.push(Explorer.new(@order, game.numbering.ranger_count))
   }
 
-  for i in 0..count {
-    @explorers[i].assign(@origins.size * i / count, @origins.size * (i + 1) / count)
-  }
-
-  while not @explorers[..count].all(explorer => explorer.is_done()) {
+  var is_first_pass = true
+  while is_first_pass or not @explorers[..count].all(explorer => explorer.is_done()) {
     shards = @shards[..]
     origins = @origins[..]
-    each_on_cores(edit @explorers[..count], count > 1, (_, edit explorer) => {
-      explorer.run(game, shards, origins)
+    each_on_cores(edit @explorers[..count], count > 1, (i, edit explorer) => {
+      if is_first_pass {
+        explorer.assign(
+          game,
+          shards,
+          origins,
+          origins.size * i / count,
+          origins.size * (i + 1) / count,
+        )
+      }
+
+      explorer.run(game, shards)
     })
 
+    is_first_pass = false
     take_in(game, edit @shards, @explorers[..count], edit @budget)
     @queue_discoveries()
     if @effort() >= max_effort or (@order is :least_shaded_first and @has_met()) { break }
@@ -111,7 +130,9 @@ fn Frontier.queue_discoveries(edit self) {
       @fewest_shaded = min(@fewest_shaded, found.shaded.count_ones())
       if discovery.is_meeting { @meetings.push(found.team) }
       id = @states.add(state, edit @budget)
-      if discovery.priority is some(priority) { @states.enqueue(id, priority) }
+      if discovery.priority is some(priority) {
+        @queue.push(Ticket { id, is_first_visit: true }, priority, edit @budget)
+      }
     }
   }
 }

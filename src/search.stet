@@ -13,17 +13,26 @@ import ./terrain { Terrain }
 
 // A larger round keeps the cores busier, but follows the queue's order less closely. So each round
 // is a small part of the work so far.
-const rounds_per_doubling = 16
+const rounds_per_doubling = 128
 const max_round = 1024
+
+// Most plans give up no ground, so the search starts by putting off the turns that do. That only
+// doubles the work if there's no plan, so it stops after one unit of effort for every so many
+// turns.
+const turns_per_cautious_effort = 16.0
+
+// In a smaller search, the cores that turn out to be too easy cost more than the rest save.
+const min_turns_for_cores = 2_000_000.0
 
 // A search that ends sooner than this takes less time than finding the map's cores would.
 const min_effort_for_cores = 50_000.0
 
 // The whole map's search gets one turn for every so many that a core's could take.
-const turns_per_chance = 8.0
+const turns_per_chance = 64.0
 
 type Search {
   game: Game,
+  all_turns: F64,  // a measure of the search's size
   frontier: Frontier,
   next_start: List<Clearing>,
   has_more_starts: Bool = true,
@@ -45,7 +54,7 @@ pub fn find_plan(park: Park, ranger_count: Size, memory_bytes: Size) -> Plan? {
 
   // A plan usually turns up long before a search could rule one out. So each core is only tried
   // once the whole map has had a fair chance.
-  if not search.best_first(min_effort_for_cores) {
+  if search.all_turns > min_turns_for_cores and not search.best_first(min_effort_for_cores) {
     for part in core.cores(search.game.terrain) {
       confined = core.confine(search.game.terrain, part)
       if search.best_first(effort.all_turns(confined, ranger_count) / turns_per_chance) { break }
@@ -97,6 +106,7 @@ fn Search.new(
   memory_bytes: Size,
 ) -> Search {
   Search {
+    all_turns: effort.all_turns(terrain, ranger_count),
     game: Game.new(terrain, ranger_count),
     frontier: Frontier.new(order, ranger_count, memory_bytes),
     next_start: List.filled(ranger_count, Clearing(0)),
@@ -112,7 +122,8 @@ fn Search.best_first(edit self, max_effort: F64 = F64.infinity()) -> Bool {
 
   while @route is none {
     if F64(@frontier.effort()) >= max_effort { return false }
-    if not @frontier.add_queued(@round_size()) {
+    is_cautious = F64(@frontier.effort()) < @all_turns / turns_per_cautious_effort
+    if not @frontier.add_queued(@round_size(), is_cautious) {
       if not @has_more_starts { break }
       if @add_starts() is some(start) {
         @route = [start]
@@ -148,7 +159,7 @@ fn Search.breadth_first(edit self, max_effort: Int) -> List<Waypoint>? {
     most_cleared = @game.terrain.size - @frontier.fewest_shaded
     layers_left = effort.layers_left(layers_done, most_cleared, @game.terrain.size)
     if spent + layers_left * (spent - earlier_effort) > max_effort { break }
-    if not @frontier.add_layer() { break }
+    if not @frontier.add_queued(Size.max_items()) { break }
     @frontier.explore(@game, max_effort)
     (layers_done, earlier_effort) = (layers_done + 1, spent)
   }

@@ -3,9 +3,9 @@
 import ./game { Game }
 import ./memory { Budget }
 import ./park { Clearing, Clearings }
-import ./states { Order, Origin, Priority }
+import ./priority { Priority, of_state }
+import ./states { Order, Origin }
 import ./team { Team }
-import ./terrain { Terrain }
 import ./visited { Visited }
 
 pub const shard_count = 8
@@ -43,11 +43,9 @@ pub fn Shard.prepare(edit self, candidate_count: Size, edit budget: Budget) {
   @visited.make_room(candidate_count, edit budget)
 }
 
-// A state that isn't worth exploring is still added, so that it's quickly discarded next time. But
-// it replaces no mask, since it may be relying on that one to be explored.
 pub simd fn Shard.consider(edit self, game: Game, candidates: [Candidate]) {
-  for candidate in candidates { @visited.prefetch(candidate.team) }
-  for candidate in candidates {
+  for i, candidate in candidates {
+    if candidates.get(i + 4) is some(later) { @visited.prefetch(later.team) }
     if @visited.covers(candidate.team, candidate.shaded) { continue }
     if candidate.has_lower_image {
       @visited.add(candidate.team, candidate.shaded, replaces: true)
@@ -55,28 +53,25 @@ pub simd fn Shard.consider(edit self, game: Game, candidates: [Candidate]) {
     }
 
     game.numbering.unpack(candidate.team, candidate.shaded, edit @rangers)
-    priority = @priority(game.terrain, candidate)
-    is_meeting = candidate.shaded == 0 or @visited.meets(candidate.team, candidate.shaded)
-    @visited.add(candidate.team, candidate.shaded, replaces: priority is not none)
-    @discoveries.push(Discovery { candidate, priority, is_meeting })
+    savable = game.terrain.savable(@rangers, candidate.shaded)
+    if savable == 0 and @order is :least_shaded_first { continue }
+    trimmed = game.terrain.trim(@rangers, candidate.shaded, savable)
+    is_new = savable & ~trimmed != 0
+      and trimmed != game.terrain.shaded_at_start(@rangers)
+      and (trimmed == candidate.shaded or not @visited.covers(candidate.team, trimmed))
+    match @order {
+      :least_shaded_first => if is_new {
+        @keep(Candidate { ..candidate, shaded: trimmed }, of_state(game.terrain, @rangers, trimmed))
+      }
+      // Trimming can hide a meeting for a turn or two, so the shortest plan needs the exact masks.
+      :oldest_first => @keep(candidate, if is_new { 0 } else { none })
+    }
   }
 }
 
-// Returns none if the state can lead nowhere that an earlier one doesn't.
-inline fn Shard.priority(self, terrain: Terrain, state: Candidate) -> Priority? {
-  savable = terrain.savable(@rangers, state.shaded)
-  trimmed = terrain.trim(@rangers, state.shaded, savable)
-  if savable & ~trimmed == 0 { return none }
-  if trimmed != state.shaded and @visited.covers(state.team, trimmed) { return none }
-
-  match @order {
-    // Ground that the rangers can hold says more than ground that they're about to lose.
-    :least_shaded_first => terrain.settle(@rangers, trimmed).count_ones()
-    // Every start has been explored already.
-    :oldest_first => if trimmed | terrain.seen_by(@rangers) == terrain.everywhere {
-      none
-    } else {
-      0
-    }
-  }
+// A state that won't be explored replaces no mask, since it may be relying on that one to be.
+inline fn Shard.keep(edit self, state: Candidate, priority: Priority?) {
+  is_meeting = state.shaded == 0 or @visited.meets(state.team, state.shaded)
+  @visited.add(state.team, state.shaded, replaces: priority is not none)
+  @discoveries.push(Discovery { candidate: state, priority, is_meeting })
 }

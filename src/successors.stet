@@ -15,7 +15,7 @@ pub const max_endings = 256
 type Ending { team: Team = 1, seen: Clearings = 0, saved: Clearings = 0 }
 
 // One blocker's place in the loop over all turns.
-type Blocker { from: Clearing, to: Clearing, untried: Clearings }
+type Blocker { from: Clearing, to: Clearing, walks: Clearings, untried: Clearings }
 
 // A position in one state's turns. It's reused, so that trying turns allocates nothing.
 pub type Successors {
@@ -32,13 +32,15 @@ pub type Successors {
 
 pub fn Successors.new() -> Successors { Successors {} }
 
-// The rangers are in rising order, and no clearing in `shaded` may be in their sight. `savable` is
-// as `Terrain.savable` gives it.
+// Each ranger may stay, or go to one of their `walks`, which are the same for rangers who share a
+// clearing. The rangers are in rising order, and no clearing in `shaded` may be in their sight.
+// `savable` is as `Terrain.savable` gives it.
 pub inline fn Successors.begin(
   edit self,
   terrain: Terrain,
   numbering: Numbering,
   rangers: [Clearing],
+  walks: [Clearings],
   shaded: Clearings,
   savable: Clearings,
 ) {
@@ -64,15 +66,15 @@ pub inline fn Successors.begin(
     if is_shared
         or terrain.views[here] & routes != 0
         or not numbering.is_by_primes
-        or not @add_to_endings(terrain, here, shaded) {
-      @blockers.push(Blocker { from: here, to: here, untried: 0 })
+        or not @add_to_endings(terrain, here, walks[i], shaded) {
+      @blockers.push(Blocker { from: here, to: here, walks: walks[i], untried: 0 })
       @posts |= only(here)
     }
   }
 
   @shaded = shaded
   @after_first_trail = if terrain.speed == 0 { shaded } else { terrain.around(shaded) & ~@posts }
-  @restart_blockers(terrain, 0)
+  @restart_blockers(0)
 }
 
 // The rangers' clearings that have no unshaded neighbor, and so lie on the way to nowhere.
@@ -90,9 +92,10 @@ inline fn Successors.add_to_endings(
   edit self,
   terrain: Terrain,
   here: Clearing,
+  walks: Clearings,
   shaded: Clearings,
 ) -> Bool {
-  (walks, trails) = (terrain.walks[here], terrain.trails[here])
+  trails = terrain.trails[here]
   earlier = @ending_count
   if earlier * (walks.count_ones() + 1) > max_endings { return false }
 
@@ -147,7 +150,7 @@ pub inline fn Successors.advance(
     }
   }
 
-  @next_moves(terrain)
+  @next_moves()
 }
 
 // Returns where the pony can get to by the trails that no blocker walks.
@@ -184,7 +187,7 @@ inline fn Successors.run_pony(edit self, terrain: Terrain, watched: Clearings) -
 }
 
 // Counts through the blockers' moves like an odometer.
-inline fn Successors.next_moves(edit self, terrain: Terrain) {
+inline fn Successors.next_moves(edit self) {
   walker = @blockers.find_last_where(blocker => blocker.untried != 0) else {
     @is_done = true
     return
@@ -193,20 +196,20 @@ inline fn Successors.next_moves(edit self, terrain: Terrain) {
   edit blocker = @blockers[walker]
   blocker.to = blocker.untried.trailing_zeros()
   blocker.untried &= blocker.untried - 1
-  @restart_blockers(terrain, walker + 1)
+  @restart_blockers(walker + 1)
 }
 
 // A blocker's first choice is to stay. It makes no difference which of two in one clearing takes
 // which trail, so the second never gets further through the choices than the first.
-inline fn Successors.restart_blockers(edit self, terrain: Terrain, first: Size) {
+inline fn Successors.restart_blockers(edit self, first: Size) {
   for i in first..@blockers.size {
     here = @blockers[i].from
-    var untried = terrain.walks[here]
+    var untried = @blockers[i].walks
     if i > 0 and @blockers[i - 1].from == here {
       last = @blockers[i - 1].to
       untried &= if last == here { 0 } else { only(last) | (only(last) - 1) }
     }
 
-    @blockers[i] = Blocker { from: here, to: here, untried }
+    (@blockers[i].to, @blockers[i].untried) = (here, untried)
   }
 }

@@ -13,7 +13,14 @@ fn progress(map: Str, rangers: [Clearing], shaded: Clearings) -> List<(List<Clea
   terrain = Terrain.of(map_file.parse(map))
   numbering = Numbering.new(terrain.size, rangers.size)
   var successors = Successors.new(), found = List<(List<Clearing>, Clearings)>()
-  successors.begin(terrain, numbering, rangers, shaded, terrain.savable(rangers, shaded))
+  successors.begin(
+    terrain,
+    numbering,
+    rangers,
+    rangers.map(here => terrain.walks[here]),
+    shaded,
+    terrain.savable(rangers, shaded),
+  )
   while not successors.is_done {
     successors.advance(terrain, numbering, (team, after, is_progress) => {
       var destinations = copy rangers

@@ -1,6 +1,6 @@
 // A park in the form that the search uses, with tables that move a whole mask at once.
 import arrays
-import ./park { Clearing, Clearings, Park, max_clearings, each_clearing, only }
+import ./park { Clearing, Clearings, Park, max_clearings, each_clearing, only, has }
 
 // How many turns ahead `trim` follows an unshaded patch that no ranger is in.
 const lookahead = 4
@@ -144,7 +144,21 @@ pub inline fn Terrain.trim(
   @everywhere & ~(held | @spread(rescuable | patches, useful))
 }
 
-// Where the pony could get to if the rangers stayed where they are for good.
-pub inline fn Terrain.settle(self, rangers: [Clearing], shaded: Clearings) -> Clearings {
-  if @speed == 0 { shaded } else { @spread(shaded, ~@seen_by(rangers)) }
+// The ground that stays clear if the rangers stand still for good, leaving out any clearing in
+// which a ranger guards nothing.
+pub inline fn Terrain.held_ground(self, rangers: [Clearing], shaded: Clearings) -> Clearings {
+  if @speed == 0 { return @everywhere & ~shaded }
+  settled = @spread(shaded, ~@seen_by(rangers))
+  @around(@everywhere & ~@around(settled))
+}
+
+// How many trails the rangers are from these clearings, all told.
+pub inline fn Terrain.total_distance(self, rangers: [Clearing], clearings: Clearings) -> Int {
+  var reached = clearings, total = 0
+  loop {
+    outside = rangers.count(here => not has(reached, here))
+    further = @around(reached)
+    if outside == 0 or further == reached { return total }
+    (reached, total) = (further, total + outside)
+  }
 }

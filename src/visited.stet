@@ -115,9 +115,12 @@ inline fn Visited.walk(
   var id = @chains[@chain_of(team)]
   while id != 0 {
     block = @blocks[id]
-    var smallest = u64.max_value()
-    for mask in block.masks { smallest = min(smallest, difference(mask)) }
-    if (block.team ^ team) | smallest == 0 { return true }
+    var hits = u64(0)
+    for mask in block.masks {
+      hits |= if difference(mask) == 0 { 1 } else { 0 }
+    }
+
+    if (block.team == team) & (hits != 0) { return true }
     id = block.next
     misses += 1
   }
