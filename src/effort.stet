@@ -4,18 +4,28 @@ import random
 import ./park { Clearing }
 import ./terrain { Terrain }
 
-// Each of these was set to go a little further than a plain search does in 20 million turns, if it
-// doesn't trim its states or join two halves. Those gain the most against a slow pony.
+// Each of these was set to go as far as a plain search does in 20 million turns, if it tries them
+// all, trims no state and doesn't join two halves. Those gain the most against a slow pony.
 pub table shortening_effort(speed: Int) -> Int {
-  1      => 3_500_000
-  2 or 3 => 5_500_000
-  else   => 9_000_000
+  1    => 1_800_000
+  2    => 2_600_000
+  3    => 3_800_000
+  else => 9_000_000
 }
 
 const sample_size = 256
 
+// A hopeful guess at the effort of finding the shortest plan, before any of it is spent. No turn
+// clears more than the rangers can see, and at least half of the turns can be skipped.
+pub fn least_to_shorten(terrain: Terrain, ranger_count: Size) -> F64 {
+  most_seen =
+    terrain.views[..].map(view => view.count_ones()).sorted().last_items(ranger_count).sum()
+  layers = max(1.0, F64(terrain.size) / F64(2 * most_seen))
+  layers * first_layer(terrain, ranger_count) / 2.0
+}
+
 // Estimates the turns that there are to try from all of a team's starts.
-pub fn first_layer(terrain: Terrain, ranger_count: Size) -> F64 {
+fn first_layer(terrain: Terrain, ranger_count: Size) -> F64 {
   var rng = random.new(0), rangers: List<Clearing> = List.filled(ranger_count, 0), total = 0.0
   for _ in 0..sample_size {
     for edit here in rangers { here = rng.below(terrain.size) }

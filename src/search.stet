@@ -144,7 +144,7 @@ fn Search.best_first(edit self, max_effort: F64 = F64.infinity()) -> Bool {
 // starts than the last, and the two halves of a plan meet in the middle one. It may give up, so
 // none doesn't rule a plan out.
 fn Search.breadth_first(edit self, max_effort: Int) -> List<Waypoint>? {
-  if effort.first_layer(@game.terrain, @game.numbering.ranger_count) > F64(2 * max_effort) {
+  if effort.least_to_shorten(@game.terrain, @game.numbering.ranger_count) > F64(max_effort) {
     return none
   }
 
