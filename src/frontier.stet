@@ -65,7 +65,7 @@ pub fn Frontier.add_queued(edit self, count: Size, is_cautious: Bool = false) ->
 // Tries every turn from the round's origins. If any plan will do, it stops at a meeting. It also
 // stops once the whole search has taken `max_effort`. After either, the search can't go on.
 pub fn Frontier.explore(edit self, game: Game, max_effort: Int) {
-  tested claim if succeeds { Budget.spend never failed OutOfMemory }
+  claim if succeeds { Budget.spend never failed OutOfMemory }
 
   count = (@origins.size / min_origins_per_explorer).clamp(1, max_explorers)
   while @explorers.size < count {

@@ -48,7 +48,7 @@ pub fn find_plan(park: Park, ranger_count: Size, memory_bytes: Size) -> Plan? {
   }
 
   // A search that was refused memory gives no answer.
-  tested claim if succeeds { Budget.spend never failed OutOfMemory }
+  claim if succeeds { Budget.spend never failed OutOfMemory }
 
   var search = Search.new(Terrain.of(park), ranger_count, :least_shaded_first, memory_bytes)
 
@@ -67,7 +67,7 @@ pub fn find_plan(park: Park, ranger_count: Size, memory_bytes: Size) -> Plan? {
 }
 
 fn can_catch(take terrain: Terrain, ranger_count: Size, memory_bytes: Size) -> Bool {
-  tested claim if succeeds { Budget.spend never failed OutOfMemory }
+  claim if succeeds { Budget.spend never failed OutOfMemory }
 
   var search = Search.new(terrain, ranger_count, :least_shaded_first, memory_bytes)
   _ = search.best_first()
@@ -118,7 +118,7 @@ fn Search.new(
 // heads straight for a plan. If there's none, it finds small masks early, and they rule out the
 // most states.
 fn Search.best_first(edit self, max_effort: F64 = F64.infinity()) -> Bool {
-  tested claim if succeeds { Budget.spend never failed OutOfMemory }
+  claim if succeeds { Budget.spend never failed OutOfMemory }
 
   while @route is none {
     if F64(@frontier.effort()) >= max_effort { return false }
