@@ -4,24 +4,29 @@ import random
 import ./park { Clearing }
 import ./terrain { Terrain }
 
-// Each of these was set to go as far as a plain search does in 20 million turns, if it tries them
-// all, trims no state and doesn't join two halves. Those gain the most against a slow pony.
+// Each of these was set to go somewhat further than a plain search does in 20 million turns, if it
+// tries them all, trims no state and doesn't join two halves. Those gain the most against a slow
+// pony.
 pub table shortening_effort(speed: Int) -> Int {
-  1    => 1_800_000
-  2    => 2_600_000
-  3    => 3_800_000
-  else => 9_000_000
+  1    => 2_500_000
+  2    => 3_800_000
+  3    => 5_000_000
+  else => 12_000_000
 }
 
 const sample_size = 256
 
+// A layer accounts for two turns of the shortest plan, and the plan that's found first is seldom
+// even three times as long, so this leaves some room.
+const known_turns_per_layer = 8
+
 // A hopeful guess at the effort of finding the shortest plan, before any of it is spent. No turn
 // clears more than the rangers can see, and at least half of the turns can be skipped.
-pub fn least_to_shorten(terrain: Terrain, ranger_count: Size) -> F64 {
+pub fn least_to_shorten(terrain: Terrain, ranger_count: Size, known_turns: Int) -> F64 {
   most_seen =
     terrain.views[..].map(view => view.count_ones()).sorted().last_items(ranger_count).sum()
-  layers = max(1.0, F64(terrain.size) / F64(2 * most_seen))
-  layers * first_layer(terrain, ranger_count) / 2.0
+  layers = max(F64(terrain.size) / F64(2 * most_seen), F64(known_turns / known_turns_per_layer))
+  max(1.0, layers) * first_layer(terrain, ranger_count) / 2.0
 }
 
 // Estimates the turns that there are to try from all of a team's starts.
@@ -47,8 +52,14 @@ fn first_layer(terrain: Terrain, ranger_count: Size) -> F64 {
 
 // A hopeful guess at how many more layers it will take for two halves of a plan to meet. Between
 // them they clear the whole map, with some overlap, and the first turns clear the most.
-pub fn layers_left(layers_done: Int, most_cleared: Int, clearing_count: Int) -> Int {
-  max(1, layers_done * (3 * clearing_count - 5 * most_cleared) / (5 * max(1, most_cleared)))
+pub fn layers_left(
+  layers_done: Int,
+  most_cleared: Int,
+  clearing_count: Int,
+  known_turns: Int,
+) -> Int {
+  by_pace = layers_done * (3 * clearing_count - 5 * most_cleared) / (5 * max(1, most_cleared))
+  max(1, max(by_pace, known_turns / known_turns_per_layer - layers_done))
 }
 
 // The number of turns that a team can take, from all of its placements together.

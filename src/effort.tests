@@ -8,5 +8,6 @@ test "the first layer's estimate is close, if every start has turns to try" {
   expect all_turns(terrain, 2) == 465.0
 }
 
-expect layers_left(4, most_cleared: 10, clearing_count: 50) == 8
-expect layers_left(4, most_cleared: 40, clearing_count: 50) == 1
+expect layers_left(4, most_cleared: 10, clearing_count: 50, known_turns: 30) == 8
+expect layers_left(4, most_cleared: 10, clearing_count: 50, known_turns: 160) == 16
+expect layers_left(4, most_cleared: 40, clearing_count: 50, known_turns: 10) == 1

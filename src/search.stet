@@ -12,8 +12,9 @@ import ./team { next_placement }
 import ./terrain { Terrain }
 
 // A larger round keeps the cores busier, but follows the queue's order less closely. So each round
-// is a small part of the work so far.
-const rounds_per_doubling = 128
+// is a small part of the work so far, and a smaller one while a quick plan is still likely.
+const cautious_rounds_per_doubling = 128
+const rounds_per_doubling = 16
 const max_round = 1024
 
 // Most plans give up no ground, so the search starts by putting off the turns that do. That only
@@ -78,25 +79,22 @@ fn can_catch(take terrain: Terrain, ranger_count: Size, memory_bytes: Size) -> B
 pub fn shorten(take plan: Plan, memory_bytes: Size, max_effort: Int) -> Plan {
   claim result.park == plan.park and result.ranger_count() == plan.ranger_count()
 
-  shortest = find_shortest(
-    plan.park,
-    plan.ranger_count(),
-    memory_bytes,
-    max_effort,
-  ) catch OutOfMemory {} {
-    none
-  }
-
+  shortest = find_shortest(plan, memory_bytes, max_effort) catch OutOfMemory {} { none }
   if shortest is some(found) and found.turn_count() < plan.turn_count() { found } else { plan }
 }
 
-fn find_shortest(park: Park, ranger_count: Size, memory_bytes: Size, max_effort: Int) -> Plan? {
+fn find_shortest(known: Plan, memory_bytes: Size, max_effort: Int) -> Plan? {
   claim if succeeds and result is some(plan) {
-    plan.park == park and plan.ranger_count() == ranger_count
+    plan.park == known.park and plan.ranger_count() == known.ranger_count()
   }
 
-  var search = Search.new(Terrain.of(park), ranger_count, :oldest_first, memory_bytes)
-  search.plan_along(park, try search.breadth_first(max_effort))
+  terrain = Terrain.of(known.park)
+  if effort.least_to_shorten(terrain, known.ranger_count(), known.turn_count()) > F64(max_effort) {
+    return none
+  }
+
+  var search = Search.new(terrain, known.ranger_count(), :oldest_first, memory_bytes)
+  search.plan_along(known.park, try search.breadth_first(known.turn_count(), max_effort))
 }
 
 fn Search.new(
@@ -123,9 +121,11 @@ fn Search.best_first(edit self, max_effort: F64 = F64.infinity()) -> Bool {
   while @route is none {
     if F64(@frontier.effort()) >= max_effort { return false }
     is_cautious = F64(@frontier.effort()) < @all_turns / turns_per_cautious_effort
-    if not @frontier.add_queued(@round_size(), is_cautious) {
+    rounds = if is_cautious { cautious_rounds_per_doubling } else { rounds_per_doubling }
+    round_size = (@frontier.explored_count / rounds).clamp(1, max_round)
+    if not @frontier.add_queued(round_size, is_cautious) {
       if not @has_more_starts { break }
-      if @add_starts() is some(start) {
+      if @add_starts(round_size) is some(start) {
         @route = [start]
         break
       }
@@ -143,13 +143,9 @@ fn Search.best_first(edit self, max_effort: F64 = F64.infinity()) -> Bool {
 // Returns the quickest way to catch the pony. Each layer of states is a turn further from the
 // starts than the last, and the two halves of a plan meet in the middle one. It may give up, so
 // none doesn't rule a plan out.
-fn Search.breadth_first(edit self, max_effort: Int) -> List<Waypoint>? {
-  if effort.least_to_shorten(@game.terrain, @game.numbering.ranger_count) > F64(max_effort) {
-    return none
-  }
-
+fn Search.breadth_first(edit self, known_turns: Int, max_effort: Int) -> List<Waypoint>? {
   while @has_more_starts and @frontier.effort() < max_effort {
-    if @add_starts() is some(start) { return [start] }
+    if @add_starts(max_round) is some(start) { return [start] }
     @frontier.explore(@game, max_effort)
   }
 
@@ -157,7 +153,7 @@ fn Search.breadth_first(edit self, max_effort: Int) -> List<Waypoint>? {
   while not @frontier.has_met() {
     spent = @frontier.effort()
     most_cleared = @game.terrain.size - @frontier.fewest_shaded
-    layers_left = effort.layers_left(layers_done, most_cleared, @game.terrain.size)
+    layers_left = effort.layers_left(layers_done, most_cleared, @game.terrain.size, known_turns)
     if spent + layers_left * (spent - earlier_effort) > max_effort { break }
     if not @frontier.add_queued(Size.max_items()) { break }
     @frontier.explore(@game, max_effort)
@@ -167,13 +163,9 @@ fn Search.breadth_first(edit self, max_effort: Int) -> List<Waypoint>? {
   @frontier.shortest_route()
 }
 
-fn Search.round_size(self) -> Size {
-  (@frontier.explored_count / rounds_per_doubling).clamp(1, max_round)
-}
-
 // Fills a round with the next starts, unless one of them already has nothing shaded.
-fn Search.add_starts(edit self) -> Waypoint? {
-  for _ in 0..@round_size() {
+fn Search.add_starts(edit self, count: Size) -> Waypoint? {
+  for _ in 0..count {
     team = @game.numbering.team_of(@next_start)
     shaded = @game.terrain.shaded_at_start(@next_start)
     if shaded == 0 { return Waypoint { team, shaded } }
