@@ -17,8 +17,8 @@ pub table shortening_effort(speed: Int) -> Int {
 const sample_size = 256
 
 // A layer accounts for two turns of the shortest plan, and the plan that's found first is seldom
-// even three times as long, so this leaves some room.
-const known_turns_per_layer = 8
+// three times as long.
+const known_turns_per_layer = 6
 
 // A hopeful guess at the effort of finding the shortest plan, before any of it is spent. No turn
 // clears more than the rangers can see, and at least half of the turns can be skipped.

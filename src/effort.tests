@@ -9,5 +9,5 @@ test "the first layer's estimate is close, if every start has turns to try" {
 }
 
 expect layers_left(4, most_cleared: 10, clearing_count: 50, known_turns: 30) == 8
-expect layers_left(4, most_cleared: 10, clearing_count: 50, known_turns: 160) == 16
+expect layers_left(4, most_cleared: 10, clearing_count: 50, known_turns: 120) == 16
 expect layers_left(4, most_cleared: 40, clearing_count: 50, known_turns: 10) == 1

@@ -70,8 +70,11 @@ pub simd fn Shard.consider(edit self, game: Game, candidates: [Candidate]) {
 }
 
 // A state that won't be explored replaces no mask, since it may be relying on that one to be.
+// Halves that weren't found in order of age tend to overlap, and would make a plan up to twice as
+// long.
 inline fn Shard.keep(edit self, state: Candidate, priority: Priority?) {
-  is_meeting = state.shaded == 0 or @visited.meets(state.team, state.shaded)
+  is_meeting =
+    state.shaded == 0 or (@order is :oldest_first and @visited.meets(state.team, state.shaded))
   @visited.add(state.team, state.shaded, replaces: priority is not none)
   @discoveries.push(Discovery { candidate: state, priority, is_meeting })
 }
