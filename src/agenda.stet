@@ -4,6 +4,7 @@
 // the ranger is already at B, they can stay there while the others make the same moves. That turn
 // does at least as well with one walker fewer, so the walk needn't be tried with any of the others'
 // moves.
+import ./effort { misses_per_effort }
 import ./game { Game }
 import ./park { Clearing, Clearings, each_clearing, only }
 import ./shard { Shard, shard_of }
@@ -127,6 +128,6 @@ inline fn Agenda.drop_redundant_walks(edit self, shards: [Shard], edit effort: I
     @walks[probe.ranger] &= ~(u64(is_covered) << probe.to)
   }
 
-  effort += @probes.size + misses
+  effort += @probes.size + misses / misses_per_effort
   @probes.clear()
 }

@@ -8,11 +8,17 @@ import ./terrain { Terrain }
 // tries them all, trims no state and doesn't join two halves. Those gain the most against a slow
 // pony.
 pub table shortening_effort(speed: Int) -> Int {
-  1    => 2_500_000
-  2    => 3_800_000
-  3    => 5_000_000
-  else => 12_000_000
+  1    => 2_000_000
+  2    => 2_700_000
+  3    => 3_700_000
+  else => 9_000_000
 }
+
+// Reading a block of masks in vain takes far less time than trying a turn.
+pub const misses_per_effort = 4
+
+// The plain search goes twice as deep, so it couldn't finish if one half had more turns than this.
+const max_turns_to_meet = 10_000_000.0
 
 const sample_size = 256
 
@@ -20,13 +26,12 @@ const sample_size = 256
 // three times as long.
 const known_turns_per_layer = 6
 
-// A hopeful guess at the effort of finding the shortest plan, before any of it is spent. No turn
-// clears more than the rangers can see, and at least half of the turns can be skipped.
-pub fn least_to_shorten(terrain: Terrain, ranger_count: Size, known_turns: Int) -> F64 {
+// A hopeful guess, made before any effort is spent. No turn clears more than the rangers can see.
+pub fn is_shortest_in_reach(terrain: Terrain, ranger_count: Size, known_turns: Int) -> Bool {
   most_seen =
     terrain.views[..].map(view => view.count_ones()).sorted().last_items(ranger_count).sum()
   layers = max(F64(terrain.size) / F64(2 * most_seen), F64(known_turns / known_turns_per_layer))
-  max(1.0, layers) * first_layer(terrain, ranger_count) / 2.0
+  max(1.0, layers) * first_layer(terrain, ranger_count) <= max_turns_to_meet
 }
 
 // Estimates the turns that there are to try from all of a team's starts.

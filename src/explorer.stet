@@ -1,6 +1,7 @@
 // One thread's share of a round: it tries the turns from some states, and passes on those that the
 // tables don't rule out. It only reads the tables, so any number of explorers can work at once.
 import ./agenda { Agenda, Job, lookup_batch }
+import ./effort { misses_per_effort }
 import ./game { Game }
 import ./park { Clearing }
 import ./shard { Candidate, Shard, shard_count, shard_of }
@@ -20,7 +21,7 @@ pub type Explorer {
   unchecked_count: Size = 0,
   candidate_count: Size = 0,
   pub readonly candidates_by_shard: List<List<Candidate>>,
-  // its origins, its turns and lookups, and the blocks that it has read in vain
+  // its origins, its turns and lookups, and a share of the blocks that it has read in vain
   pub readonly effort: Int = 0,
 }
 
@@ -104,7 +105,7 @@ inline fn Explorer.look_up(edit self, game: Game, shards: [Shard]) {
   }
 
   @unchecked_count = 0
-  @effort += misses
+  @effort += misses / misses_per_effort
 }
 
 inline fn Explorer.pass_on(edit self, candidate: Candidate) {

@@ -89,7 +89,7 @@ fn find_shortest(known: Plan, memory_bytes: Size, max_effort: Int) -> Plan? {
   }
 
   terrain = Terrain.of(known.park)
-  if effort.least_to_shorten(terrain, known.ranger_count(), known.turn_count()) > F64(max_effort) {
+  if not effort.is_shortest_in_reach(terrain, known.ranger_count(), known.turn_count()) {
     return none
   }
 
@@ -145,7 +145,10 @@ fn Search.best_first(edit self, max_effort: F64 = F64.infinity()) -> Bool {
 // none doesn't rule a plan out.
 fn Search.breadth_first(edit self, known_turns: Int, max_effort: Int) -> List<Waypoint>? {
   while @has_more_starts and @frontier.effort() < max_effort {
-    if @add_starts(max_round) is some(start) { return [start] }
+    if @add_starts(min(max_round, max_effort - @frontier.effort())) is some(start) {
+      return [start]
+    }
+
     @frontier.explore(@game, max_effort)
   }
 
