@@ -28,3 +28,4 @@ different one could change how many rangers a map needs.
 - Rangers may share a clearing or a trail. A speed of 0 is allowed, and so is a map in separate pieces.
 - When memory runs out, larger teams aren't tried. If it only runs out while a plan is being
   shortened, the longer plan is printed.
+- A map gets the same plan on any number of cores.

@@ -43,12 +43,21 @@ The pony is caught if it:
 
 ## Time and memory
 A state is the rangers' positions and a mask of where the pony could be. The search discards a state
-whose mask contains that of an earlier one with the same positions. Once it has a plan, it spends up
-to about a second looking for the shortest, so a large map may get a longer plan than it needs.
+whose mask contains that of an earlier one with the same positions. It runs on every core, and takes
+these shortcuts, none of which changes the number of rangers:
+- It shades the clearings that the pony is bound to take back before they matter (src/terrain.stet).
+- It skips a ranger's walk if a state as good already has them at its far end (src/agenda.stet).
+- It explores only one mirror image of each state (src/symmetry.stet).
+- It rules a team out if it can't even catch a pony that keeps to part of the map (src/core.stet).
 
-Each extra ranger multiplies the work. In trials, maps that need three took under a second, even with
-63 clearings. A 5 by 5 grid, which needs five, took 5 seconds. A 6 by 6 grid at speed 1, and one
-64-clearing park with eight loops, weren't finished in a minute.
+Once it has a plan, it spends up to a few tenths of a second looking for the shortest, by joining two
+halves. It gives up sooner if that looks out of reach, so a large map may get a longer plan than it
+needs.
+
+Each extra ranger multiplies the work. On four cores, campgrounds of 30 to 64 clearings that need
+three or four rangers mostly took under a quarter of a second, and the 5 by 5 and 5 by 6 grids about a
+third of a second at speed 1. Campgrounds that need five usually took under a second and 30 MB, but a
+few weren't finished in 20 seconds. To time a season's sheets, run `python3 bench/season.py tmp/main`.
 
 The search's tables may use three quarters of the free memory, or the size in `--memory 500M`.
 
@@ -68,11 +77,12 @@ These hold for every map, under the game's rules as src/rules.stet states them.
 - **The shading is exact.** Every route that's still uncaught ends in a shaded clearing, and every
   shaded clearing has such a route (src/pony.stet).
 - **Running out of memory rules no team out.** A search that goes over its memory limit gives no
-  answer, and a team is only called too small if its search finished without a plan.
+  answer, and a team is only called too small if the search for it ended without a plan.
 
 ## What's only tested
-- That the search overlooks no plan, and so that the number of rangers really is the fewest. It's
-  compared on small random maps with a plain version that discards only exact repeats, as is the
-  length of the shortest plan.
-- Reading the map, and the printed text, which that plain version replays turn by turn.
+- That the search overlooks no plan, and so that the number of rangers really is the fewest. That
+  includes each of the shortcuts above. It's compared on small random maps with a plain version that
+  discards only exact repeats, and on somewhat larger ones with a search that takes no shortcuts, as
+  is the length of the shortest plan.
+- Reading the map, and the printed text, which the plain version replays turn by turn.
 - That the tables count their memory correctly.

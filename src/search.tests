@@ -1,6 +1,8 @@
 import random
 import ./map_file
 import ./model { World }
+import ./park { Clearings }
+import ./rules { Move }
 
 const plenty = 1 << 28
 
@@ -38,4 +40,49 @@ test "a team that can catch the pony can also catch it in any core" (seed: u32) 
   for part in core.cores(terrain) + [1 + u64(rng.below(Int(terrain.everywhere)))] {
     expect can_catch(core.confine(terrain, part), ranger_count, plenty)
   }
+}
+
+// The method of SPEC.md with no shortcuts, which can go further than the model. It tries every turn
+// from every state, and only discards one whose mask contains an earlier one of the same team.
+fn plain_fewest_turns(world: World, park: Park, ranger_count: Size) -> Int? {
+  var layer = List<(List<Int>, Clearings)>(), earlier = Map<List<Int>, List<Clearings>>()
+  var placement: List<Clearing> = List.filled(ranger_count, 0)
+  loop {
+    standing = placement.map(here => Move { from: here, to: here })
+    layer.push((placement.map(here => Int(here)), rules.unseen(park, standing, park.everywhere())))
+    if not next_placement(edit placement, world.size) { break }
+  }
+
+  var turn_count = 0
+  while not layer.is_empty() {
+    if layer.any(((_, shaded)) => shaded == 0) { return turn_count }
+    var next = List<(List<Int>, Clearings)>()
+    for (rangers, shaded) in layer {
+      edit masks = earlier.get_or_insert(rangers, [])
+      if masks.any(mask => mask & ~shaded == 0) { continue }
+      masks.push(shaded)
+      for moves in world.turns(rangers) {
+        after = rules.shaded_after(park, moves.map(((from, to)) => Move { from, to }), shaded)
+        next.push((moves.map(move => move.1).sorted(), after))
+      }
+    }
+
+    (layer, turn_count) = (next, turn_count + 1)
+  }
+
+  none
+}
+
+test "on larger maps, it agrees with a search that takes no shortcuts" (seed: u32) {
+  set_time_limit(120s)
+  var rng = random.new(seed)
+  (ranger_count, max_size) = each((1, 30), (2, 14), (3, 7))
+  world = World.random(edit rng, max_size)
+
+  // A pony that never moves leaves too many masks for the plain search.
+  if ranger_count > world.size or (world.speed == 0 and world.size > 8) { return }
+  park = map_file.parse(world.map_text())
+  plan = find_plan(park, ranger_count, plenty)
+  expect plan.map(found => shorten(found, plenty, plenty).turn_count())
+    == plain_fewest_turns(world, park, ranger_count)
 }
