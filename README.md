@@ -56,8 +56,8 @@ needs.
 
 Each extra ranger multiplies the work. On four cores, campgrounds of 30 to 64 clearings that need
 three or four rangers mostly took under a quarter of a second, and the 5 by 5 and 5 by 6 grids about a
-third of a second at speed 1. Campgrounds that need five usually took under a second and 30 MB, but a
-few weren't finished in 20 seconds. To time a season's sheets, run `python3 bench/season.py tmp/main`.
+third of a second at speed 1. Those that need five took up to a few seconds, and 2 of 230 weren't
+finished in 20 seconds. To time a season's sheets, run `python3 bench/season.py tmp/main`.
 
 The search's tables may use three quarters of the free memory, or the size in `--memory 500M`.
 
