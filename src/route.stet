@@ -6,6 +6,8 @@ import ./states { Waypoint }
 
 // Returns the start and each turn's moves, up to the turn that catches the pony.
 pub fn moves_along(park: Park, game: Game, route: [Waypoint]) -> List<List<Move>> {
+  claim result.size > 0 and result[0].size == game.numbering.ranger_count
+
   var turns: List<List<Move>> = [
     rangers_at(game, route[0]).map(here => Move { from: here, to: here }),
   ]

@@ -103,6 +103,8 @@ fn Search.new(
   order: Order,
   memory_bytes: Size,
 ) -> Search {
+  claim if succeeds { result.game.numbering.ranger_count == ranger_count }
+
   Search {
     all_turns: effort.all_turns(terrain, ranger_count),
     game: Game.new(terrain, ranger_count),
@@ -181,6 +183,8 @@ fn Search.add_starts(edit self, count: Size) -> Waypoint? {
 }
 
 fn Search.plan_along(self, park: Park, waypoints: [Waypoint]) -> Plan {
+  claim result.park == park and result.ranger_count() == @game.numbering.ranger_count
+
   Plan.check(park, route.moves_along(park, @game, waypoints))
     else panic("the search proposed a plan that doesn't work")
 }
