@@ -1,5 +1,4 @@
 // A park in the form that the search uses, with tables that move a whole mask at once.
-import arrays
 import ./park { Clearing, Clearings, Park, max_clearings, each_clearing, only, has }
 
 // How many turns ahead `trim` follows an unshaded patch that no ranger is in.
@@ -49,7 +48,8 @@ pub fn Terrain.new(layout: Layout) -> Terrain {
     for lower in 0..bit { row[bit + lower] = row[lower] | terrain.trails[clearing] }
   }
 
-  var influence = arrays.map(views, view => terrain.around(view))
+  var influence = views
+  for edit seen in influence { seen = terrain.around(seen) }
   for turn in 0..lookahead {
     earlier = influence
     for from in 0..terrain.size {
