@@ -21,6 +21,32 @@ data Options {
 Options is cli.Cli { map as "MAP", memory as "--memory SIZE" }
 
 fn main() -> u8 {
+  // The map that was read is the one that's solved, and it's solved once.
+  claim before solver.solve(solved, _) {
+    any map_file.parse(_) returned read { read == solved }
+  }
+
+  claim solver.solve.calls.size <= 1
+
+  // The checked plan is all that's printed. If memory ran out, nothing is.
+  claim every solver.solve(_, _) returned answer {
+    match answer {
+      :fewest(plan) =>
+        result == 0 and io.printed() == report.describe(plan).trim_end().bytes + ['\n']
+      :undecided(_) => result == 3 and io.printed() == []
+    }
+  }
+
+  // The message names the team whose search ran out.
+  claim before report_undecided(named) {
+    any solver.solve(_, _) returned :undecided(count) { count == named }
+  }
+
+  // Apart from --help, there's no other way to print anything or to exit with 0.
+  claim if result == 0 { solver.solve returned :fewest(_) or cli.report returned 0 }
+  claim before Console.print(_) { solver.solve returned :fewest(_) or cli.report called }
+  claim never uses Stdout except [Console.print, cli.read, cli.report]
+
   options = cli.read<Options>("pony") catch e { return cli.report(e) }
   memory_bytes = memory_limit(options.memory) catch e { return cli.report(e) }
   park = read_park(options.map) catch e {
@@ -35,11 +61,15 @@ fn main() -> u8 {
       Console.print(report.describe(plan).trim_end())
       0
     }
-    :undecided(count) => io.report(
-      exit_undecided,
-      "pony: memory ran out, so it's unknown whether a team of {count} is enough. No smaller team is. Try a larger --memory.",
-    )
+    :undecided(count) => report_undecided(count)
   }
+}
+
+fn report_undecided(count: Int) -> u8 {
+  io.report(
+    exit_undecided,
+    "pony: memory ran out, so it's unknown whether a team of {count} is enough. No smaller team is. Try a larger --memory.",
+  )
 }
 
 fn read_park(file: cli.FileOrDash) -> Park {

@@ -1,31 +1,83 @@
 // Writes a plan out for the puzzle sheet.
-import ./park { Clearings, Park, each_clearing }
-import ./plan { Plan }
+import ./park { Clearings, Park, has, max_clearings }
+import ./plan { Plan, Turn }
 import ./rules { Move }
 
 pub fn describe(plan: Plan) -> Text {
-  var text = "Fewest rangers: {plan.ranger_count()}\nTurns: {plan.turn_count()}\n"
-  for number, turn in plan.turns {
-    text.add(if number == 0 { "\nStart\n" } else { "\nTurn {number}\n" })
-    for ranger, move in turn.moves {
-      text.add("  Ranger {ranger + 1} {describe_move(plan.park, move, is_start: number == 0)}\n")
-    }
+  claim result
+    == "Fewest rangers: {plan.turns[0].moves.size}\nTurns: {plan.turns.size - 1}\n".bytes
+      + range_list(0, plan.turns.size).flat_map(t => section(plan.park, t, plan.turns[t]))
 
-    text.add("  {describe_shading(plan.park, turn.shaded)}\n")
-  }
+  var text = "Fewest rangers: {plan.ranger_count()}\nTurns: {plan.turn_count()}\n"
+  for number, turn in plan.turns { text.add(describe_turn(plan.park, number, turn)) }
 
   text
 }
 
+// Each turn has a line for each ranger, and then that turn's own shading.
+spec fn section(park: Park, number: Int, turn: Turn) -> [u8] {
+  (if number == 0 { "\nStart\n".bytes } else { "\nTurn {number}\n".bytes })
+    + range_list(0, turn.moves.size).flat_map(ranger => {
+      "  Ranger {ranger + 1} ".bytes + move_words(park, turn.moves[ranger], number == 0) + ['\n']
+    })
+    + "  ".bytes
+    + shading_words(park, turn.shaded)
+    + ['\n']
+}
+
+spec fn move_words(park: Park, move: Move, is_start: Bool) -> [u8] {
+  (from, to) = (name_of(park, move.from), name_of(park, move.to))
+  if is_start { return "starts at ".bytes + to }
+  if move.from == move.to {
+    "stays at ".bytes + to
+  } else {
+    "walks from ".bytes + from + " to ".bytes + to
+  }
+}
+
+spec fn shading_words(park: Park, shaded: Clearings) -> [u8] {
+  if shaded == 0 { return "Nothing is shaded. The pony is caught.".bytes }
+  "Shaded: ".bytes + shaded_names(park, shaded, max_clearings).join(", ")
+}
+
+spec fn shaded_names(park: Park, shaded: Clearings, end: Int) -> [[u8]] {
+  range_list(0, end).filter(c => has_bit(shaded, c)).map(c => name_of(park, c))
+}
+
+spec fn name_of(park: Park, clearing: Int) -> [u8] {
+  if 0 <= clearing < park.names.size { park.names[clearing].bytes } else { [] }
+}
+
+fn describe_turn(park: Park, number: Int, turn: Turn) -> Text {
+  claim result == section(park, number, turn)
+
+  var text = if number == 0 { "\nStart\n" } else { "\nTurn {number}\n" }
+  for ranger, move in turn.moves {
+    text.add("  Ranger {ranger + 1} {describe_move(park, move, is_start: number == 0)}\n")
+  }
+
+  text.add("  {describe_shading(park, turn.shaded)}\n")
+  text
+}
+
 fn describe_move(park: Park, move: Move, is_start: Bool) -> Text {
+  claim result == move_words(park, move, is_start)
+
   if is_start { return "starts at {park.names[move.to]}" }
   if move.from == move.to { return "stays at {park.names[move.to]}" }
   "walks from {park.names[move.from]} to {park.names[move.to]}"
 }
 
 fn describe_shading(park: Park, shaded: Clearings) -> Text {
+  claim result == shading_words(park, shaded)
+
   if shaded == 0 { return "Nothing is shaded. The pony is caught." }
   var names = List<Text>()
-  each_clearing(shaded, clearing => names.push(park.names[clearing]))
+  for clearing in 0..max_clearings {
+    invariant names == shaded_names(park, shaded, clearing)
+
+    if has(shaded, clearing) { names.push(park.names[clearing]) }
+  }
+
   "Shaded: {names.join(", ")}"
 }

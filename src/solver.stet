@@ -11,6 +11,8 @@ pub type Answer = fewest(Plan) | undecided(ranger_count: Int)
 pub fn solve(park: Park, memory_bytes: Size) -> Answer {
   require park.names.size > 0
 
+  claim if result is :fewest(plan) { plan.park == park }
+
   // An answer only rules a team out if that team's search ran to its end and found no plan.
   claim every smaller in 1..fewest_possible(result) { find_plan(park, smaller, _) returned none }
 
