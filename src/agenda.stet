@@ -72,7 +72,7 @@ pub simd fn Agenda.fill(
 }
 
 inline fn Agenda.add_job(edit self, game: Game, origin: Origin, index: u32, can_give_way: Bool) {
-  Game { terrain, numbering, symmetries } = game
+  Game { terrain, numbering, symmetries, .. } = game
   numbering.unpack(origin.team, origin.shaded, edit @rangers)
   if symmetries.size > 1 and lowest_team(symmetries, numbering, @rangers) < origin.team { return }
   var shaded = origin.shaded, savable = terrain.savable(@rangers, shaded)

@@ -1,8 +1,25 @@
 // Estimates a search's work, to decide what's worth trying. This can affect a plan's length, but
 // never the number of rangers. The unit of effort is roughly one turn that's tried.
 import random
-import ./park { Clearing }
+import ./park { Clearing, max_clearings }
 import ./terrain { Terrain }
+
+// How large a search has to be for each of its devices to be used. None of these can change the
+// number of rangers, and tests lower them so that a small map goes through all of the code.
+pub data Thresholds {
+  // In a smaller search, the cores that turn out to be too easy cost more than the rest save.
+  min_turns_for_cores: F64 = 2_000_000.0,
+  // A search that ends sooner than this takes less time than finding the map's cores would.
+  min_effort_for_cores: F64 = 50_000.0,
+  // Any less work than this is done sooner by one thread.
+  min_origins_per_explorer: Size = 8,
+  min_candidates_for_threads: Size = 256,
+  // An explorer pauses once it has this many candidates, since one state can have millions of
+  // turns.
+  max_candidates: Size = 4096,
+  // Primes are the faster way to number teams, so they're used wherever their products fit.
+  max_rangers_for_primes: Size = max_clearings,
+}
 
 // Each of these was set to go somewhat further than a plain search does in 20 million turns, if it
 // tries them all, trims no state and doesn't join two halves. Those gain the most against a slow

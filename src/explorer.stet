@@ -9,9 +9,6 @@ import ./states { Order, Origin }
 import ./successors { Successors, max_endings }
 import ./symmetry { lowest_team }
 
-// An explorer pauses once it has this many candidates, since one state can have millions of turns.
-const max_candidates = 4096
-
 pub type Explorer {
   agenda: Agenda,
   next_job: Size = 0,
@@ -53,7 +50,7 @@ pub fn Explorer.is_done(self) -> Bool { @next_job == @agenda.jobs.size and @succ
 pub simd fn Explorer.run(edit self, game: Game, shards: [Shard]) {
   for edit candidates in @candidates_by_shard { candidates.clear() }
   @candidate_count = 0
-  while @candidate_count < max_candidates {
+  while @candidate_count < game.thresholds.max_candidates {
     if not @successors.is_done {
       @try_turns(game)
       if @unchecked_count >= lookup_batch { @look_up(game, shards) }

@@ -12,10 +12,6 @@ import ./team { Team }
 
 const max_explorers = 8
 
-// Any less work than this is done sooner by one thread.
-const min_origins_per_explorer = 8
-const min_candidates_for_threads = 256
-
 pub type Frontier {
   order: Order,
   budget: Budget,
@@ -67,7 +63,7 @@ pub fn Frontier.add_queued(edit self, count: Size, is_cautious: Bool = false) ->
 pub fn Frontier.explore(edit self, game: Game, max_effort: Int) {
   claim if succeeds { Budget.spend never failed OutOfMemory }
 
-  count = (@origins.size / min_origins_per_explorer).clamp(1, max_explorers)
+  count = (@origins.size / game.thresholds.min_origins_per_explorer).clamp(1, max_explorers)
   while @explorers.size < count {
     @explorers.push(Explorer.new(@order, game.numbering.ranger_count))
   }
@@ -116,9 +112,13 @@ fn take_in(game: Game, edit shards: [Shard], explorers: [Explorer], edit budget:
     total += count
   }
 
-  each_on_cores(edit shards, total >= min_candidates_for_threads, (i, edit shard) => {
-    for explorer in explorers { shard.consider(game, explorer.candidates_by_shard[i]) }
-  })
+  each_on_cores(
+    edit shards,
+    total >= game.thresholds.min_candidates_for_threads,
+    (i, edit shard) => {
+      for explorer in explorers { shard.consider(game, explorer.candidates_by_shard[i]) }
+    },
+  )
 }
 
 fn Frontier.queue_discoveries(edit self) {

@@ -28,9 +28,8 @@ pub fn World.random(edit rng: random.Rng, max_size: Int) -> World {
   world
 }
 
-// Two copies of a random map, which are joined so that each is the other's mirror image.
-pub fn World.mirrored(edit rng: random.Rng, max_size: Int) -> World {
-  half = World.random(edit rng, max_size / 2)
+// Two copies of a map, which are joined so that each is the other's mirror image.
+pub fn World.mirrored(edit rng: random.Rng, half: World) -> World {
   var world = World { ..half, size: 2 * half.size }
   for (a, b) in half.trails { world.trails.push((a + half.size, b + half.size)) }
   for (a, b) in half.sights { world.sights.push((a + half.size, b + half.size)) }
@@ -38,6 +37,20 @@ pub fn World.mirrored(edit rng: random.Rng, max_size: Int) -> World {
     (a, b) = (rng.below(half.size), rng.below(half.size))
     world.trails.extend([(a, b + half.size), (b, a + half.size)])
   }
+
+  world
+}
+
+// A map in one piece with so many loops that it takes a large team.
+pub fn World.tangled(edit rng: random.Rng, size: Int, loops: Int) -> World {
+  var world = World { size, trails: [], sights: [], speed: 1 + rng.below(3) }
+  for next in 1..size { world.trails.push((rng.below(next), next)) }
+  for _ in 0..loops {
+    a = rng.below(size)
+    world.trails.push((a, (a + 1 + rng.below(size - 1)) % size))
+  }
+
+  for _ in 0..rng.below(3) { world.sights.push((rng.below(size), rng.below(size))) }
 
   world
 }

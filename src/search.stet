@@ -1,6 +1,6 @@
 // Decides whether a given number of rangers can catch the pony, and how.
 import ./core
-import ./effort
+import ./effort { Thresholds }
 import ./frontier { Frontier }
 import ./game { Game }
 import ./memory { Budget, OutOfMemory }
@@ -22,12 +22,6 @@ const max_round = 1024
 // turns.
 const turns_per_cautious_effort = 16.0
 
-// In a smaller search, the cores that turn out to be too easy cost more than the rest save.
-const min_turns_for_cores = 2_000_000.0
-
-// A search that ends sooner than this takes less time than finding the map's cores would.
-const min_effort_for_cores = 50_000.0
-
 // The whole map's search gets one turn for every so many that a core's could take.
 const turns_per_chance = 64.0
 
@@ -42,7 +36,12 @@ type Search {
 
 // Returns none only once every state has been explored, of the whole map or of one of its cores.
 // Fails if they don't fit in `memory_bytes`.
-pub fn find_plan(park: Park, ranger_count: Size, memory_bytes: Size) -> Plan? {
+pub fn find_plan(
+  park: Park,
+  ranger_count: Size,
+  memory_bytes: Size,
+  thresholds: Thresholds = Thresholds {},
+) -> Plan? {
   require 1 <= ranger_count <= park.names.size
   claim if succeeds and result is some(plan) {
     plan.park == park and plan.ranger_count() == ranger_count
@@ -51,15 +50,19 @@ pub fn find_plan(park: Park, ranger_count: Size, memory_bytes: Size) -> Plan? {
   // A search that was refused memory gives no answer.
   claim if succeeds { Budget.spend never failed OutOfMemory }
 
-  var search = Search.new(Terrain.of(park), ranger_count, :least_shaded_first, memory_bytes)
+  var search =
+    Search.new(Terrain.of(park), ranger_count, :least_shaded_first, memory_bytes, thresholds)
 
   // A plan usually turns up long before a search could rule one out. So each core is only tried
   // once the whole map has had a fair chance.
-  if search.all_turns > min_turns_for_cores and not search.best_first(min_effort_for_cores) {
+  if search.all_turns > thresholds.min_turns_for_cores
+      and not search.best_first(thresholds.min_effort_for_cores) {
     for part in core.cores(search.game.terrain) {
       confined = core.confine(search.game.terrain, part)
       if search.best_first(effort.all_turns(confined, ranger_count) / turns_per_chance) { break }
-      if not can_catch(confined, ranger_count, search.frontier.bytes_left()) { return none }
+      if not can_catch(confined, ranger_count, search.frontier.bytes_left(), thresholds) {
+        return none
+      }
     }
   }
 
@@ -67,10 +70,15 @@ pub fn find_plan(park: Park, ranger_count: Size, memory_bytes: Size) -> Plan? {
   search.plan_along(park, try search.route)
 }
 
-fn can_catch(take terrain: Terrain, ranger_count: Size, memory_bytes: Size) -> Bool {
+fn can_catch(
+  take terrain: Terrain,
+  ranger_count: Size,
+  memory_bytes: Size,
+  thresholds: Thresholds = Thresholds {},
+) -> Bool {
   claim if succeeds { Budget.spend never failed OutOfMemory }
 
-  var search = Search.new(terrain, ranger_count, :least_shaded_first, memory_bytes)
+  var search = Search.new(terrain, ranger_count, :least_shaded_first, memory_bytes, thresholds)
   _ = search.best_first()
   search.route is not none
 }
@@ -102,12 +110,13 @@ fn Search.new(
   ranger_count: Size,
   order: Order,
   memory_bytes: Size,
+  thresholds: Thresholds = Thresholds {},
 ) -> Search {
   claim if succeeds { result.game.numbering.ranger_count == ranger_count }
 
   Search {
     all_turns: effort.all_turns(terrain, ranger_count),
-    game: Game.new(terrain, ranger_count),
+    game: Game.new(terrain, ranger_count, thresholds),
     frontier: Frontier.new(order, ranger_count, memory_bytes),
     next_start: List.filled(ranger_count, Clearing(0)),
   }

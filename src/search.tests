@@ -11,7 +11,8 @@ test "it finds a plan exactly when the model has one, and shortens it to the mod
   var rng = random.new(seed)
   (ranger_count, max_size) = each((1, 12), (2, 8), (3, 5))
   world = if each(false, true) {
-    World.mirrored(edit rng, max_size)
+    half = World.random(edit rng, max_size / 2)
+    World.mirrored(edit rng, half)
   } else {
     World.random(edit rng, max_size)
   }
@@ -85,4 +86,85 @@ test "on larger maps, it agrees with a search that takes no shortcuts" (seed: u3
   plan = find_plan(park, ranger_count, plenty)
   expect plan.map(found => shorten(found, plenty, plenty).turn_count())
     == plain_fewest_turns(world, park, ranger_count)
+}
+
+// With these, even a small map is searched through its cores, on several threads, and with pauses.
+const eager = Thresholds {
+  min_turns_for_cores: 0.0,
+  min_effort_for_cores: 0.0,
+  min_origins_per_explorer: 1,
+  min_candidates_for_threads: 1,
+  max_candidates: 3,
+}
+
+// This numbers its teams as a search for eight or more rangers would.
+const counted = Thresholds { max_rangers_for_primes: 0 }
+
+// The same plain method, for when the number of turns doesn't matter. It explores the least shaded
+// states first, which lets it go further still.
+fn plain_can_catch(world: World, park: Park, ranger_count: Size) -> Bool {
+  var waiting = List.filled(world.size + 1, List<(List<Int>, Clearings)>())
+  var earlier = Map<List<Int>, List<Clearings>>()
+  for code in 0..world.size.pow(ranger_count) {
+    rangers = List.filled_by(ranger_count, i => code / world.size.pow(i) % world.size)
+    if not rangers.is_sorted() { continue }
+    shaded =
+      rules.unseen(park, rangers.map(here => Move { from: here, to: here }), park.everywhere())
+    earlier[rangers] = [shaded]
+    waiting[shaded.count_ones()].push((rangers, shaded))
+  }
+
+  while waiting.find_where(states => not states.is_empty()) is some(fewest) {
+    (rangers, shaded) = waiting[fewest].pop() else panic("it isn't empty")
+    if shaded == 0 { return true }
+    if earlier[rangers].any(mask => mask != shaded and mask & ~shaded == 0) { continue }
+    for moves in world.turns(rangers) {
+      after = rules.shaded_after(park, moves.map(((from, to)) => Move { from, to }), shaded)
+      destinations = moves.map(move => move.1).sorted()
+      edit masks = earlier[destinations]
+      if masks.any(mask => mask & ~after == 0) { continue }
+      masks.push(after)
+      waiting[after.count_ones()].push((destinations, after))
+    }
+  }
+
+  false
+}
+
+// Returns the fewest rangers, or none if it takes more than `largest_team`.
+fn expect_plain_answers(world: World, largest_team: Size) -> Int? {
+  park = map_file.parse(world.map_text())
+  for count in 1..=largest_team {
+    is_enough = plain_can_catch(world, park, count)
+    expect (find_plan(park, count, plenty) is not none) == is_enough
+    expect (find_plan(park, count, plenty, eager) is not none) == is_enough
+    expect (find_plan(park, count, plenty, counted) is not none) == is_enough
+    if is_enough { return count }
+  }
+
+  none
+}
+
+test "with cores, threads and pauses, it needs as many rangers as a plain search" (seed: u32) {
+  set_time_limit(120s)
+  var rng = random.new(seed)
+  (size, loops, largest_team) = each((18, 3, 2), (12, 7, 3), (8, 16, 4))
+  world = if each(false, true) {
+    half = World.tangled(edit rng, size / 2, loops / 2)
+    World.mirrored(edit rng, half)
+  } else {
+    World.tangled(edit rng, size, loops)
+  }
+
+  _ = expect_plain_answers(world, largest_team)
+}
+
+test "those maps include some that take four rangers, and some that take more" {
+  set_time_limit(120s)
+  var rng = random.new(0), answers = Set<Int>()
+  for _ in 0..6 {
+    answers.add(expect_plain_answers(World.tangled(edit rng, 8, 26), 4) else 5)
+  }
+
+  expect answers.has(4) and answers.has(5)
 }

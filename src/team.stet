@@ -18,10 +18,14 @@ pub type Numbering {
   teams_below: List<List<u64>>,
 }
 
-pub fn Numbering.new(clearing_count: Size, ranger_count: Size) -> Numbering {
+pub fn Numbering.new(
+  clearing_count: Size,
+  ranger_count: Size,
+  may_use_primes: Bool = true,
+) -> Numbering {
   require 1 <= clearing_count <= max_clearings
 
-  if primes[clearing_count - 1].value.checked_pow(ranger_count) is not none {
+  if may_use_primes and primes[clearing_count - 1].value.checked_pow(ranger_count) is not none {
     return Numbering { ranger_count, is_by_primes: true, teams_below: [] }
   }
 
