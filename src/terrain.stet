@@ -1,34 +1,59 @@
 // A park in the form that the search uses, with tables that move a whole mask at once.
-import ./park { Clearing, Clearings, Park, max_clearings, each_clearing, only, has }
+import ./park { Clearing, Clearings, Park, Speed, max_clearings, each_clearing, only, has }
+import ./rules { sees }
+
+part proofs/terrain
 
 // How many turns ahead `trim` follows an unshaded patch that no ranger is in.
 const lookahead = 4
 
 // The rangers can stand in any of the first `size` clearings, but the pony keeps to `everywhere`.
 pub data Layout {
-  speed: Int,
+  speed: Speed,
   size: Size = 0,
   everywhere: Clearings = 0,
   walks: [Clearings; max_clearings] = [0; max_clearings],  // where a ranger can walk to
   views: [Clearings; max_clearings] = [0; max_clearings],
 }
 
+// For each byte of a mask and each value that it can have, where its clearings' trails lead.
+type TrailsByByte = [[Clearings; 256]; 8]
+
+// What a ranger in each clearing could see, or see next to, after one turn, two turns and so on.
+type Influence = [[Clearings; lookahead]; max_clearings]
+
 pub type Terrain {
-  pub readonly speed: Int,
+  pub readonly speed: Speed,
   pub readonly size: Size,
   pub readonly everywhere: Clearings,
   pub readonly walks: [Clearings; max_clearings],
   pub readonly views: [Clearings; max_clearings],
-  pub readonly trails: [Clearings; max_clearings] = [0; max_clearings],  // the pony's
-  // For each byte of a mask and each value that it can have, where its clearings' trails lead.
-  trails_by_byte: [[Clearings; 256]; 8] = [[0; 256]; 8],
-  // What a ranger in each clearing could see, or see next to, after one turn, two turns and so on.
-  influence: [[Clearings; lookahead]; max_clearings] = [[0; lookahead]; max_clearings],
+  pub readonly trails: [Clearings; max_clearings],  // the pony's
+  trails_by_byte: TrailsByByte,
+  influence: Influence,
 }
+  claim 1 <= @size <= max_clearings
+  claim every c in 0..max_clearings {
+    if has_bit(@everywhere, c) { c < @size and has_bit(@views[c], c) }
+  }
+  claim every a in 0..max_clearings {
+    every b in 0..max_clearings {
+      if has_bit(@walks[a], b) { a != b and b < @size and has_bit(@walks[b], a) }
+    }
+  }
+  claim every a in 0..max_clearings {
+    every b in 0..max_clearings {
+      has_bit(@trails[a], b)
+        == (has_bit(@walks[a], b) and has_bit(@everywhere, a) and has_bit(@everywhere, b))
+    }
+  }
+  claim tabulates(@trails_by_byte, @trails)
 
 pub fn Terrain.of(park: Park) -> Terrain {
+  claim result.is_of(park)
+
   var views = [u64(0); max_clearings]
-  for clearing in 0..park.names.size { views[clearing] = park.view(clearing) }
+  for clearing in 0..max_clearings { views[clearing] = park.view(clearing) }
   Terrain.new(Layout {
     speed: park.speed,
     size: park.names.size,
@@ -38,35 +63,126 @@ pub fn Terrain.of(park: Park) -> Terrain {
   })
 }
 
+pub spec fn Terrain.is_of(self, park: Park) -> Bool {
+  @speed == park.speed
+    and @size == park.names.size
+    and @walks == park.trails
+    and (every c in 0..max_clearings { has_bit(@everywhere, c) == (c < @size) })
+    and every from in 0..max_clearings {
+      every c in 0..max_clearings { has_bit(@views[from], c) == sees(park, from, c) }
+    }
+}
+
 pub fn Terrain.new(layout: Layout) -> Terrain {
+  require layout.is_valid()
+  claim result.speed == layout.speed and result.size == layout.size
+  claim result.everywhere == layout.everywhere
+  claim result.walks == layout.walks and result.views == layout.views
+
   Layout { speed, size, everywhere, walks, views } = layout
-  var terrain = Terrain { speed, size, everywhere, walks, views }
-  each_clearing(everywhere, clearing => { terrain.trails[clearing] = walks[clearing] & everywhere })
-  for clearing in 0..size {
-    edit row = terrain.trails_by_byte[clearing / 8]
-    bit = 1 << (clearing % 8)
-    for lower in 0..bit { row[bit + lower] = row[lower] | terrain.trails[clearing] }
+  var trails = [u64(0); max_clearings]
+  for clearing in 0..max_clearings {
+    trails[clearing] = if has(everywhere, clearing) { walks[clearing] & everywhere } else { 0 }
   }
 
-  var influence = views
-  for edit seen in influence { seen = terrain.around(seen) }
-  for turn in 0..lookahead {
-    earlier = influence
-    for from in 0..terrain.size {
-      each_clearing(walks[from], to => { influence[from] |= earlier[to] })
-      terrain.influence[from][turn] = influence[from]
+  trails_by_byte = tabulate(trails)
+  influence = influence_of(layout, trails_by_byte)
+  Terrain { speed, size, everywhere, walks, views, trails, trails_by_byte, influence }
+}
+
+// Every walk has a way back, and a ranger sees their own clearing if the pony could be there.
+fn Layout.is_valid(self) -> Bool {
+  1 <= @size <= max_clearings and every a in 0..max_clearings {
+    (not has(@everywhere, a) or (a < @size and has(@views[a], a))) and every b in 0..max_clearings {
+      not has(@walks[a], b) or (a != b and b < @size and has(@walks[b], a))
+    }
+  }
+}
+
+spec fn tabulates(table: TrailsByByte, trails: [Clearings; max_clearings]) -> Bool {
+  opaque
+
+  every byte in 0..8 {
+    every value in 0..256 { table[byte][value] == led_to(trails, byte, value, 8) }
+  }
+}
+
+// Where the trails lead from those of a byte's lowest `bit_count` clearings that are in `value`.
+spec fn led_to(
+  trails: [Clearings; max_clearings],
+  byte: Int,
+  value: Int,
+  bit_count: Int,
+) -> Clearings {
+  require 0 <= byte < 8, 0 <= value < 256, 0 <= bit_count <= 8
+  claim every to in 0..max_clearings {
+    has_bit(result, to) == any bit in 0..bit_count {
+      has_bit(u64(value), bit) and has_bit(trails[8 * byte + bit], to)
     }
   }
 
-  terrain
+  if bit_count == 0 { return 0 }
+  last = bit_count - 1
+  led_to(trails, byte, value, last)
+    | if has_bit(u64(value), last) { trails[8 * byte + last] } else { 0 }
+}
+
+fn tabulate(trails: [Clearings; max_clearings]) -> TrailsByByte {
+  claim tabulates(result, trails)
+
+  var table = [[u64(0); 256]; 8]
+  for byte in 0..8 {
+    for value in 0..256 {
+      var ends = u64(0)
+      for bit in 0..8 {
+        invariant ends == led_to(trails, byte, value, bit)
+
+        ends |= if has(u64(value), bit) { trails[8 * byte + bit] } else { 0 }
+      }
+
+      table[byte][value] = ends
+    }
+  }
+
+  table
+}
+
+fn influence_of(layout: Layout, trails_by_byte: TrailsByByte) -> Influence {
+  var influence = [[u64(0); lookahead]; max_clearings], latest = layout.views
+  for edit seen in latest { seen = around_by(trails_by_byte, seen) }
+  for turn in 0..lookahead {
+    earlier = latest
+    for from in 0..max_clearings {
+      each_clearing(layout.walks[from], to => { latest[from] |= earlier[to] })
+      influence[from][turn] = latest[from]
+    }
+  }
+
+  influence
 }
 
 // These clearings, and those that are one trail from any of them.
 pub inline fn Terrain.around(self, clearings: Clearings) -> Clearings {
-  var found = clearings
-  for byte in 0..8 {
-    found |= @trails_by_byte[byte][u8.wrap(clearings >> (8 * byte))]
+  claim every c in 0..max_clearings { has_bit(result, c) == is_near(@trails, clearings, c) }
+
+  proof table_finds_neighbors(@trails_by_byte, @trails, clearings)
+  around_by(@trails_by_byte, clearings)
+}
+
+pub spec fn is_near(trails: [Clearings; max_clearings], clearings: Clearings, to: Int) -> Bool {
+  has_bit(clearings, to)
+    or any from in 0..max_clearings { has_bit(clearings, from) and has_bit(trails[from], to) }
+}
+
+inline fn around_by(table: TrailsByByte, clearings: Clearings) -> Clearings {
+  claim every c in 0..max_clearings {
+    has_bit(result, c)
+      == (has_bit(clearings, c)
+        or any byte in 0..8 { has_bit(table[byte][u8.wrap(clearings >> (8 * byte))], c) })
   }
+
+  var found = clearings
+  for byte in 0..8 { found |= table[byte][u8.wrap(clearings >> (8 * byte))] }
 
   found
 }
@@ -78,23 +194,75 @@ pub inline fn Terrain.spread(
   allowed: Clearings,
   steps: Int = max_clearings,
 ) -> Clearings {
+  claim every c in 0..max_clearings { has_bit(result, c) == @spreads_to(from, allowed, steps, c) }
+  claim from & ~result == 0 and result & ~(from | allowed) == 0
+  claim if steps >= max_clearings { @is_settled(result, allowed) }
+
   var reached = from
-  for _ in 0..steps {
+  for step in 0..steps {
+    invariant every c in 0..max_clearings {
+      has_bit(reached, c) == @spreads_to(from, allowed, step, c)
+    }
+
+    invariant from & ~reached == 0 and reached & ~(from | allowed) == 0
+    invariant reached.count_ones() >= step
+
     further = reached | (@around(reached) & allowed)
-    if further == reached { break }
+    if further == reached {
+      proof spread_stays_settled(self, from, allowed, step, steps)
+      break
+    }
+
     reached = further
   }
 
   reached
 }
 
+pub spec fn Terrain.spreads_to(
+  self,
+  from: Clearings,
+  allowed: Clearings,
+  steps: Int,
+  to: Int,
+) -> Bool {
+  decreases steps
+
+  if steps <= 0 { return has_bit(from, to) }
+  @spreads_to(from, allowed, steps - 1, to)
+    or (has_bit(allowed, to) and any last in 0..max_clearings {
+      @spreads_to(from, allowed, steps - 1, last) and has_bit(@trails[last], to)
+    })
+}
+
+// No trail leads out of these clearings to one that's allowed.
+pub spec fn Terrain.is_settled(self, clearings: Clearings, allowed: Clearings) -> Bool {
+  every from in 0..max_clearings {
+    every to in 0..max_clearings {
+      if has_bit(clearings, from) and has_bit(@trails[from], to) and has_bit(allowed, to) {
+        has_bit(clearings, to)
+      }
+    }
+  }
+}
+
 pub inline fn Terrain.seen_by(self, rangers: [Clearing]) -> Clearings {
+  claim every c in 0..max_clearings { has_bit(result, c) == @is_in_sight(rangers, c) }
+
   var seen = u64(0)
   for clearing in rangers { seen |= @views[clearing] }
   seen
 }
 
+pub spec fn Terrain.is_in_sight(self, rangers: [Clearing], clearing: Int) -> Bool {
+  any here in rangers { has_bit(@views[here], clearing) }
+}
+
 pub inline fn Terrain.shaded_at_start(self, rangers: [Clearing]) -> Clearings {
+  claim every c in 0..max_clearings {
+    has_bit(result, c) == (has_bit(@everywhere, c) and not @is_in_sight(rangers, c))
+  }
+
   @everywhere & ~@seen_by(rangers)
 }
 
