@@ -7,9 +7,15 @@ pub data Turn { moves: List<Move>, shaded: Clearings }
 
 // The first turn is the start, whose moves only say where each ranger stands.
 pub type Plan { pub readonly park: Park, pub readonly turns: List<Turn> }
-  claim @turns.size > 0 and is_start(@park, @turns[0])
-  claim every t in 1..@turns.size { follows(@park, @turns[t - 1], @turns[t]) }
+  claim is_played(@park, @turns)
   claim @turns[@turns.size - 1].shaded == 0
+
+// Rangers can make these moves, and each turn has the shading that the rules give it.
+pub spec fn is_played(park: Park, turns: [Turn]) -> Bool {
+  turns.size > 0
+    and is_start(park, turns[0])
+    and every t in 1..turns.size { follows(park, turns[t - 1], turns[t]) }
+}
 
 // At the start, the pony could be anywhere that's out of sight.
 pub spec fn is_start(park: Park, start: Turn) -> Bool {

@@ -1,0 +1,176 @@
+// What it means for rangers to be able to catch the pony on a terrain. There's no code here, only
+// the terms in which the search's claims are made, and `terrain_covers_park`, which ties them to
+// the game's rules.
+import ./park { Clearing, Clearings, Park, max_clearings }
+import ./plan { Turn, is_played }
+import ./rules { Move, is_walked }
+import ./terrain { Terrain }
+
+part proofs/chase
+
+// Some moves catch the pony, and cost no more than this. Each turn costs one, and so does each
+// walk.
+pub spec fn can_catch(terrain: Terrain, rangers: [Clearing], shaded: Clearings, cost: Int) -> Bool {
+  opaque
+
+  any course: Course { catches(terrain, rangers, shaded, cost, course.turns) }
+}
+
+spec fn catches(
+  terrain: Terrain,
+  rangers: [Clearing],
+  shaded: Clearings,
+  cost: Int,
+  turns: [[Move]],
+) -> Bool {
+  decreases turns.size
+
+  if cost < 0 or shaded == 0 { return cost >= 0 }
+  moves = turns.first() else return false
+  can_move(terrain, rangers, moves)
+    and cost_of(moves) <= cost
+    and catches(
+      terrain,
+      ends(moves),
+      after(terrain, moves, shaded),
+      cost - cost_of(moves),
+      turns[1..],
+    )
+}
+
+// The same, and this is the first turn.
+pub spec fn opens(
+  terrain: Terrain,
+  rangers: [Clearing],
+  shaded: Clearings,
+  cost: Int,
+  moves: [Move],
+) -> Bool {
+  can_move(terrain, rangers, moves)
+    and cost_of(moves) <= cost
+    and can_catch(terrain, ends(moves), after(terrain, moves, shaded), cost - cost_of(moves))
+}
+
+pub spec fn cost_of(moves: [Move]) -> Int {
+  claim result >= 1
+
+  1 + moves.count(move => move.from != move.to)
+}
+
+// Rangers are interchangeable, so their moves can come in any order.
+pub spec fn can_move(terrain: Terrain, rangers: [Clearing], moves: [Move]) -> Bool {
+  is_permutation(beginnings(moves), rangers) and every move in moves {
+    move.to == move.from or has_bit(terrain.walks[move.from], move.to)
+  }
+}
+
+pub spec fn beginnings(moves: [Move]) -> [Clearing] { moves.map(move => move.from) }
+
+pub spec fn ends(moves: [Move]) -> [Clearing] { moves.map(move => move.to) }
+
+pub spec fn staying(rangers: [Clearing]) -> [Move] {
+  rangers.map(here => Move { from: here, to: here })
+}
+
+pub spec fn is_placement(terrain: Terrain, rangers: [Clearing]) -> Bool {
+  every here in rangers { here < terrain.size }
+}
+
+// Where the pony could be after a turn.
+pub spec fn after(terrain: Terrain, moves: [Move], shaded: Clearings) -> Clearings {
+  opaque
+
+  claim every c in 0..max_clearings {
+    has_bit(result, c)
+      == (can_reach(terrain, moves, shaded, terrain.speed, c)
+        and not terrain.is_in_sight(ends(moves), c))
+  }
+
+  mask_where(
+    c => can_reach(terrain, moves, shaded, terrain.speed, c)
+      and not terrain.is_in_sight(ends(moves), c)
+  )
+}
+
+// Where the pony could be if the rangers had just started here.
+pub spec fn hidden(terrain: Terrain, rangers: [Clearing]) -> Clearings {
+  opaque
+
+  claim every c in 0..max_clearings {
+    has_bit(result, c) == (has_bit(terrain.everywhere, c) and not terrain.is_in_sight(rangers, c))
+  }
+
+  mask_where(c => has_bit(terrain.everywhere, c) and not terrain.is_in_sight(rangers, c))
+}
+
+spec fn mask_where(test: fn(Int) -> Bool) -> Clearings {
+  claim every c in 0..max_clearings { has_bit(result, c) == test(c) }
+
+  var mask = u64(0)
+  for clearing in 0..max_clearings {
+    invariant every c in 0..max_clearings { has_bit(mask, c) == (c < clearing and test(c)) }
+
+    if test(clearing) { mask |= u64(1) << clearing }
+  }
+
+  mask
+}
+
+pub spec fn can_reach(
+  terrain: Terrain,
+  moves: [Move],
+  shaded: Clearings,
+  trails: Int,
+  to: Int,
+) -> Bool {
+  decreases trails
+
+  if trails <= 0 { return has_bit(shaded, to) }
+  can_reach(terrain, moves, shaded, trails - 1, to) or any from in 0..max_clearings {
+    can_reach(terrain, moves, shaded, trails - 1, from) and can_run(terrain, moves, from, to)
+  }
+}
+
+pub spec fn can_run(terrain: Terrain, moves: [Move], from: Clearing, to: Int) -> Bool {
+  has_bit(terrain.trails[from], to)
+    and not is_walked(moves, from, to)
+    and not is_watched(terrain, moves, to)
+}
+
+pub spec fn is_watched(terrain: Terrain, moves: [Move], clearing: Int) -> Bool {
+  any move in moves {
+    move.from == move.to and has_bit(terrain.views[move.to], clearing)
+  }
+}
+
+// No placement of this many rangers can catch the pony, at any cost.
+pub spec fn is_hopeless(terrain: Terrain, ranger_count: Int) -> Bool {
+  opaque
+
+  every start: Places {
+    every cost: Number {
+      if start.rangers.size == ranger_count and is_placement(terrain, start.rangers) {
+        not can_catch(terrain, start.rangers, hidden(terrain, start.rangers), cost.value)
+      }
+    }
+  }
+}
+
+// These are for `every` and `any` to range over, since their numbers and lists can be any size.
+pub spec data Number { value: Int }
+pub spec data Moves { moves: List<Move> }
+spec data Course { turns: List<List<Move>> }
+pub spec data Places { rangers: List<Clearing> }
+
+// If a team is hopeless on a park's terrain, then no moves that it makes in the park catch the
+// pony.
+pub proof fn terrain_covers_park(park: Park, terrain: Terrain, turns: [Turn]) {
+  require terrain.is_of(park), is_played(park, turns), is_hopeless(terrain, turns[0].moves.size)
+  claim turns[turns.size - 1].shaded != 0
+
+  if turns[turns.size - 1].shaded == 0 {
+    played_turns_catch(park, terrain, turns, 0)
+    prove turns[0].shaded == hidden(terrain, ends(turns[0].moves))
+    hopeless_start(terrain, ends(turns[0].moves), cost_after(turns, 0))
+  }
+}

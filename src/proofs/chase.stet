@@ -1,0 +1,173 @@
+// Basic facts about catching the pony.
+part of chase
+
+pub proof fn opening_catches(
+  terrain: Terrain,
+  rangers: [Clearing],
+  shaded: Clearings,
+  cost: Int,
+  moves: [Move],
+) {
+  require opens(terrain, rangers, shaded, cost, moves)
+  claim can_catch(terrain, rangers, shaded, cost)
+
+  (next, left) = (after(terrain, moves, shaded), cost - cost_of(moves))
+  unfold can_catch(terrain, ends(moves), next, left)
+  prove every rest: Course {
+    if catches(terrain, ends(moves), next, left, rest.turns) {
+      can_catch(terrain, rangers, shaded, cost)
+    }
+  } by {
+    course = Course { turns: [moves] + rest.turns }
+    prove course.turns[1..] == rest.turns
+    prove catches(terrain, rangers, shaded, cost, course.turns)
+    unfold can_catch(terrain, rangers, shaded, cost)
+  }
+}
+
+pub proof fn catch_has_an_opening(
+  terrain: Terrain,
+  rangers: [Clearing],
+  shaded: Clearings,
+  cost: Int,
+) {
+  claim can_catch(terrain, rangers, shaded, cost)
+    == (cost >= 0
+      and (shaded == 0 or any turn: Moves { opens(terrain, rangers, shaded, cost, turn.moves) }))
+
+  unfold can_catch(terrain, rangers, shaded, cost)
+  if shaded == 0 {
+    prove catches(terrain, rangers, shaded, cost, Course { turns: [] }.turns) == (cost >= 0)
+  }
+
+  prove every turn: Moves {
+    if opens(terrain, rangers, shaded, cost, turn.moves) {
+      can_catch(terrain, rangers, shaded, cost)
+    }
+  } by {
+    opening_catches(terrain, rangers, shaded, cost, turn.moves)
+  }
+
+  prove every course: Course {
+    if shaded != 0 and catches(terrain, rangers, shaded, cost, course.turns) {
+      any turn: Moves { opens(terrain, rangers, shaded, cost, turn.moves) }
+    }
+  } by {
+    (turn, rest) = (Moves { moves: course.turns[0] }, Course { turns: course.turns[1..] })
+    (next, left) = (after(terrain, turn.moves, shaded), cost - cost_of(turn.moves))
+    prove catches(terrain, ends(turn.moves), next, left, rest.turns)
+    unfold can_catch(terrain, ends(turn.moves), next, left)
+    prove opens(terrain, rangers, shaded, cost, turn.moves)
+  }
+}
+
+// Less shading never hurts, and nor does a higher limit or another order of the rangers.
+pub proof fn less_is_easier(
+  terrain: Terrain,
+  rangers: [Clearing],
+  shaded: Clearings,
+  cost: Int,
+  reordered: [Clearing],
+  less: Clearings,
+  higher: Int,
+) {
+  require can_catch(terrain, rangers, shaded, cost)
+  require is_permutation(rangers, reordered), less & ~shaded == 0, higher >= cost
+  claim can_catch(terrain, reordered, less, higher)
+  decreases cost
+
+  catch_has_an_opening(terrain, rangers, shaded, cost)
+  catch_has_an_opening(terrain, reordered, less, higher)
+  prove every turn: Moves {
+    if opens(terrain, rangers, shaded, cost, turn.moves) {
+      opens(terrain, reordered, less, higher, turn.moves)
+    }
+  } by {
+    moves = turn.moves
+    less_reaches_less(terrain, moves, shaded, less, terrain.speed)
+    less_is_easier(
+      terrain,
+      ends(moves),
+      after(terrain, moves, shaded),
+      cost - cost_of(moves),
+      ends(moves),
+      after(terrain, moves, less),
+      higher - cost_of(moves),
+    )
+  }
+}
+
+pub proof fn less_reaches_less(
+  terrain: Terrain,
+  moves: [Move],
+  shaded: Clearings,
+  less: Clearings,
+  trails: Int,
+) {
+  require less & ~shaded == 0
+  claim every c in 0..max_clearings {
+    if can_reach(terrain, moves, less, trails, c) { can_reach(terrain, moves, shaded, trails, c) }
+  }
+
+  decreases trails
+
+  if trails > 0 { less_reaches_less(terrain, moves, shaded, less, trails - 1) }
+}
+
+pub proof fn hopeless_start(terrain: Terrain, rangers: [Clearing], cost: Int) {
+  require is_hopeless(terrain, rangers.size), is_placement(terrain, rangers)
+  claim not can_catch(terrain, rangers, hidden(terrain, rangers), cost)
+
+  unfold is_hopeless(terrain, rangers.size)
+  prove not can_catch(
+    terrain,
+    Places { rangers }.rangers,
+    hidden(terrain, rangers),
+    Number { value: cost }.value,
+  )
+}
+
+spec fn cost_after(turns: [Turn], t: Int) -> Int {
+  claim result >= 0
+  decreases turns.size - t
+
+  if 0 <= t < turns.size - 1 { cost_of(turns[t + 1].moves) + cost_after(turns, t + 1) } else { 0 }
+}
+
+proof fn played_turns_catch(park: Park, terrain: Terrain, turns: [Turn], t: Int) {
+  require terrain.is_of(park),
+    is_played(park, turns),
+    turns[turns.size - 1].shaded == 0,
+    0 <= t < turns.size
+  claim can_catch(terrain, ends(turns[t].moves), turns[t].shaded, cost_after(turns, t))
+  decreases turns.size - t
+
+  catch_has_an_opening(terrain, ends(turns[t].moves), turns[t].shaded, cost_after(turns, t))
+  if t < turns.size - 1 {
+    moves = turns[t + 1].moves
+    played_turns_catch(park, terrain, turns, t + 1)
+    reach_follows_rules(park, terrain, moves, turns[t].shaded, park.speed)
+    prove after(terrain, moves, turns[t].shaded) == turns[t + 1].shaded
+    prove beginnings(moves) == ends(turns[t].moves)
+    opening_catches(terrain, ends(turns[t].moves), turns[t].shaded, cost_after(turns, t), moves)
+  }
+}
+
+proof fn reach_follows_rules(
+  park: Park,
+  terrain: Terrain,
+  moves: [Move],
+  shaded: Clearings,
+  trails: Int,
+) {
+  require terrain.is_of(park)
+  claim every c in 0..max_clearings {
+    can_reach(terrain, moves, shaded, trails, c) == rules.can_reach(park, moves, shaded, trails, c)
+  }
+
+  decreases trails
+
+  if trails > 0 {
+    reach_follows_rules(park, terrain, moves, shaded, trails - 1)
+  }
+}
