@@ -147,20 +147,17 @@ pub spec fn is_watched(terrain: Terrain, moves: [Move], clearing: Int) -> Bool {
 pub spec fn is_hopeless(terrain: Terrain, ranger_count: Int) -> Bool {
   opaque
 
-  every start: Places {
-    every cost: Number {
-      if start.rangers.size == ranger_count and is_placement(terrain, start.rangers) {
-        not can_catch(terrain, start.rangers, hidden(terrain, start.rangers), cost.value)
-      }
+  every start: Start {
+    if start.rangers.size == ranger_count and is_placement(terrain, start.rangers) {
+      not can_catch(terrain, start.rangers, hidden(terrain, start.rangers), start.cost)
     }
   }
 }
 
 // These are for `every` and `any` to range over, since their numbers and lists can be any size.
-pub spec data Number { value: Int }
 pub spec data Moves { moves: List<Move> }
 spec data Course { turns: List<List<Move>> }
-pub spec data Places { rangers: List<Clearing> }
+pub spec data Start { rangers: List<Clearing>, cost: Int }
 
 // If a team is hopeless on a park's terrain, then no moves that it makes in the park catch the
 // pony.

@@ -1,6 +1,8 @@
 // A team that can't catch a pony which keeps to part of the map can't catch it at all. The part
 // that's hardest to search is often enough to show that, and has far fewer ways to place the
 // rangers.
+import ./chase { is_hopeless }
+import ./mapping { Mapping }
 import ./park { Clearing, Clearings, each_clearing, max_clearings, only }
 import ./terrain { Layout, Terrain }
 
@@ -53,6 +55,24 @@ fn totals(trails: [(Clearing, Clearing)], walks: [F64]) -> [F64; max_clearings] 
 // The game in which the pony keeps to the core. The rangers can still do all that they could, since
 // each connected piece of the rest becomes one clearing, with all of the piece's trails and views.
 pub fn confine(terrain: Terrain, core: Clearings) -> Terrain {
+  claim every count in 0..=max_clearings {
+    if is_hopeless(result, count) { is_hopeless(terrain, count) }
+  }
+
+  (confined, images) = merge_outside(terrain, core)
+  merging = Mapping { images, core }
+  if not merging.check(terrain, confined) { panic("a core is no harder than the whole map") }
+  prove every count in 0..=max_clearings {
+    if is_hopeless(confined, count) { is_hopeless(terrain, count) }
+  } by {
+    mapping.easier_rules_out(merging, terrain, confined, count)
+  }
+
+  confined
+}
+
+// Also returns what each clearing has become.
+fn merge_outside(terrain: Terrain, core: Clearings) -> (Terrain, [Clearing; max_clearings]) {
   var layout = Layout { speed: terrain.speed }
   var images: [Clearing; max_clearings] = [0; max_clearings]
   each_clearing(core, clearing => {
@@ -82,7 +102,7 @@ pub fn confine(terrain: Terrain, core: Clearings) -> Terrain {
     each_clearing(terrain.views[from] & core, seen => { layout.views[image] |= only(images[seen]) })
   }
 
-  Terrain.new(layout)
+  (Terrain.new(layout), images)
 }
 
 // A piece needs no clearing of its own if a neighbor in the core leads to and sees as much.

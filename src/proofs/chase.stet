@@ -119,12 +119,8 @@ pub proof fn hopeless_start(terrain: Terrain, rangers: [Clearing], cost: Int) {
   claim not can_catch(terrain, rangers, hidden(terrain, rangers), cost)
 
   unfold is_hopeless(terrain, rangers.size)
-  prove not can_catch(
-    terrain,
-    Places { rangers }.rangers,
-    hidden(terrain, rangers),
-    Number { value: cost }.value,
-  )
+  start = Start { rangers, cost }
+  prove not can_catch(terrain, start.rangers, hidden(terrain, start.rangers), start.cost)
 }
 
 spec fn cost_after(turns: [Turn], t: Int) -> Int {
@@ -169,5 +165,14 @@ proof fn reach_follows_rules(
 
   if trails > 0 {
     reach_follows_rules(park, terrain, moves, shaded, trails - 1)
+  }
+}
+
+pub proof fn moves_stay_on_map(terrain: Terrain, rangers: [Clearing], moves: [Move]) {
+  require can_move(terrain, rangers, moves)
+  claim moves.size == rangers.size
+  claim every move in moves { rangers.has(move.from) }
+  claim if is_placement(terrain, rangers) {
+    is_placement(terrain, beginnings(moves)) and is_placement(terrain, ends(moves))
   }
 }
