@@ -7,7 +7,7 @@ import ./park { Clearing }
 import ./shard { Candidate, Shard, shard_count, shard_of }
 import ./states { Order, Origin }
 import ./successors { Successors, max_endings }
-import ./symmetry { lowest_team }
+import ./symmetry { lowest_team, team_under }
 
 pub type Explorer {
   agenda: Agenda,
@@ -116,7 +116,7 @@ fn Explorer.pass_on_images(edit self, game: Game, turn: Candidate) {
   team = lowest_team(game.symmetries, game.numbering, @rangers)
   if team != turn.team { @pass_on(Candidate { ..turn, has_lower_image: true }) }
   for symmetry in game.symmetries {
-    if symmetry.team_of(game.numbering, @rangers) != team { continue }
+    if team_under(symmetry, game.numbering, @rangers) != team { continue }
     @pass_on(Candidate { ..turn, team, shaded: symmetry.of_mask(turn.shaded) })
   }
 }

@@ -1,15 +1,16 @@
 // All that stays the same during one search.
 import ./effort { Thresholds }
-import ./symmetry { Symmetry }
+import ./symmetry { Symmetry, are_symmetries }
 import ./team { Numbering }
 import ./terrain { Terrain }
 
-pub data Game {
-  terrain: Terrain,
-  numbering: Numbering,
-  symmetries: List<Symmetry>,
-  thresholds: Thresholds,
+pub type Game {
+  pub readonly terrain: Terrain,
+  pub readonly numbering: Numbering,
+  pub readonly symmetries: List<Symmetry>,
+  pub readonly thresholds: Thresholds,
 }
+  claim are_symmetries(@terrain, @symmetries)
 
 pub fn Game.new(
   take terrain: Terrain,

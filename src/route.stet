@@ -35,7 +35,7 @@ fn moves_to(
   waypoint: Waypoint,
 ) -> List<Move> {
   for symmetry in game.symmetries {
-    destinations = symmetry.of_rangers(rangers_at(game, waypoint))
+    destinations = rangers_at(game, waypoint).map(here => symmetry.images[here])
     goal = symmetry.of_mask(waypoint.shaded)
     if moves_between(park, rangers, shaded, destinations, goal) is some(moves) { return moves }
   }

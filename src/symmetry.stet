@@ -1,5 +1,7 @@
 // On a map such as a grid, a state has mirror images that are just as good. Of those, the search
 // only explores the ones with the lowest team.
+import ./chase { can_catch, hidden, is_placement }
+import ./mapping { Mapping, images_of }
 import ./park { Clearing, Clearings, each_clearing, has, max_clearings, only }
 import ./team { Numbering, Team }
 import ./terrain { Terrain }
@@ -9,20 +11,58 @@ const max_symmetries = 16
 const max_guesses = 2000
 
 // A way to renumber the clearings that changes no trail or sight line.
-pub type Symmetry { images: [Clearing; max_clearings] }
+pub type Symmetry = Mapping
 
-pub inline fn Symmetry.of_mask(self, shaded: Clearings) -> Clearings {
-  var image = u64(0)
-  each_clearing(shaded, clearing => { image |= only(@images[clearing]) })
-  image
+pub spec fn is_symmetry(terrain: Terrain, symmetry: Symmetry) -> Bool {
+  symmetry.core == terrain.everywhere
+    and symmetry.helps(terrain, terrain)
+    and every a in 0..terrain.size {
+      every b in 0..terrain.size {
+        if has_bit(terrain.everywhere, b)
+            and has_bit(terrain.views[symmetry.images[a]], symmetry.images[b]) {
+          has_bit(terrain.views[a], b)
+        }
+      }
+    }
 }
 
-pub fn Symmetry.of_rangers(self, rangers: [Clearing]) -> List<Clearing> {
-  rangers.map(here => @images[here])
+pub spec fn are_symmetries(terrain: Terrain, found: [Symmetry]) -> Bool {
+  opaque
+
+  (every symmetry in found { is_symmetry(terrain, symmetry) }) and any symmetry in found {
+    every c in 0..terrain.size { symmetry.images[c] == c }
+  }
 }
 
-pub inline fn Symmetry.team_of(self, numbering: Numbering, rangers: [Clearing]) -> Team {
-  numbering.team_at(rangers, here => @images[here])
+// A state's mirror image is a state too, from which the pony can be caught as cheaply.
+pub proof fn mirror_keeps_plans(
+  terrain: Terrain,
+  symmetry: Symmetry,
+  rangers: [Clearing],
+  shaded: Clearings,
+  image: Clearings,
+  cost: Int,
+) {
+  require is_symmetry(terrain, symmetry), is_placement(terrain, rangers)
+  require every c in 0..max_clearings { has_bit(image, c) == symmetry.is_image(shaded, c) }
+  require shaded & ~hidden(terrain, rangers) == 0, can_catch(terrain, rangers, shaded, cost)
+  claim is_placement(terrain, images_of(symmetry, rangers))
+  claim image & ~hidden(terrain, images_of(symmetry, rangers)) == 0
+  claim can_catch(terrain, images_of(symmetry, rangers), image, cost)
+
+  prove shaded & symmetry.core == shaded
+
+  mapping.image_keeps_plans(symmetry, terrain, terrain, rangers, shaded, image, cost)
+  unfold symmetry.helps(terrain, terrain)
+  prove every c in 0..max_clearings {
+    if has_bit(shaded, c) {
+      has_bit(hidden(terrain, images_of(symmetry, rangers)), symmetry.images[c])
+    }
+  }
+}
+
+pub inline fn team_under(symmetry: Symmetry, numbering: Numbering, rangers: [Clearing]) -> Team {
+  numbering.team_at(rangers, here => symmetry.images[here])
 }
 
 pub inline fn lowest_team(
@@ -31,17 +71,41 @@ pub inline fn lowest_team(
   rangers: [Clearing],
 ) -> Team {
   var lowest = u64.max_value()
-  for symmetry in symmetries { lowest = min(lowest, symmetry.team_of(numbering, rangers)) }
+  for symmetry in symmetries {
+    lowest = min(lowest, team_under(symmetry, numbering, rangers))
+  }
+
   lowest
 }
 
 // Returns either all of the map's symmetries, or just the one that changes nothing. It's the latter
 // if they're hard to find, or if one moves so few clearings that most teams are their own image.
 pub fn symmetries(terrain: Terrain) -> List<Symmetry> {
-  var identity = Symmetry { images: [0; max_clearings] }
+  claim are_symmetries(terrain, result)
+
+  var identity = Mapping { images: [0; max_clearings], core: terrain.everywhere }
   for clearing in 0..max_clearings { identity.images[clearing] = clearing }
   var finder = Finder { partial: identity }
-  if finder.extend(terrain, 0, 0) { finder.found } else { [identity] }
+  found: List<Symmetry> = if finder.extend(terrain, 0, 0) { finder.found } else { [identity] }
+  if not found.has(identity) or not found.all(symmetry => check(terrain, symmetry)) {
+    panic("the finder only finds symmetries, and one of them changes nothing")
+  }
+
+  found
+}
+
+fn check(terrain: Terrain, symmetry: Symmetry) -> Bool {
+  claim result == is_symmetry(terrain, symmetry)
+
+  symmetry.core == terrain.everywhere
+    and symmetry.check(terrain, terrain)
+    and every a in 0..terrain.size {
+      every b in 0..terrain.size {
+        not has(terrain.everywhere, b)
+          or not has(terrain.views[symmetry.images[a]], symmetry.images[b])
+          or has(terrain.views[a], b)
+      }
+    }
 }
 
 type Finder { partial: Symmetry, found: List<Symmetry> = [], guesses: Int = 0 }

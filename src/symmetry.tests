@@ -23,3 +23,11 @@ test "a team and its mirror image have the same lowest team" {
   expect lowest_team(found, numbering, [1, 3]) == numbering.team_of([0, 2])
   expect found.map(symmetry => symmetry.of_mask(0b0011)) == [0b0011, 0b1100]
 }
+
+test "a renumbering that changes a trail or a view isn't a symmetry" {
+  terrain = Terrain.of(map_file.parse("speed 1\ntrail 0, 1, 2\nlookout 0: 2"))
+  var symmetry = symmetries(terrain)[0]
+  expect check(terrain, symmetry)
+  symmetry.images.swap(0, each(1, 2))
+  expect not check(terrain, symmetry)
+}
