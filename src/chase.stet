@@ -76,6 +76,34 @@ pub spec fn is_placement(terrain: Terrain, rangers: [Clearing]) -> Bool {
   every here in rangers { here < terrain.size }
 }
 
+pub spec fn is_rising(rangers: [Clearing]) -> Bool {
+  every j in 0..rangers.size {
+    every i in 0..j { rangers[i] <= rangers[j] }
+  }
+}
+
+// The rangers are on the map, and all that's shaded is out of their sight.
+pub spec fn is_state(terrain: Terrain, rangers: [Clearing], shaded: Clearings) -> Bool {
+  is_placement(terrain, rangers) and shaded & ~hidden(terrain, rangers) == 0
+}
+
+// Whatever the rangers do next, the pony could then be in any clearing that's out of their sight
+// and isn't one of these.
+pub spec fn saves_only(
+  terrain: Terrain,
+  rangers: [Clearing],
+  shaded: Clearings,
+  savable: Clearings,
+) -> Bool {
+  opaque
+
+  savable & shaded == 0 and every turn: Moves {
+    if can_move(terrain, rangers, turn.moves) {
+      hidden(terrain, ends(turn.moves)) & ~savable & ~after(terrain, turn.moves, shaded) == 0
+    }
+  }
+}
+
 // Where the pony could be after a turn.
 pub spec fn after(terrain: Terrain, moves: [Move], shaded: Clearings) -> Clearings {
   opaque

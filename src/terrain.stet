@@ -1,8 +1,9 @@
 // A park in the form that the search uses, with tables that move a whole mask at once.
+import ./chase { Moves, after, can_move, can_reach, ends, hidden, is_rising, is_state, saves_only }
 import ./park { Clearing, Clearings, Park, Speed, max_clearings, each_clearing, only, has }
-import ./rules { sees }
+import ./rules { Move, sees }
 
-part proofs/terrain
+part proofs/terrain, proofs/savable
 
 // How many turns ahead `trim` follows an unshaded patch that no ranger is in.
 const lookahead = 4
@@ -269,21 +270,50 @@ pub inline fn Terrain.shaded_at_start(self, rangers: [Clearing]) -> Clearings {
 // The clearings that some turn might leave unshaded, other than by bringing them into view. If
 // there are none, the rangers can't make progress.
 pub inline fn Terrain.savable(self, rangers: [Clearing], shaded: Clearings) -> Clearings {
-  if @speed == 0 { return @everywhere & ~shaded }
-
-  // Nothing holds the pony back more than a ranger who stays.
-  before_last_trail = @spread(shaded, ~@seen_by(rangers), @speed - 1)
-  var savable = @everywhere & ~@around(before_last_trail)
-
-  // Rangers who leave a clearing save it if they take every trail that the pony could come by.
-  var sharing = 0
-  for i, here in rangers {
-    sharing = if i > 0 and rangers[i - 1] == here { sharing + 1 } else { 1 }
-    ways_in = (@trails[here] & before_last_trail).count_ones()
-    savable |= if ways_in <= sharing { only(here) } else { 0 }
+  claim if is_rising(rangers) and is_state(self, rangers, shaded) {
+    saves_only(self, rangers, shaded, result)
   }
 
-  savable & @everywhere
+  if @speed == 0 {
+    proof still_pony_stays(self, rangers, shaded)
+    return @everywhere & ~shaded
+  }
+
+  // Nothing holds the pony back more than a ranger who stays.
+  seen = @seen_by(rangers)
+  before_last_trail = @spread(shaded, ~seen, @speed - 1)
+  savable = (~@around(before_last_trail) | @can_hold_back(rangers, before_last_trail)) & @everywhere
+  proof if is_rising(rangers) and is_state(self, rangers, shaded) {
+    savable_is_enough(self, rangers, shaded, seen, before_last_trail, savable)
+  }
+
+  savable
+}
+
+// Rangers who leave a clearing save it if they take every trail that the pony could come by.
+inline fn Terrain.can_hold_back(self, rangers: [Clearing], ponies: Clearings) -> Clearings {
+  claim if is_rising(rangers) {
+    every c in 0..max_clearings {
+      has_bit(result, c) == has_enough_rangers(self, rangers, ponies, c)
+    }
+  }
+
+  var held = u64(0), sharing = 0
+  for i, here in rangers {
+    invariant if is_rising(rangers) and i > 0 { sharing == rangers[..i].count_of(rangers[i - 1]) }
+    invariant if is_rising(rangers) {
+      every c in 0..max_clearings {
+        has_bit(held, c) == has_enough_rangers(self, rangers[..i], ponies, c)
+      }
+    }
+
+    sharing = if i > 0 and rangers[i - 1] == here { sharing + 1 } else { 1 }
+    prove if is_rising(rangers) { sharing == rangers[..i + 1].count_of(here) }
+    ways_in = (@trails[here] & ponies).count_ones()
+    held |= if ways_in <= sharing { only(here) } else { 0 }
+  }
+
+  held
 }
 
 // Shades the clearings that are bound to be shaded before they can do the rangers any good. The

@@ -176,3 +176,36 @@ pub proof fn moves_stay_on_map(terrain: Terrain, rangers: [Clearing], moves: [Mo
     is_placement(terrain, beginnings(moves)) and is_placement(terrain, ends(moves))
   }
 }
+
+// The pony can always stop short.
+pub proof fn reach_grows(
+  terrain: Terrain,
+  moves: [Move],
+  shaded: Clearings,
+  fewer: Int,
+  trails: Int,
+) {
+  require fewer <= trails
+  claim every c in 0..max_clearings {
+    if can_reach(terrain, moves, shaded, fewer, c) { can_reach(terrain, moves, shaded, trails, c) }
+  }
+
+  decreases trails - fewer
+
+  if trails > fewer { reach_grows(terrain, moves, shaded, fewer, trails - 1) }
+}
+
+// Rangers only stop the pony in a clearing that one of them can see as the turn begins.
+pub proof fn unseen_trail_is_open(
+  terrain: Terrain,
+  rangers: [Clearing],
+  moves: [Move],
+  from: Clearing,
+  to: Clearing,
+) {
+  require can_move(terrain, rangers, moves), has_bit(terrain.trails[from], to)
+  require not terrain.is_in_sight(rangers, from), not terrain.is_in_sight(rangers, to)
+  claim can_run(terrain, moves, from, to)
+
+  moves_stay_on_map(terrain, rangers, moves)
+}
