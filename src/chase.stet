@@ -104,6 +104,20 @@ pub spec fn saves_only(
   }
 }
 
+// With `more` shaded, the pony is still just as cheap to catch.
+pub spec fn is_as_good(
+  terrain: Terrain,
+  rangers: [Clearing],
+  shaded: Clearings,
+  more: Clearings,
+) -> Bool {
+  shaded & ~more == 0 and is_state(terrain, rangers, more) and every cost: Number {
+    if can_catch(terrain, rangers, shaded, cost.value) {
+      can_catch(terrain, rangers, more, cost.value)
+    }
+  }
+}
+
 // Where the pony could be after a turn.
 pub spec fn after(terrain: Terrain, moves: [Move], shaded: Clearings) -> Clearings {
   opaque
@@ -131,7 +145,7 @@ pub spec fn hidden(terrain: Terrain, rangers: [Clearing]) -> Clearings {
   mask_where(c => has_bit(terrain.everywhere, c) and not terrain.is_in_sight(rangers, c))
 }
 
-spec fn mask_where(test: fn(Int) -> Bool) -> Clearings {
+pub spec fn mask_where(test: fn(Int) -> Bool) -> Clearings {
   claim every c in 0..max_clearings { has_bit(result, c) == test(c) }
 
   var mask = u64(0)
@@ -183,6 +197,7 @@ pub spec fn is_hopeless(terrain: Terrain, ranger_count: Int) -> Bool {
 }
 
 // These are for `every` and `any` to range over, since their numbers and lists can be any size.
+pub spec data Number { value: Int }
 pub spec data Moves { moves: List<Move> }
 spec data Course { turns: List<List<Move>> }
 pub spec data Start { rangers: List<Clearing>, cost: Int }

@@ -1,9 +1,12 @@
 // A park in the form that the search uses, with tables that move a whole mask at once.
-import ./chase { Moves, after, can_move, can_reach, ends, hidden, is_rising, is_state, saves_only }
+import ./chase {
+  Moves, Number, after, can_catch, can_move, cost_of, is_as_good, opens, can_reach, ends, hidden,
+  is_rising, is_state, saves_only,
+}
 import ./park { Clearing, Clearings, Park, Speed, max_clearings, each_clearing, only, has }
 import ./rules { Move, sees }
 
-part proofs/terrain, proofs/savable
+part proofs/terrain, proofs/savable, proofs/trim
 
 // How many turns ahead `trim` follows an unshaded patch that no ranger is in.
 const lookahead = 4
@@ -21,7 +24,7 @@ pub data Layout {
 type TrailsByByte = [[Clearings; 256]; 8]
 
 // What a ranger in each clearing could see, or see next to, after one turn, two turns and so on.
-type Influence = [[Clearings; lookahead]; max_clearings]
+type Influence = [[Clearings; max_clearings]; lookahead]
 
 pub type Terrain {
   pub readonly speed: Speed,
@@ -49,6 +52,7 @@ pub type Terrain {
     }
   }
   claim tabulates(@trails_by_byte, @trails)
+  claim bounds_influence(@influence, @walks, @views, @trails)
 
 pub fn Terrain.of(park: Park) -> Terrain {
   claim result.is_of(park)
@@ -87,7 +91,7 @@ pub fn Terrain.new(layout: Layout) -> Terrain {
   }
 
   trails_by_byte = tabulate(trails)
-  influence = influence_of(layout, trails_by_byte)
+  influence = tabulate_influence(layout, trails, trails_by_byte)
   Terrain { speed, size, everywhere, walks, views, trails, trails_by_byte, influence }
 }
 
@@ -148,18 +152,79 @@ fn tabulate(trails: [Clearings; max_clearings]) -> TrailsByByte {
   table
 }
 
-fn influence_of(layout: Layout, trails_by_byte: TrailsByByte) -> Influence {
-  var influence = [[u64(0); lookahead]; max_clearings], latest = layout.views
-  for edit seen in latest { seen = around_by(trails_by_byte, seen) }
-  for turn in 0..lookahead {
-    earlier = latest
-    for from in 0..max_clearings {
-      each_clearing(layout.walks[from], to => { latest[from] |= earlier[to] })
-      influence[from][turn] = latest[from]
+spec fn bounds_influence(
+  influence: Influence,
+  walks: [Clearings; max_clearings],
+  views: [Clearings; max_clearings],
+  trails: [Clearings; max_clearings],
+) -> Bool {
+  opaque
+
+  every from in 0..max_clearings {
+    every to in 0..max_clearings {
+      if to == from or has_bit(walks[from], to) {
+        (every c in 0..max_clearings {
+          if is_near(trails, views[to], c) { has_bit(influence[0][from], c) }
+        }) and every turn in 1..lookahead { influence[turn - 1][to] & ~influence[turn][from] == 0 }
+      }
     }
+  }
+}
+
+fn tabulate_influence(
+  layout: Layout,
+  trails: [Clearings; max_clearings],
+  trails_by_byte: TrailsByByte,
+) -> Influence {
+  proved require tabulates(trails_by_byte, trails)
+  claim bounds_influence(result, layout.walks, layout.views, trails)
+
+  var now = layout.views
+  for here in 0..max_clearings {
+    invariant every earlier in 0..here {
+      every c in 0..max_clearings {
+        has_bit(now[earlier], c) == is_near(trails, layout.views[earlier], c)
+      }
+    }
+
+    proof table_finds_neighbors(trails_by_byte, trails, layout.views[here])
+    now[here] = around_by(trails_by_byte, layout.views[here])
+  }
+
+  var influence = [[u64(0); max_clearings]; lookahead]
+  for turn in 0..lookahead {
+    influence[turn] =
+      one_walk_further(layout.walks, if turn == 0 { now } else { influence[turn - 1] })
   }
 
   influence
+}
+
+// Adds to each clearing's mask those of the clearings that a ranger could walk to from it.
+fn one_walk_further(
+  walks: [Clearings; max_clearings],
+  masks: [Clearings; max_clearings],
+) -> [Clearings; max_clearings] {
+  claim every from in 0..max_clearings {
+    every to in 0..max_clearings {
+      if to == from or has_bit(walks[from], to) { masks[to] & ~result[from] == 0 }
+    }
+  }
+
+  var further = masks
+  for from in 0..max_clearings { further[from] = masks[from] | union_of(masks, walks[from]) }
+  further
+}
+
+inline fn union_of(masks: [Clearings; max_clearings], clearings: Clearings) -> Clearings {
+  claim every c in 0..max_clearings {
+    has_bit(result, c)
+      == any at in 0..max_clearings { has_bit(clearings, at) and has_bit(masks[at], c) }
+  }
+
+  var found = u64(0)
+  each_clearing(clearings, at => { found |= masks[at] })
+  found
 }
 
 // These clearings, and those that are one trail from any of them.
@@ -324,22 +389,63 @@ pub inline fn Terrain.trim(
   shaded: Clearings,
   savable: Clearings,
 ) -> Clearings {
+  claim if is_state(self, rangers, shaded) and saves_only(self, rangers, shaded, savable) {
+    is_as_good(self, rangers, shaded, result)
+  }
+
   if @speed == 0 { return shaded }
 
   // A clearing only matters if it keeps the pony a turn away from one that can be saved.
   seen = @seen_by(rangers)
-  useful = @spread(savable, ~shaded, @speed) | seen
+  needed = @spread(savable, ~shaded, @speed)
+  useful = needed | seen
   held = @spread(seen, useful)
 
   // The rest are patches that shrink in every turn, and matter if a ranger can get to them in time.
-  var patches = useful & ~held, rescuable = u64(0)
-  for turn in 0..lookahead {
-    if patches == 0 { break }
-    patches &= ~@spread(@everywhere & ~patches, patches, @speed)
-    for here in rangers { rescuable |= patches & @influence[here][turn] }
+  lasting = @outlasting(rangers, useful & ~held)
+  kept = @spread(lasting, useful)
+  proof if is_state(self, rangers, shaded) and saves_only(self, rangers, shaded, savable) {
+    needless_ground_is_harmless(self, rangers, shaded, savable, needed, seen)
+    lost_patches_are_harmless(self, rangers, shaded, useful, held, lasting, kept)
   }
 
-  @everywhere & ~(held | @spread(rescuable | patches, useful))
+  @everywhere & ~(held | kept)
+}
+
+// The parts of the patches that a ranger could get to before the pony takes them back, or that it
+// doesn't take back soon.
+inline fn Terrain.outlasting(self, rangers: [Clearing], patches: Clearings) -> Clearings {
+  claim result & ~patches == 0 and fades(self, rangers, patches, ~result, 0)
+
+  var left = patches, rescuable = u64(0)
+  for turn in 0..lookahead {
+    invariant left == shrunk(self, patches, turn) and (left | rescuable) & ~patches == 0
+    invariant every t in 0..turn {
+      every here in rangers {
+        shrunk(self, patches, t + 1) & @influence[t][here] & ~rescuable == 0
+      }
+    }
+
+    if left == 0 {
+      proof nothing_grows_back(self, patches, turn, lookahead)
+      break
+    }
+
+    left &= ~@spread(@everywhere & ~left, left, @speed)
+    prove left == shrunk(self, patches, turn + 1)
+    rescuable |= left & @influence_of(rangers, turn)
+  }
+
+  rescuable | left
+}
+
+inline fn Terrain.influence_of(self, rangers: [Clearing], turn: Int) -> Clearings {
+  require 0 <= turn < lookahead
+  claim every here in rangers { @influence[turn][here] & ~result == 0 }
+
+  var found = u64(0)
+  for here in rangers { found |= @influence[turn][here] }
+  found
 }
 
 // The ground that stays clear if the rangers stand still for good, leaving out any clearing in

@@ -97,6 +97,28 @@ pub proof fn less_is_easier(
   }
 }
 
+// The same, for what's left after a turn.
+pub proof fn less_after(
+  terrain: Terrain,
+  moves: [Move],
+  shaded: Clearings,
+  less: Clearings,
+  cost: Int,
+) {
+  require can_catch(terrain, ends(moves), shaded, cost - cost_of(moves)), less & ~shaded == 0
+  claim can_catch(terrain, ends(moves), less, cost - cost_of(moves))
+
+  less_is_easier(
+    terrain,
+    ends(moves),
+    shaded,
+    cost - cost_of(moves),
+    ends(moves),
+    less,
+    cost - cost_of(moves),
+  )
+}
+
 pub proof fn less_reaches_less(
   terrain: Terrain,
   moves: [Move],
@@ -208,4 +230,62 @@ pub proof fn unseen_trail_is_open(
   claim can_run(terrain, moves, from, to)
 
   moves_stay_on_map(terrain, rangers, moves)
+}
+
+pub proof fn turn_leaves_a_state(terrain: Terrain, moves: [Move], shaded: Clearings) {
+  require shaded & ~terrain.everywhere == 0
+  claim after(terrain, moves, shaded) & ~hidden(terrain, ends(moves)) == 0
+
+  pony_keeps_to_its_ground(terrain, moves, shaded, terrain.speed)
+}
+
+pub proof fn pony_keeps_to_its_ground(
+  terrain: Terrain,
+  moves: [Move],
+  shaded: Clearings,
+  trails: Int,
+) {
+  require shaded & ~terrain.everywhere == 0
+  claim every c in 0..max_clearings {
+    if can_reach(terrain, moves, shaded, trails, c) { has_bit(terrain.everywhere, c) }
+  }
+
+  decreases trails
+
+  if trails > 0 { pony_keeps_to_its_ground(terrain, moves, shaded, trails - 1) }
+}
+
+// With nothing shaded, whatever is out of sight can be saved by standing still.
+pub proof fn clear_ground_is_savable(terrain: Terrain, rangers: [Clearing], savable: Clearings) {
+  require saves_only(terrain, rangers, 0, savable)
+  claim hidden(terrain, rangers) & ~savable == 0
+
+  still = Moves { moves: staying(rangers) }
+  prove beginnings(still.moves) == rangers and ends(still.moves) == rangers
+  prove can_move(terrain, rangers, still.moves)
+  no_pony_reaches_nothing(terrain, still.moves, terrain.speed)
+  prove after(terrain, still.moves, 0) == 0
+  unfold saves_only(terrain, rangers, 0, savable)
+}
+
+proof fn no_pony_reaches_nothing(terrain: Terrain, moves: [Move], trails: Int) {
+  claim every c in 0..max_clearings { not can_reach(terrain, moves, 0, trails, c) }
+  decreases trails
+
+  if trails > 0 { no_pony_reaches_nothing(terrain, moves, trails - 1) }
+}
+
+pub proof fn unsavable_is_shaded(
+  terrain: Terrain,
+  rangers: [Clearing],
+  shaded: Clearings,
+  savable: Clearings,
+  moves: [Move],
+) {
+  require saves_only(terrain, rangers, shaded, savable), can_move(terrain, rangers, moves)
+  claim hidden(terrain, ends(moves)) & ~savable & ~after(terrain, moves, shaded) == 0
+
+  prove can_move(terrain, rangers, Moves { moves }.moves)
+
+  unfold saves_only(terrain, rangers, shaded, savable)
 }
