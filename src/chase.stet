@@ -76,12 +76,6 @@ pub spec fn is_placement(terrain: Terrain, rangers: [Clearing]) -> Bool {
   every here in rangers { here < terrain.size }
 }
 
-pub spec fn is_rising(rangers: [Clearing]) -> Bool {
-  every j in 0..rangers.size {
-    every i in 0..j { rangers[i] <= rangers[j] }
-  }
-}
-
 // The rangers are on the map, and all that's shaded is out of their sight.
 pub spec fn is_state(terrain: Terrain, rangers: [Clearing], shaded: Clearings) -> Bool {
   is_placement(terrain, rangers) and shaded & ~hidden(terrain, rangers) == 0
@@ -200,6 +194,7 @@ pub spec fn is_hopeless(terrain: Terrain, ranger_count: Int) -> Bool {
 pub spec data Number { value: Int }
 pub spec data Moves { moves: List<Move> }
 spec data Course { turns: List<List<Move>> }
+pub spec data Places { rangers: List<Clearing> }
 pub spec data Start { rangers: List<Clearing>, cost: Int }
 
 // If a team is hopeless on a park's terrain, then no moves that it makes in the park catch the

@@ -1,9 +1,10 @@
 // A park in the form that the search uses, with tables that move a whole mask at once.
 import ./chase {
   Moves, Number, after, can_catch, can_move, cost_of, is_as_good, opens, can_reach, ends, hidden,
-  is_rising, is_state, saves_only,
+  is_state, saves_only,
 }
 import ./park { Clearing, Clearings, Park, Speed, max_clearings, each_clearing, only, has }
+import ./proofs/ordering { is_rising }
 import ./rules { Move, sees }
 
 part proofs/terrain, proofs/savable, proofs/trim
