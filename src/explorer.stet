@@ -6,7 +6,7 @@ import ./game { Game }
 import ./park { Clearing }
 import ./shard { Candidate, Shard, shard_count, shard_of }
 import ./states { Order, Origin }
-import ./successors { Successors, max_endings }
+import ./successors { Outcome, Successors, max_endings }
 import ./symmetry { lowest_team, team_under }
 
 pub type Explorer {
@@ -14,7 +14,7 @@ pub type Explorer {
   next_job: Size = 0,
   successors: Successors,
   rangers: List<Clearing>,  // scratch space
-  unchecked: List<Candidate>,
+  unchecked: List<Outcome>,
   unchecked_count: Size = 0,
   candidate_count: Size = 0,
   pub readonly candidates_by_shard: List<List<Candidate>>,
@@ -27,7 +27,7 @@ pub fn Explorer.new(order: Order, ranger_count: Size) -> Explorer {
     agenda: Agenda.new(order, ranger_count),
     successors: Successors.new(),
     rangers: List.filled(ranger_count, 0),
-    unchecked: List.filled(lookup_batch + max_endings, Candidate { team: 0, shaded: 0, origin: 0 }),
+    unchecked: List.filled(lookup_batch + max_endings, Outcome { team: 0, shaded: 0, origin: 0 }),
     candidates_by_shard: List.filled(shard_count, List<Candidate>()),
   }
 }
@@ -74,16 +74,14 @@ pub simd fn Explorer.run(edit self, game: Game, shards: [Shard]) {
 
 inline fn Explorer.try_turns(edit self, game: Game) {
   Job { origin, kept, .. } = @agenda.jobs[@next_job - 1]
-  var count = @unchecked_count, tried = 0
-  edit unchecked = @unchecked[..]
-  @successors.advance(game.terrain, game.numbering, (team, shaded, is_progress) => {
-    unchecked[count] = Candidate { team, shaded, origin }
-    count += Int(is_progress & (shaded & kept == 0))
-    tried += 1
-  })
-
-  @unchecked_count = count
-  @effort += tried
+  @effort += @successors.advance(
+    game.terrain,
+    game.numbering,
+    origin,
+    kept,
+    edit @unchecked,
+    edit @unchecked_count,
+  )
 }
 
 inline fn Explorer.look_up(edit self, game: Game, shards: [Shard]) {
@@ -98,7 +96,8 @@ inline fn Explorer.look_up(edit self, game: Game, shards: [Shard]) {
       continue
     }
 
-    if game.symmetries.size > 1 { @pass_on_images(game, turn) } else { @pass_on(turn) }
+    candidate = Candidate { team: turn.team, shaded: turn.shaded, origin: turn.origin }
+    if game.symmetries.size > 1 { @pass_on_images(game, candidate) } else { @pass_on(candidate) }
   }
 
   @unchecked_count = 0

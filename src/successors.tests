@@ -22,11 +22,13 @@ fn progress(map: Str, rangers: [Clearing], shaded: Clearings) -> List<(List<Clea
     terrain.savable(rangers, shaded),
   )
   while not successors.is_done {
-    successors.advance(terrain, numbering, (team, after, is_progress) => {
+    var outcomes = [Outcome { team: 0, shaded: 0, origin: 0 }; max_endings], count: Size = 0
+    _ = successors.advance(terrain, numbering, origin: 0, kept: 0, edit outcomes, edit count)
+    for outcome in outcomes[..count] {
       var destinations = copy rangers
-      numbering.unpack(team, after, edit destinations)
-      if is_progress { found.push((destinations, after)) }
-    })
+      numbering.unpack(outcome.team, outcome.shaded, edit destinations)
+      found.push((destinations, outcome.shaded))
+    }
   }
 
   found
