@@ -4,13 +4,17 @@
 // Only some rangers, the blockers, can change where the pony gets to in a way that depends on each
 // other. The pony is run once for each of their combinations of moves. The others' combinations are
 // listed once, as endings that fit any of those.
-import ./chase { Moves, Number, after, can_reach, ends, hidden, is_watched }
-import ./park { Clearing, Clearings, each_clearing, max_clearings, only }
+import ./chase {
+  Moves, Number, after, beginnings, can_move, can_reach, can_run, ends, hidden, is_state,
+  is_watched, saves_only,
+}
+import ./park { Clearing, Clearings, max_clearings, only }
+import ./proofs/ordering { is_rising }
 import ./rules { Move, is_walked }
-import ./team { Numbering, Team, prime_of }
-import ./terrain { Terrain, is_near }
+import ./team { Numbering, Team, order_is_ignored, prime, prime_of, product, product_of_join }
+import ./terrain { Terrain, is_near, spread_grows }
 
-part proofs/blockers
+part proofs/blockers, proofs/endings, proofs/routes
 
 // The most turns that one call of `Successors.advance` tries.
 pub const max_endings = 256
@@ -35,6 +39,7 @@ pub type Successors {
   after_first_trail: Clearings = 0,  // leaving aside the posts, and what the rangers can see
   open_trails: [Clearings; max_clearings] = [0; max_clearings],
   pub readonly is_done: Bool = true,
+  division: ProofOnly<Division> = proof_only(Division { blockers: [], others: [] }),
 }
 
 pub fn Successors.new() -> Successors { Successors {} }
@@ -66,47 +71,155 @@ pub inline fn Successors.begin(
   shaded: Clearings,
   savable: Clearings,
 ) {
-  @is_done = savable == 0
-  if @is_done { return }
-
-  @blockers.clear()
-  (@posts, @endings[0], @ending_count, @can_endings_save) = (0, Ending {}, 1, false)
-
-  // Only the clearings that the pony could run through on its way to a savable one are worth
-  // blocking.
-  clear = terrain.everywhere & ~shaded
-  routes = if terrain.speed < 2 {
-    0
-  } else {
-    terrain.spread(savable, clear, terrain.speed - 1)
-      & terrain.spread(shaded, clear, terrain.speed)
-      & ~lone_clearings(terrain, rangers, clear)
-  }
-
-  for i, here in rangers {
-    is_shared = (i > 0 and rangers[i - 1] == here) or rangers.get(i + 1) == here
-    if is_shared
-        or terrain.views[here] & routes != 0
-        or not numbering.is_by_primes
-        or not @add_to_endings(terrain, here, walks[i], shaded) {
-      @blockers.push(Blocker { from: here, to: here, walks: walks[i], untried: 0 })
-      @posts |= only(here)
+  claim every turn: Moves {
+    if is_rising(rangers)
+        and is_state(terrain, rangers, shaded)
+        and saves_only(terrain, rangers, shaded, savable)
+        and is_wanted(terrain, rangers, walks, shaded, turn.moves) {
+      @will_reach(
+        terrain,
+        numbering,
+        numbering.number(ends(turn.moves)),
+        after(terrain, turn.moves, shaded),
+      )
     }
   }
 
+  @is_done = savable == 0
+  if @is_done {
+    prove every turn: Moves {
+      if is_state(terrain, rangers, shaded) and saves_only(terrain, rangers, shaded, savable) {
+        not is_wanted(terrain, rangers, walks, shaded, turn.moves)
+      }
+    } by {
+      chase.stuck_turn_shades_all(terrain, rangers, shaded, turn.moves)
+    }
+
+    return
+  }
+
+  routes = routes_to(terrain, rangers, shaded, savable)
+  @divide_rangers(terrain, numbering, rangers, walks, shaded, routes)
   @shaded = shaded
   @after_first_trail = if terrain.speed == 0 { shaded } else { terrain.around(shaded) & ~@posts }
   restart_blockers(edit @blockers, 0)
+  prove @is_begun(terrain, numbering, rangers, walks, savable, routes)
+  prove every turn: Moves {
+    if is_rising(rangers)
+        and is_state(terrain, rangers, shaded)
+        and saves_only(terrain, rangers, shaded, savable)
+        and is_wanted(terrain, rangers, walks, shaded, turn.moves) {
+      @will_reach(
+        terrain,
+        numbering,
+        numbering.number(ends(turn.moves)),
+        after(terrain, turn.moves, shaded),
+      )
+    }
+  } by {
+    every_turn_is_ahead(self, terrain, numbering, rangers, walks, savable, routes, turn.moves)
+  }
+}
+
+// The rangers can take this turn, it makes progress, and it keeps to their `walks`.
+pub spec fn is_wanted(
+  terrain: Terrain,
+  rangers: [Clearing],
+  walks: [Clearings],
+  shaded: Clearings,
+  moves: [Move],
+) -> Bool {
+  can_move(terrain, rangers, moves)
+    and after(terrain, moves, shaded) != hidden(terrain, ends(moves))
+    and keeps_to(rangers, walks, moves)
+}
+
+pub spec fn keeps_to(rangers: [Clearing], walks: [Clearings], moves: [Move]) -> Bool {
+  walks.size == rangers.size and every i, here in rangers {
+    every move in moves {
+      if move.from == here and move.to != here { has_bit(walks[i], move.to) }
+    }
+  }
+}
+
+// Only the clearings that the pony could run through on its way to a savable one are worth
+// blocking.
+inline fn routes_to(
+  terrain: Terrain,
+  rangers: [Clearing],
+  shaded: Clearings,
+  savable: Clearings,
+) -> Clearings {
+  claim every c in 0..max_clearings {
+    if is_on_route(terrain, shaded, savable, c) { has_bit(result, c) }
+  }
+
+  if terrain.speed < 2 { return 0 }
+  clear = terrain.everywhere & ~shaded
+  terrain.spread(savable, clear, terrain.speed - 1)
+    & terrain.spread(shaded, clear, terrain.speed)
+    & ~lone_clearings(terrain, rangers, clear)
 }
 
 // The rangers' clearings that have no unshaded neighbor, and so lie on the way to nowhere.
 inline fn lone_clearings(terrain: Terrain, rangers: [Clearing], clear: Clearings) -> Clearings {
+  claim every c in 0..max_clearings {
+    if has_bit(result, c) { terrain.trails[c] & clear == 0 }
+  }
+
   var lone = u64(0)
   for here in rangers {
     lone |= if terrain.trails[here] & clear == 0 { only(here) } else { 0 }
   }
 
   lone
+}
+
+// Makes each ranger either a blocker or a part of the endings.
+inline fn Successors.divide_rangers(
+  edit self,
+  terrain: Terrain,
+  numbering: Numbering,
+  rangers: [Clearing],
+  walks: [Clearings],
+  shaded: Clearings,
+  routes: Clearings,
+) {
+  claim @is_done == old @is_done
+  claim @is_divided(terrain, numbering, rangers, walks, shaded, routes, rangers.size)
+
+  @blockers.clear()
+  (@posts, @endings[0], @ending_count, @can_endings_save) = (0, Ending {}, 1, false)
+  @division = proof_only(Division { blockers: [], others: [] })
+  proof no_moves_have_an_ending(terrain, shaded, @endings[..1], rangers, walks)
+  for i, here in rangers {
+    invariant @is_done == old @is_done
+    invariant @is_divided(terrain, numbering, rangers, walks, shaded, routes, i)
+
+    spec before = self
+    is_shared = (i > 0 and rangers[i - 1] == here) or rangers.get(i + 1) == here
+    prove range_list(0, i + 1) == range_list(0, i) + [i]
+    if is_shared
+        or terrain.views[here] & routes != 0
+        or not numbering.is_by_primes
+        or not @add_to_endings(terrain, here, walks[i], shaded) {
+      @blockers.push(Blocker { from: here, to: here, walks: walks[i], untried: 0 })
+      @posts |= only(here)
+      @division = proof_only(Division { ..@division, blockers: @division.blockers + [i] })
+    } else {
+      proof longer_moves_have_an_ending(
+        terrain,
+        shaded,
+        before.endings[..before.ending_count],
+        @endings[..@ending_count],
+        rangers,
+        walks,
+        @division.others,
+        i,
+      )
+      @division = proof_only(Division { ..@division, others: @division.others + [i] })
+    }
+  }
 }
 
 // Returns false if there would be too many endings.
@@ -117,6 +230,27 @@ inline fn Successors.add_to_endings(
   walks: Clearings,
   shaded: Clearings,
 ) -> Bool {
+  proved require @has_sound_endings()
+  claim self == Successors {
+    ..old self,
+    endings: @endings,
+    ending_count: @ending_count,
+    can_endings_save: @can_endings_save,
+  }
+
+  claim if not result { self == old self }
+  claim @has_sound_endings()
+  claim if result {
+    extends_all(
+      terrain,
+      shaded,
+      (old @endings)[..old @ending_count],
+      @endings[..@ending_count],
+      here,
+      walks | only(here),
+    )
+  }
+
   trails = terrain.trails[here]
   earlier = @ending_count
   if earlier * (walks.count_ones() + 1) > max_endings { return false }
@@ -126,18 +260,74 @@ inline fn Successors.add_to_endings(
   can_save = ways_in.is_power_of_two() and (terrain.speed == 1 or ways_in == trails)
   @can_endings_save = @can_endings_save or can_save
 
-  var count = earlier
-  each_clearing(walks, to => {
+  var count = earlier, left = walks
+  while left != 0 {
+    invariant earlier <= count <= max_endings and @endings[..earlier] == (old @endings)[..earlier]
+    invariant every e in 0..count { @can_endings_save or @endings[e].saved == 0 }
+    invariant every to in 0..max_clearings {
+      if has_bit(walks, to) and not has_bit(left, to) {
+        every e in 0..earlier {
+          any j in earlier..count {
+            extends(terrain, shaded, (old @endings)[e], @endings[j], Move { from: here, to })
+          }
+        }
+      }
+    }
+
+    to: Clearing = left.trailing_zeros()
+    left &= left - 1
     saved = if can_save & (ways_in == only(to)) { only(here) } else { 0 }
     move = Ending { team: prime_of(to), seen: terrain.views[to], saved }
-    for i in 0..earlier { @endings[count + i] = @endings[i].with_move(move) }
-    count += earlier
-  })
+    write_with_move(edit @endings, earlier, move, count)
+    prove every e in 0..earlier {
+      extends(terrain, shaded, (old @endings)[e], @endings[count + e], Move { from: here, to })
+    }
 
-  stay = Ending { team: prime_of(here), seen: terrain.views[here] }
-  for edit ending in @endings[..earlier] { ending = ending.with_move(stay) }
+    count += earlier
+  }
+
+  write_with_move(
+    edit @endings,
+    earlier,
+    Ending { team: prime_of(here), seen: terrain.views[here] },
+    0,
+  )
+  prove every e in 0..earlier {
+    extends(terrain, shaded, (old @endings)[e], @endings[e], Move { from: here, to: here })
+  }
+
   @ending_count = count
   true
+}
+
+// Adds a move to the first `count` endings, and writes the results from `endings[first]` on.
+inline fn write_with_move(
+  edit endings: [Ending; max_endings],
+  count: Size,
+  move: Ending,
+  first: Size,
+) {
+  require first + count <= max_endings
+  proved require first == 0 or first >= count
+  claim every j in 0..max_endings {
+    if first <= j < first + count {
+      is_joined((old endings)[j - first], move, endings[j])
+    } else {
+      endings[j] == (old endings)[j]
+    }
+  }
+
+  for i in 0..count {
+    invariant every j in 0..max_endings {
+      if first <= j < first + i {
+        is_joined((old endings)[j - first], move, endings[j])
+      } else {
+        endings[j] == (old endings)[j]
+      }
+    }
+
+    endings[first + i] = endings[i].with_move(move)
+  }
 }
 
 // The product can't overflow, since teams are only numbered by primes if every product fits.

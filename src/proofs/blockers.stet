@@ -7,7 +7,7 @@ spec fn moves_of(blockers: [Blocker]) -> [Move] {
 
 // What `begin` works out for all of a state's turns.
 spec fn Successors.is_set_up(self, terrain: Terrain) -> Bool {
-  @ending_count <= max_endings
+  @has_sound_endings()
     and (every blocker in @blockers { has_bit(@posts, blocker.from) })
     and @shaded & @posts == 0
     and (every c in 0..max_clearings {
@@ -15,6 +15,10 @@ spec fn Successors.is_set_up(self, terrain: Terrain) -> Bool {
         is_near(terrain.trails, @shaded, c) and not has_bit(@posts, c)
       }
     })
+}
+
+spec fn Successors.has_sound_endings(self) -> Bool {
+  @ending_count <= max_endings
     and every e in 0..@ending_count { @can_endings_save or @endings[e].saved == 0 }
 }
 

@@ -289,3 +289,19 @@ pub proof fn unsavable_is_shaded(
 
   unfold saves_only(terrain, rangers, shaded, savable)
 }
+
+// If nothing can be saved, every turn leaves the pony anywhere that's out of sight.
+pub proof fn stuck_turn_shades_all(
+  terrain: Terrain,
+  rangers: [Clearing],
+  shaded: Clearings,
+  moves: [Move],
+) {
+  require is_state(terrain, rangers, shaded),
+    saves_only(terrain, rangers, shaded, 0),
+    can_move(terrain, rangers, moves)
+  claim after(terrain, moves, shaded) == hidden(terrain, ends(moves))
+
+  unsavable_is_shaded(terrain, rangers, shaded, 0, moves)
+  turn_leaves_a_state(terrain, moves, shaded)
+}
