@@ -8,7 +8,7 @@ import ./effort { misses_per_effort }
 import ./game { Game }
 import ./park { Clearing, Clearings, each_clearing, only }
 import ./shard { Shard, shard_of }
-import ./states { Order, Origin }
+import ./states { Origin }
 import ./symmetry { lowest_team }
 import ./team { Team, prime_of }
 
@@ -22,7 +22,6 @@ pub data Job { origin: u32, shaded: Clearings, savable: Clearings, kept: Clearin
 type Probe { team: Team, shaded: Clearings, ranger: u32, to: u8 }
 
 pub type Agenda {
-  order: Order,
   rangers: List<Clearing>,  // scratch space
   probes: List<Probe> = [],
   pub readonly jobs: List<Job> = [],
@@ -31,9 +30,7 @@ pub type Agenda {
   walks: List<Clearings> = [],
 }
 
-pub fn Agenda.new(order: Order, ranger_count: Size) -> Agenda {
-  Agenda { order, rangers: List.filled(ranger_count, 0) }
-}
+pub fn Agenda.new(ranger_count: Size) -> Agenda { Agenda { rangers: List.filled(ranger_count, 0) } }
 
 pub inline fn Agenda.places_of(self, job: Size) -> [Clearing] { @places.chunk(job, @rangers.size) }
 
@@ -61,7 +58,7 @@ pub simd fn Agenda.fill(
     origin = origins[i]
 
     // The starts take many rounds, so by now the tables may have states that are a turn further on.
-    can_give_way = @order is :least_shaded_first or origin.id is not none
+    can_give_way = game.order is :least_shaded_first or origin.id is not none
     if can_give_way and shards[shard_of(origin.team)].is_beaten(origin) { continue }
     @add_job(game, origin, u32(i), can_give_way)
     if @probes.size >= lookup_batch { @drop_redundant_walks(shards, edit effort) }
@@ -79,7 +76,7 @@ inline fn Agenda.add_job(edit self, game: Game, origin: Origin, index: u32, can_
   if savable == 0 { return }
 
   // The other order keeps its states trimmed.
-  if @order is :oldest_first {
+  if game.order is :oldest_first {
     shaded = terrain.trim(@rangers, shaded, savable)
     savable &= ~shaded
   }

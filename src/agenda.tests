@@ -8,9 +8,9 @@ const map = "speed 2\ntrail 0, 1, 2, 3, 4, 5, 6, 7\nlookout 7: 6"
 
 // Returns each job's walks, given where the second ranger is in the states that were found earlier.
 fn walks_after(earlier: [Clearing]) -> List<List<Clearings>> {
-  game = Game.new(Terrain.of(map_file.parse(map)), 2)
+  game = Game.new(Terrain.of(map_file.parse(map)), 2, :least_shaded_first)
   var budget = Budget { bytes_left: 1 << 20 }
-  var shards = List.filled(shard_count, Shard.new(:least_shaded_first, 2, edit budget))
+  var shards = List.filled(shard_count, Shard.new(2, edit budget))
   for here in earlier {
     team = game.numbering.team_of([2, here])
     edit shard = shards[shard_of(team)]
@@ -19,7 +19,7 @@ fn walks_after(earlier: [Clearing]) -> List<List<Clearings>> {
   }
 
   origin = Origin { team: game.numbering.team_of([2, 5]), shaded: 0b1101_1000, id: 0 }
-  var agenda = Agenda.new(:least_shaded_first, 2), effort = 0
+  var agenda = Agenda.new(2), effort = 0
   agenda.fill(game, shards, [origin], 0, 1, edit effort)
   List.filled_by(agenda.jobs.size, job => copy agenda.walks_of(job))
 }

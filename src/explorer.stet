@@ -5,7 +5,7 @@ import ./effort { misses_per_effort }
 import ./game { Game }
 import ./park { Clearing }
 import ./shard { Candidate, Shard, shard_count, shard_of }
-import ./states { Order, Origin }
+import ./states { Origin }
 import ./successors { Outcome, Successors, max_endings }
 import ./symmetry { lowest_team, team_under }
 
@@ -22,9 +22,9 @@ pub type Explorer {
   pub readonly effort: Int = 0,
 }
 
-pub fn Explorer.new(order: Order, ranger_count: Size) -> Explorer {
+pub fn Explorer.new(ranger_count: Size) -> Explorer {
   Explorer {
-    agenda: Agenda.new(order, ranger_count),
+    agenda: Agenda.new(ranger_count),
     successors: Successors.new(),
     rangers: List.filled(ranger_count, 0),
     unchecked: List.filled(lookup_batch + max_endings, Outcome { team: 0, shaded: 0, origin: 0 }),

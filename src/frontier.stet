@@ -7,13 +7,12 @@ import ./park { Clearings, max_clearings }
 import ./priority { Priority, of_second_visit }
 import ./queue { Queue, Ticket }
 import ./shard { Shard, shard_count }
-import ./states { Order, Origin, State, States, Waypoint }
+import ./states { Origin, State, States, Waypoint }
 import ./team { Team }
 
 const max_explorers = 8
 
 pub type Frontier {
-  order: Order,
   budget: Budget,
   shards: List<Shard>,
   states: States,
@@ -25,10 +24,10 @@ pub type Frontier {
   meetings: List<Team> = [],  // teams that have two masks with nothing in common, or an empty one
 }
 
-pub fn Frontier.new(order: Order, ranger_count: Size, memory_bytes: Size) -> Frontier {
+pub fn Frontier.new(ranger_count: Size, memory_bytes: Size) -> Frontier {
   var budget = Budget { bytes_left: memory_bytes }, shards = List<Shard>()
-  for _ in 0..shard_count { shards.push(Shard.new(order, ranger_count, edit budget)) }
-  Frontier { order, budget, shards, states: States.new(), queue: Queue.new() }
+  for _ in 0..shard_count { shards.push(Shard.new(ranger_count, edit budget)) }
+  Frontier { budget, shards, states: States.new(), queue: Queue.new() }
 }
 
 pub fn Frontier.add_start(edit self, team: Team, shaded: Clearings) {
@@ -64,9 +63,7 @@ pub fn Frontier.explore(edit self, game: Game, max_effort: Int) {
   claim if succeeds { Budget.spend never failed OutOfMemory }
 
   count = (@origins.size / game.thresholds.min_origins_per_explorer).clamp(1, max_explorers)
-  while @explorers.size < count {
-    @explorers.push(Explorer.new(@order, game.numbering.ranger_count))
-  }
+  while @explorers.size < count { @explorers.push(Explorer.new(game.numbering.ranger_count)) }
 
   var is_first_pass = true
   while is_first_pass or not @explorers[..count].all(explorer => explorer.is_done()) {
@@ -89,7 +86,7 @@ pub fn Frontier.explore(edit self, game: Game, max_effort: Int) {
     is_first_pass = false
     take_in(game, edit @shards, @explorers[..count], edit @budget)
     @queue_discoveries()
-    if @effort() >= max_effort or (@order is :least_shaded_first and @has_met()) { break }
+    if @effort() >= max_effort or (game.order is :least_shaded_first and @has_met()) { break }
   }
 
   @explored_count += @origins.size

@@ -1,5 +1,6 @@
 // All that stays the same during one search.
 import ./effort { Thresholds }
+import ./states { Order }
 import ./symmetry { Symmetry, are_symmetries }
 import ./team { Numbering }
 import ./terrain { Terrain }
@@ -8,6 +9,7 @@ pub type Game {
   pub readonly terrain: Terrain,
   pub readonly numbering: Numbering,
   pub readonly symmetries: List<Symmetry>,
+  pub readonly order: Order,
   pub readonly thresholds: Thresholds,
 }
   claim are_symmetries(@terrain, @symmetries)
@@ -15,6 +17,7 @@ pub type Game {
 pub fn Game.new(
   take terrain: Terrain,
   ranger_count: Size,
+  order: Order,
   thresholds: Thresholds = Thresholds {},
 ) -> Game {
   Game {
@@ -25,6 +28,7 @@ pub fn Game.new(
     ),
     symmetries: symmetry.symmetries(terrain),
     terrain,
+    order,
     thresholds,
   }
 }

@@ -116,8 +116,8 @@ fn Search.new(
 
   Search {
     all_turns: effort.all_turns(terrain, ranger_count),
-    game: Game.new(terrain, ranger_count, thresholds),
-    frontier: Frontier.new(order, ranger_count, memory_bytes),
+    game: Game.new(terrain, ranger_count, order, thresholds),
+    frontier: Frontier.new(ranger_count, memory_bytes),
     next_start: List.filled(ranger_count, Clearing(0)),
   }
 }

@@ -4,7 +4,7 @@ import ./game { Game }
 import ./memory { Budget }
 import ./park { Clearing, Clearings }
 import ./priority { Priority, of_state }
-import ./states { Order, Origin }
+import ./states { Origin }
 import ./team { Team }
 import ./visited { Visited }
 
@@ -18,14 +18,13 @@ pub data Candidate { team: Team, shaded: Clearings, origin: u32, has_lower_image
 pub data Discovery { candidate: Candidate, priority: Priority?, is_meeting: Bool }
 
 pub type Shard {
-  order: Order,
   rangers: List<Clearing>,  // scratch space
   pub readonly visited: Visited,
   pub readonly discoveries: List<Discovery> = [],
 }
 
-pub fn Shard.new(order: Order, ranger_count: Size, edit budget: Budget) -> Shard {
-  Shard { order, rangers: List.filled(ranger_count, 0), visited: Visited.new(edit budget) }
+pub fn Shard.new(ranger_count: Size, edit budget: Budget) -> Shard {
+  Shard { rangers: List.filled(ranger_count, 0), visited: Visited.new(edit budget) }
 }
 
 pub inline fn shard_of(team: Team) -> Int { Int((team *% 0x9e37_79b9_7f4a_7c15) >> 61) }
@@ -54,17 +53,21 @@ pub simd fn Shard.consider(edit self, game: Game, candidates: [Candidate]) {
 
     game.numbering.unpack(candidate.team, candidate.shaded, edit @rangers)
     savable = game.terrain.savable(@rangers, candidate.shaded)
-    if savable == 0 and @order is :least_shaded_first { continue }
+    if savable == 0 and game.order is :least_shaded_first { continue }
     trimmed = game.terrain.trim(@rangers, candidate.shaded, savable)
     is_new = savable & ~trimmed != 0
       and trimmed != game.terrain.shaded_at_start(@rangers)
       and (trimmed == candidate.shaded or not @visited.covers(candidate.team, trimmed))
-    match @order {
+    match game.order {
       :least_shaded_first => if is_new {
-        @keep(Candidate { ..candidate, shaded: trimmed }, of_state(game.terrain, @rangers, trimmed))
+        @keep(
+          game,
+          Candidate { ..candidate, shaded: trimmed },
+          of_state(game.terrain, @rangers, trimmed),
+        )
       }
       // Trimming can hide a meeting for a turn or two, so the shortest plan needs the exact masks.
-      :oldest_first => @keep(candidate, if is_new { 0 } else { none })
+      :oldest_first => @keep(game, candidate, if is_new { 0 } else { none })
     }
   }
 }
@@ -72,9 +75,9 @@ pub simd fn Shard.consider(edit self, game: Game, candidates: [Candidate]) {
 // A state that won't be explored replaces no mask, since it may be relying on that one to be.
 // Halves that weren't found in order of age tend to overlap, and would make a plan up to twice as
 // long.
-inline fn Shard.keep(edit self, state: Candidate, priority: Priority?) {
+inline fn Shard.keep(edit self, game: Game, state: Candidate, priority: Priority?) {
   is_meeting =
-    state.shaded == 0 or (@order is :oldest_first and @visited.meets(state.team, state.shaded))
+    state.shaded == 0 or (game.order is :oldest_first and @visited.meets(state.team, state.shaded))
   @visited.add(state.team, state.shaded, replaces: priority is not none)
   @discoveries.push(Discovery { candidate: state, priority, is_meeting })
 }
