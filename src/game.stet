@@ -13,6 +13,7 @@ pub type Game {
   pub readonly thresholds: Thresholds,
 }
   claim are_symmetries(@terrain, @symmetries)
+  claim @numbering.clearing_count == @terrain.size and @numbering.ranger_count > 0
 
 pub fn Game.new(
   take terrain: Terrain,
@@ -20,6 +21,11 @@ pub fn Game.new(
   order: Order,
   thresholds: Thresholds = Thresholds {},
 ) -> Game {
+  require ranger_count > 0
+  claim result.terrain == terrain
+    and result.numbering.ranger_count == ranger_count
+    and result.order == order
+
   Game {
     numbering: Numbering.new(
       terrain.size,

@@ -103,14 +103,21 @@ pub inline fn Numbering.team_at<T: Plain>(self, rangers: [T], place: fn(T) -> Cl
   team
 }
 
-// Writes each ranger's clearing, in rising order. None of them may be shaded.
-pub fn Numbering.unpack(self, team: Team, shaded: Clearings, edit rangers: [Clearing]) {
-  // No two placements share a team.
-  claim every placed: Places {
-    if rangers.size == @ranger_count and @fits(placed.rangers) and @number(placed.rangers) == team {
+// These are the team's rangers. So no two placements share a team.
+pub spec fn Numbering.is_unpacked(self, team: Team, rangers: [Clearing]) -> Bool {
+  opaque
+
+  every placed: Places {
+    if @fits(placed.rangers) and @number(placed.rangers) == team {
       is_rising(rangers) and is_permutation(placed.rangers, rangers)
     }
   }
+}
+
+// Writes each ranger's clearing, in rising order. None of them may be shaded.
+pub fn Numbering.unpack(self, team: Team, shaded: Clearings, edit rangers: [Clearing]) {
+  require rangers.size == @ranger_count
+  claim @is_unpacked(team, rangers)
 
   if @is_by_primes {
     unpack_primes(team, shaded, edit rangers)

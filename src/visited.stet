@@ -40,6 +40,19 @@ pub spec fn Visited.holds_part_of(self, team: Team, shaded: Clearings) -> Bool {
   any mask: Clearings { @holds(team, mask) and mask & ~shaded == 0 }
 }
 
+// It has this one more mask than it had, and has only lost masks that contain it.
+pub spec fn Visited.has_added(self, earlier: Visited, team: Team, shaded: Clearings) -> Bool {
+  (shaded == no_mask or @holds(team, shaded)) and every other: Team {
+    every mask: Clearings {
+      if earlier.holds(other, mask) {
+        @holds(other, mask) or (other == team and shaded != no_mask and shaded & ~mask == 0)
+      } else {
+        not @holds(other, mask) or (other == team and mask == shaded)
+      }
+    }
+  }
+}
+
 pub fn Visited.new(edit budget: Budget) -> Visited {
   claim if succeeds {
     every team: Team {
@@ -132,20 +145,9 @@ pub inline fn Visited.meets(self, team: Team, shaded: Clearings) -> Bool {
   @has_mask_where(team, earlier => earlier & shaded)
 }
 
-pub fn Visited.has_team(self, team: Team) -> Bool { @covers(team, no_mask) }
-
 // Adds a mask, either in place of any that contain it or beside them.
 pub inline fn Visited.add(edit self, team: Team, shaded: Clearings, replaces: Bool) {
-  claim if shaded != no_mask { @holds(team, shaded) }
-  claim every other: Team {
-    every mask: Clearings {
-      if (old self).holds(other, mask) {
-        @holds(other, mask) or (other == team and shaded & ~mask == 0)
-      } else {
-        not @holds(other, mask) or (other == team and mask == shaded)
-      }
-    }
-  }
+  claim @has_added(old self, team, shaded)
 
   chain = chain_of(team, @chains.size)
   if place(edit @blocks, @chains[chain], team, shaded, replaces) { return }

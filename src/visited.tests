@@ -17,7 +17,7 @@ test "a mask is discarded exactly when it contains an earlier one of its team" (
     team = 1 + u64(pick % 6)
     mask = u64(byte).rotate_right(4)
     is_covered = earlier.any(((other, smaller)) => other == team and smaller | mask == mask)
-    expect visited.has_team(team) == earlier.any(((other, _)) => other == team)
+    expect visited.covers(team, no_mask) == earlier.any(((other, _)) => other == team)
     expect visited.offer(team, mask, edit budget) == not is_covered
     earlier.push((team, mask))
   }

@@ -305,3 +305,34 @@ pub proof fn stuck_turn_shades_all(
   unsavable_is_shaded(terrain, rangers, shaded, 0, moves)
   turn_leaves_a_state(terrain, moves, shaded)
 }
+
+pub proof fn more_shading_saves_less(
+  terrain: Terrain,
+  rangers: [Clearing],
+  shaded: Clearings,
+  savable: Clearings,
+  more: Clearings,
+) {
+  require saves_only(terrain, rangers, shaded, savable), shaded & ~more == 0
+  claim saves_only(terrain, rangers, more, savable & ~more)
+
+  prove every turn: Moves {
+    if can_move(terrain, rangers, turn.moves) {
+      hidden(terrain, ends(turn.moves)) & ~(savable & ~more) & ~after(terrain, turn.moves, more)
+        == 0
+    }
+  } by {
+    unsavable_is_shaded(terrain, rangers, shaded, savable, turn.moves)
+    less_reaches_less(terrain, turn.moves, more, shaded, terrain.speed)
+    reach_grows(terrain, turn.moves, more, 0, terrain.speed)
+  }
+
+  unfold saves_only(terrain, rangers, more, savable & ~more)
+}
+
+pub proof fn order_hides_nothing(terrain: Terrain, a: [Clearing], b: [Clearing]) {
+  require is_permutation(a, b)
+  claim hidden(terrain, a) == hidden(terrain, b)
+
+  permutation_has_same_items(a, b)
+}
