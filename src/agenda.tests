@@ -21,7 +21,7 @@ fn walks_after(earlier: [Clearing]) -> List<List<Clearings>> {
   origin = Origin { team: game.numbering.team_of([2, 5]), shaded: 0b1101_1000, id: 0 }
   var agenda = Agenda.new(2), effort = 0
   agenda.fill(game, shards, [origin], 0, 1, edit effort)
-  List.filled_by(agenda.jobs.size, job => copy agenda.walks_of(job))
+  agenda.jobs.map(job => copy agenda.walks_of(job))
 }
 
 test "a walk is dropped once a state as good has the ranger at its far end" {

@@ -58,8 +58,8 @@ pub simd fn Explorer.run(edit self, game: Game, shards: [Shard]) {
       @successors.begin(
         game.terrain,
         game.numbering,
-        @agenda.places_of(@next_job),
-        @agenda.walks_of(@next_job),
+        @agenda.places_of(job),
+        @agenda.walks_of(job),
         job.shaded,
         job.savable,
       )

@@ -8,9 +8,11 @@ import ./chase {
   Moves, Places, after, can_catch, cost_of, ends, hidden, is_as_good, is_state, opens, saves_only,
 }
 import ./game { Game }
+import ./mapping { images_of }
 import ./park { Clearing, Clearings, max_clearings }
 import ./proofs/ordering { is_rising }
 import ./rules { Move }
+import ./symmetry { Symmetry, are_symmetries, is_symmetry, mirror_keeps_plans }
 import ./team { Team, order_is_ignored }
 import ./visited { no_mask }
 

@@ -62,6 +62,8 @@ pub proof fn mirror_keeps_plans(
 }
 
 pub inline fn team_under(symmetry: Symmetry, numbering: Numbering, rangers: [Clearing]) -> Team {
+  claim result == numbering.number(images_of(symmetry, rangers))
+
   numbering.team_at(rangers, here => symmetry.images[here])
 }
 
@@ -70,8 +72,24 @@ pub inline fn lowest_team(
   numbering: Numbering,
   rangers: [Clearing],
 ) -> Team {
+  claim every symmetry in symmetries { result <= numbering.number(images_of(symmetry, rangers)) }
+  claim symmetries.size == 0
+    or any symmetry in symmetries { result == numbering.number(images_of(symmetry, rangers)) }
+
   var lowest = u64.max_value()
-  for symmetry in symmetries {
+  for i, symmetry in symmetries {
+    invariant every j in 0..i {
+      lowest <= numbering.number(images_of(symmetries[j], rangers))
+    }
+
+    invariant if i == 0 {
+      lowest == u64.max_value()
+    } else {
+      any j in 0..i {
+        lowest == numbering.number(images_of(symmetries[j], rangers))
+      }
+    }
+
     lowest = min(lowest, team_under(symmetry, numbering, rangers))
   }
 

@@ -253,3 +253,95 @@ pub proof fn trimmed_rangers_win(
     stuck_state_needs_a_start(game, rangers, trimmed, rank)
   }
 }
+
+// A mirror image has no higher a rank, and a lower one if its team is lower.
+pub proof fn image_wins(
+  game: Game,
+  symmetry: Symmetry,
+  rangers: [Clearing],
+  shaded: Clearings,
+  image: Clearings,
+  rank: Int,
+) {
+  spec team = game.numbering.number(rangers)
+  spec mirrored = game.numbering.number(images_of(symmetry, rangers))
+
+  require game.symmetries.has(symmetry),
+    rangers_win(game, rangers, shaded, rank),
+    mirrored <= team <= u64.max_value()
+  require every c in 0..max_clearings { has_bit(image, c) == symmetry.is_image(shaded, c) }
+
+  claim wins(game, mirrored, image, rank)
+    and if mirrored < team { wins(game, mirrored, image, rank - 1) }
+
+  (images, cost) = (images_of(symmetry, rangers), allowance(team, rank))
+  unfold are_symmetries(game.terrain, game.symmetries)
+  mirror_keeps_plans(game.terrain, symmetry, rangers, shaded, image, cost)
+  chase.less_is_easier(game.terrain, images, image, cost, images, image, allowance(mirrored, rank))
+  team_wins(game, images, image, rank)
+  if mirrored < team {
+    chase.less_is_easier(
+      game.terrain,
+      images,
+      image,
+      cost,
+      images,
+      image,
+      allowance(mirrored, rank - 1),
+    )
+    team_wins(game, images, image, rank - 1)
+  }
+}
+
+pub proof fn lower_start_wins(
+  game: Game,
+  team: Team,
+  shaded: Clearings,
+  rank: Int,
+  rangers: [Clearing],
+) {
+  require wins(game, team, shaded, rank + 1),
+    is_start(game, team, shaded),
+    game.numbering.is_unpacked(team, rangers)
+  require any symmetry in game.symmetries {
+    game.numbering.number(images_of(symmetry, rangers)) < team
+  }
+
+  claim some_start_wins(game, rank)
+
+  unpacked_rangers_win(game, team, shaded, rank + 1, rangers)
+  unpacked_start_is_hidden(game, team, shaded, rangers)
+  unfold are_symmetries(game.terrain, game.symmetries)
+  prove every symmetry in game.symmetries {
+    if game.numbering.number(images_of(symmetry, rangers)) < team { some_start_wins(game, rank) }
+  } by {
+    (images, cost) = (images_of(symmetry, rangers), allowance(team, rank + 1))
+    (mirrored, image) = (game.numbering.number(images), hidden(game.terrain, images))
+    mapping.start_keeps_plans(symmetry, game.terrain, game.terrain, rangers, cost)
+    chase.less_is_easier(
+      game.terrain,
+      images,
+      image,
+      cost,
+      images,
+      image,
+      allowance(mirrored, rank),
+    )
+    team_wins(game, images, image, rank)
+  }
+}
+
+proof fn unpacked_start_is_hidden(game: Game, team: Team, shaded: Clearings, rangers: [Clearing]) {
+  require is_start(game, team, shaded), game.numbering.is_unpacked(team, rangers)
+  claim shaded == hidden(game.terrain, rangers)
+
+  unfold is_start(game, team, shaded)
+  unfold game.numbering.is_unpacked(team, rangers)
+  prove every placed: Places {
+    if is_permutation(placed.rangers, rangers) {
+      hidden(game.terrain, placed.rangers) == hidden(game.terrain, rangers)
+    }
+  } by {
+    chase.order_hides_nothing(game.terrain, placed.rangers, rangers)
+  }
+}

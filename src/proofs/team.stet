@@ -124,6 +124,13 @@ pub proof fn product_of_join(a: [Clearing], b: [Clearing]) {
   }
 }
 
+pub proof fn product_of_prefix(rangers: [Clearing], count: Int) {
+  require 0 <= count < rangers.size
+  claim product(rangers[..count + 1]) == product(rangers[..count]) * prime(rangers[count])
+
+  prove rangers[..count + 1][..count] == rangers[..count]
+}
+
 pub proof fn product_without(rangers: [Clearing], at: Int) {
   require 0 <= at < rangers.size
   claim product(rangers) == product(rangers.without(at)) * prime(rangers[at])
