@@ -1,14 +1,23 @@
 // Explores states a round at a time, on every core. First the explorers try the turns from the
 // round's origins, then the shards take in what they found, and then the new states are queued.
-import ./explorer { Explorer }
+import ./agenda { has_task, is_task }
+import ./explorer {
+  Explorer, are_notes_sound, done_explorer_owes_nothing, is_listed, lists_a_winner,
+}
 import ./game { Game }
 import ./memory { Budget, OutOfMemory }
 import ./park { Clearings, max_clearings }
 import ./priority { Priority, of_second_visit }
 import ./queue { Queue, Ticket }
-import ./shard { Shard, shard_count }
+import ./rank { Rank, is_start, some_start_wins, winner_is_a_state, wins }
+import ./shard {
+  Candidate, Discovery, Shard, home_of, is_discovery_of, is_kept, is_known, is_noted,
+  nothing_is_taken_in, shard_count, some_kept_state_wins, takings_add_up,
+}
 import ./states { Origin, State, States, Waypoint }
 import ./team { Team }
+
+part proofs/pass
 
 const max_explorers = 8
 
@@ -58,39 +67,97 @@ pub fn Frontier.add_queued(edit self, count: Size, is_cautious: Bool = false) ->
 }
 
 // Tries every turn from the round's origins. If any plan will do, it stops at a meeting. It also
-// stops once the whole search has taken `max_effort`. After either, the search can't go on.
-pub fn Frontier.explore(edit self, game: Game, max_effort: Int) {
+// stops once the whole search has taken any `max_effort`. After either, the search can't go on.
+pub fn Frontier.explore(edit self, game: Game, max_effort: Int? = none) {
+  spec is_whole = game.order is :least_shaded_first and max_effort is none
+  require @shards.size == shard_count
   claim if succeeds { Budget.spend never failed OutOfMemory }
+
+  // Unless it's told that it may stop early, it only does so at a meeting.
+  claim if succeeds and is_whole and not @has_met() {
+    @origins.size == 0 and @has_explored(game, old self, 0)
+  }
 
   count = (@origins.size / game.thresholds.min_origins_per_explorer).clamp(1, max_explorers)
   while @explorers.size < count { @explorers.push(Explorer.new(game.numbering.ranger_count)) }
 
   var is_first_pass = true
   while is_first_pass or not @explorers[..count].all(explorer => explorer.is_done()) {
-    shards = @shards[..]
-    origins = @origins[..]
-    each_on_cores(edit @explorers[..count], count > 1, (i, edit explorer) => {
-      if is_first_pass {
-        explorer.assign(
-          game,
-          shards,
-          origins,
-          origins.size * i / count,
-          origins.size * (i + 1) / count,
-        )
-      }
+    invariant @shards.size == shard_count and count <= @explorers.size
+    invariant if is_first_pass {
+      @has_same_states(old self)
+    } else {
+      not is_whole or @has_explored(game, old self, count)
+    }
 
-      explorer.run(game, shards)
-    })
-
-    is_first_pass = false
+    spec before = self
+    run_explorers(game, @shards, @origins, edit @explorers[..count], is_first_pass)
+    spec offered = self
     take_in(game, edit @shards, @explorers[..count], edit @budget)
     @queue_discoveries()
-    if @effort() >= max_effort or (game.order is :least_shaded_first and @has_met()) { break }
+    proof if is_whole and not @has_met() {
+      pass_loses_nothing(game, old self, before, offered, self, count, is_first_pass)
+    }
+
+    is_first_pass = false
+    if max_effort is some(limit) and @effort() >= limit { break }
+    if game.order is :least_shaded_first and @has_met() { break }
   }
 
+  spec done = self
   @explored_count += @origins.size
   @origins.clear()
+  proof if is_whole and not @has_met() {
+    done_explorers_owe_nothing(game, old self, done, self, count)
+  }
+}
+
+// On the first pass, each explorer is given a share of the origins. Then each runs until it pauses.
+fn run_explorers(
+  game: Game,
+  shards: [Shard],
+  origins: [Origin],
+  edit explorers: [Explorer],
+  is_first_pass: Bool,
+) {
+  require explorers.size > 0
+  claim if game.order is :least_shaded_first {
+    have_run(game, shards, origins, old explorers, explorers, is_first_pass)
+  }
+
+  count = explorers.size
+  each_on_cores(edit explorers, count > 1, (i, edit explorer) => {
+    run_share(
+      game,
+      shards,
+      origins,
+      edit explorer,
+      origins.size * i / count,
+      origins.size * (i + 1) / count,
+      is_first_pass,
+    )
+  })
+
+  proof if game.order is :least_shaded_first {
+    shares_cover_all(game, shards, origins, old explorers, explorers, is_first_pass)
+  }
+}
+
+fn run_share(
+  game: Game,
+  shards: [Shard],
+  origins: [Origin],
+  edit explorer: Explorer,
+  first: Size,
+  end: Size,
+  is_first_pass: Bool,
+) {
+  claim if game.order is :least_shaded_first {
+    has_run(game, shards, origins, old explorer, explorer, first, end, is_first_pass)
+  }
+
+  if is_first_pass { explorer.assign(game, shards, origins, first, end) }
+  explorer.run(game, shards)
 }
 
 pub fn Frontier.effort(self) -> Int { @explorers.sum(explorer => explorer.effort) }
@@ -102,35 +169,109 @@ pub fn Frontier.has_met(self) -> Bool { not @meetings.is_empty() }
 pub fn Frontier.shortest_route(self) -> List<Waypoint>? { @states.shortest_route(@meetings) }
 
 fn take_in(game: Game, edit shards: [Shard], explorers: [Explorer], edit budget: Budget) {
+  claim if succeeds and game.order is :least_shaded_first {
+    every i, shard in shards { has_taken_share(game, (old shards)[i], shard, explorers, i) }
+  }
+
   var total = 0
-  for i, edit shard in shards {
+  for i in 0..shards.size {
+    invariant every j, shard in shards { shard.holds_same_as((old shards)[j]) }
+
     count = explorers.sum(explorer => explorer.candidates_by_shard[i].size)
-    shard.prepare(count, edit budget)
+    shards[i].prepare(count, edit budget)
     total += count
   }
 
+  spec prepared = shards[..]
   each_on_cores(
     edit shards,
     total >= game.thresholds.min_candidates_for_threads,
-    (i, edit shard) => {
-      for explorer in explorers { shard.consider(game, explorer.candidates_by_shard[i]) }
-    },
+    (i, edit shard) => { take_in_share(game, edit shard, explorers, i) },
   )
+  prove every i, shard in shards {
+    if game.order is :least_shaded_first {
+      has_taken_share(game, (old shards)[i], shard, explorers, i)
+    }
+  } by {
+    preparing_changes_nothing(game, (old shards)[i], prepared[i], shard, explorers, i)
+  }
+}
+
+fn take_in_share(game: Game, edit shard: Shard, explorers: [Explorer], index: Int) {
+  claim if game.order is :least_shaded_first {
+    shard.has_taken_in(game, old shard, share_of(explorers, index))
+  }
+
+  proof nothing_is_taken_in(shard, game)
+  for i, explorer in explorers {
+    invariant if game.order is :least_shaded_first {
+      shard.has_taken_in(game, old shard, share_of(explorers[..i], index))
+    }
+
+    spec before = shard
+    shard.consider(game, explorer.candidates_by_shard[index])
+    prove explorers[..i + 1][..i] == explorers[..i]
+    proof if game.order is :least_shaded_first {
+      takings_add_up(
+        game,
+        old shard,
+        before,
+        shard,
+        share_of(explorers[..i], index),
+        explorer.candidates_by_shard[index],
+      )
+    }
+  }
+
+  prove explorers[..explorers.size] == explorers
 }
 
 fn Frontier.queue_discoveries(edit self) {
-  for shard in @shards {
-    for discovery in shard.discoveries {
-      found = discovery.candidate
-      parent = @states.id_of(edit @origins[found.origin], edit @budget)
-      state = State { team: found.team, shaded: found.shaded, parent }
-      @fewest_shaded = min(@fewest_shaded, found.shaded.count_ones())
-      if discovery.is_meeting { @meetings.push(found.team) }
-      id = @states.add(state, edit @budget)
-      if discovery.priority is some(priority) {
-        @queue.push(Ticket { id, is_first_visit: true }, priority, edit @budget)
-      }
+  claim @shards == old @shards and @explorers == old @explorers
+  claim if succeeds and not @has_met() {
+    @queues_all_of(old self)
+      and every shard in @shards { @has_queued(shard.discoveries, shard.discoveries.size) }
+  }
+
+  for s in 0..@shards.size {
+    invariant @shards == old @shards and @explorers == old @explorers
+    invariant @has_met()
+      or (@queues_all_of(old self) and every j in 0..s {
+        @has_queued(@shards[j].discoveries, @shards[j].discoveries.size)
+      })
+
+    for d in 0..@shards[s].discoveries.size {
+      invariant @shards == old @shards and @explorers == old @explorers
+      invariant @has_met()
+        or (@queues_all_of(old self)
+          and @has_queued(@shards[s].discoveries, d)
+          and every j in 0..s {
+            @has_queued(@shards[j].discoveries, @shards[j].discoveries.size)
+          })
+
+      @queue_discovery(@shards[s].discoveries[d])
     }
+  }
+}
+
+inline fn Frontier.queue_discovery(edit self, discovery: Discovery) {
+  spec found = discovery.candidate
+  claim @shards == old @shards and @explorers == old @explorers
+  claim if succeeds and not @has_met() {
+    not (old self).has_met()
+      and @queues_all_of(old self)
+      and if is_discovery_of(discovery, found.team, found.shaded) {
+        is_queued(@queue, @states, found.team, found.shaded)
+      }
+  }
+
+  Candidate { team, shaded, origin, .. } = discovery.candidate
+  parent = @states.id_of(edit @origins[origin], edit @budget)
+  @fewest_shaded = min(@fewest_shaded, shaded.count_ones())
+  if discovery.is_meeting { @meetings.push(team) }
+  id = @states.add(State { team, shaded, parent }, edit @budget)
+  if discovery.priority is some(priority) {
+    @queue.push(Ticket { id, is_first_visit: true }, priority, edit @budget)
   }
 }
 

@@ -142,7 +142,7 @@ fn Search.best_first(edit self, max_effort: F64 = F64.infinity()) -> Bool {
       }
     }
 
-    @frontier.explore(@game, Int.max_value())
+    @frontier.explore(@game)
     if @frontier.has_met() {
       @route = @frontier.shortest_route() else panic("a meeting has a route")
     }

@@ -22,9 +22,19 @@ pub type States { entries: List<State> = [], capacity: Size = 0 }
 
 pub fn States.new() -> States { States {} }
 
+pub spec fn States.has(self, id: StateId, team: Team, shaded: Clearings) -> Bool {
+  id < @entries.size and @entries[id].team == team and @entries[id].shaded == shaded
+}
+
+pub spec fn States.extends(self, earlier: States) -> Bool { earlier.entries.is_prefix_of(@entries) }
+
 pub inline fn States.get(self, id: StateId) -> State { @entries[id] }
 
 pub inline fn States.add(edit self, state: State, edit budget: Budget) -> StateId {
+  claim if succeeds {
+    @extends(old self) and @has(result, state.team, state.shaded)
+  }
+
   id = StateId.of(@entries.size) else fail OutOfMemory {}
   budget.make_room(edit @entries, edit @capacity, 1, state_bytes)
   @entries.push(state)
@@ -32,6 +42,8 @@ pub inline fn States.add(edit self, state: State, edit budget: Budget) -> StateI
 }
 
 pub inline fn States.id_of(edit self, edit origin: Origin, edit budget: Budget) -> StateId {
+  claim if succeeds { @extends(old self) }
+
   if origin.id is some(id) { return id }
   id = @add(State { team: origin.team, shaded: origin.shaded }, edit budget)
   origin.id = id
