@@ -1,8 +1,8 @@
 // What it means for rangers to be able to catch the pony on a terrain. There's no code here, only
-// the terms in which the search's claims are made, and `terrain_covers_park`, which ties them to
+// the terms in which the search's claims are made, and `terrain_rules_out`, which ties them to
 // the game's rules.
 import ./park { Clearing, Clearings, Park, max_clearings }
-import ./plan { Turn, is_played }
+import ./plan { Attempt, Turn, is_played, is_too_few }
 import ./rules { Move, is_walked }
 import ./terrain { Terrain }
 
@@ -197,15 +197,19 @@ spec data Course { turns: List<List<Move>> }
 pub spec data Places { rangers: List<Clearing> }
 pub spec data Start { rangers: List<Clearing>, cost: Int }
 
-// If a team is hopeless on a park's terrain, then no moves that it makes in the park catch the
-// pony.
-pub proof fn terrain_covers_park(park: Park, terrain: Terrain, turns: [Turn]) {
-  require terrain.is_of(park), is_played(park, turns), is_hopeless(terrain, turns[0].moves.size)
-  claim turns[turns.size - 1].shaded != 0
+// A team that's hopeless on a park's terrain is too few by the rules.
+pub proof fn terrain_rules_out(park: Park, terrain: Terrain, ranger_count: Int) {
+  require terrain.is_of(park)
+  claim if is_hopeless(terrain, ranger_count) { is_too_few(park, ranger_count) }
 
-  if turns[turns.size - 1].shaded == 0 {
-    played_turns_catch(park, terrain, turns, 0)
-    prove turns[0].shaded == hidden(terrain, ends(turns[0].moves))
-    hopeless_start(terrain, ends(turns[0].moves), cost_after(turns, 0))
+  if not is_hopeless(terrain, ranger_count) { return }
+  prove every attempt: Attempt {
+    if is_played(park, attempt.turns) and attempt.turns[0].moves.size == ranger_count {
+      attempt.turns[attempt.turns.size - 1].shaded != 0
+    }
+  } by {
+    terrain_covers_park(park, terrain, attempt.turns)
   }
+
+  unfold is_too_few(park, ranger_count)
 }

@@ -1,15 +1,19 @@
 // Explores states a round at a time, on every core. First the explorers try the turns from the
 // round's origins, then the shards take in what they found, and then the new states are queued.
 import ./agenda { has_task, is_task }
+import ./chase { Places, hidden, is_hopeless }
 import ./explorer {
   Explorer, are_notes_sound, done_explorer_owes_nothing, is_listed, lists_a_winner,
 }
 import ./game { Game }
 import ./memory { Budget, OutOfMemory }
-import ./park { Clearings, max_clearings }
+import ./park { Clearing, Clearings, max_clearings }
 import ./priority { Priority, of_second_visit }
+import ./proofs/ordering { is_rising }
 import ./queue { Queue, Ticket }
-import ./rank { Rank, is_start, some_start_wins, winner_is_a_state, wins }
+import ./rank {
+  Rank, is_start, no_start_wins, winning_start_is_rising, some_start_wins, winner_is_a_state, wins,
+}
 import ./shard {
   Candidate, Discovery, Shard, home_of, is_discovery_of, is_kept, is_known, is_noted,
   nothing_is_taken_in, shard_count, some_kept_state_wins, takings_add_up,
@@ -17,7 +21,7 @@ import ./shard {
 import ./states { Origin, State, States, Waypoint }
 import ./team { Team }
 
-part proofs/pass
+part proofs/pass, proofs/frontier
 
 const max_explorers = 8
 
@@ -34,36 +38,92 @@ pub type Frontier {
 }
 
 pub fn Frontier.new(ranger_count: Size, memory_bytes: Size) -> Frontier {
+  claim if succeeds { result.is_new() }
+
   var budget = Budget { bytes_left: memory_bytes }, shards = List<Shard>()
   for _ in 0..shard_count { shards.push(Shard.new(ranger_count, edit budget)) }
   Frontier { budget, shards, states: States.new(), queue: Queue.new() }
 }
 
 pub fn Frontier.add_start(edit self, team: Team, shaded: Clearings) {
+  claim @waits_for_all_of(old self) and (shaded == 0 or @is_waiting_start(team, shaded))
+
   @origins.push(Origin { team, shaded })
+  prove @origins[@origins.size - 1] == Origin { team, shaded }
+  prove every i, origin in old @origins { @origins[i] == origin }
 }
 
 // Moves up to this many states from the queue to the next round. Returns false if there are none.
 // If `is_cautious`, a state's first visit only tries the turns that keep its ground, and it's
 // queued again for the rest.
 pub fn Frontier.add_queued(edit self, count: Size, is_cautious: Bool = false) -> Bool {
-  var tickets = List<(Ticket, Priority)>()
-  while tickets.size < count and @queue.pop() is some(next) { tickets.push(next) }
-  for (Ticket { id, is_first_visit }, priority) in tickets {
-    keeps_ground = is_cautious and is_first_visit
-    @origins.push(Origin {
-      team: @states.get(id).team,
-      shaded: @states.get(id).shaded,
-      id,
-      keeps_ground,
-    })
+  claim if succeeds {
+    @waits_for_all_of(old self) and (result or count == 0 or @is_idle())
+  }
 
-    if keeps_ground {
-      @queue.push(Ticket { id, is_first_visit: false }, of_second_visit(priority), edit @budget)
+  tickets = pop_several(edit @queue, count)
+  spec popped = self
+  for i, (ticket, priority) in tickets {
+    invariant @states == popped.states
+      and @waits_for_all_of(popped)
+      and (i == 0 or @origins.size > 0)
+      and (i > 0 or self == popped)
+    invariant every j in 0..i { @waits_for(tickets[j].0.id) }
+
+    @add_ticket(ticket, priority, is_cautious)
+  }
+
+  prove every team: Team {
+    every shaded: Clearings {
+      if (old self).is_waiting(team, shaded) { @is_waiting(team, shaded) }
     }
   }
 
   not @origins.is_empty()
+}
+
+// All of them are taken before any is put back, so that a round has no state twice.
+inline fn pop_several(edit queue: Queue, count: Size) -> List<(Ticket, Priority)> {
+  claim every ticket: Ticket {
+    if (old queue).has(ticket) {
+      queue.has(ticket) or any entry in result { entry.0 == ticket }
+    }
+  }
+
+  claim if count > 0 and result.size == 0 {
+    every ticket: Ticket { not queue.has(ticket) }
+  }
+
+  var tickets = List<(Ticket, Priority)>()
+  while tickets.size < count {
+    invariant every ticket: Ticket {
+      if (old queue).has(ticket) {
+        queue.has(ticket) or any entry in tickets { entry.0 == ticket }
+      }
+    }
+
+    tickets.push(queue.pop() else break)
+  }
+
+  tickets
+}
+
+inline fn Frontier.add_ticket(edit self, ticket: Ticket, priority: Priority, is_cautious: Bool) {
+  claim if succeeds {
+    @states == old @states
+      and @waits_for_all_of(old self)
+      and @waits_for(ticket.id)
+      and @origins.size > 0
+  }
+
+  (id, keeps_ground) = (ticket.id, is_cautious and ticket.is_first_visit)
+  origin = Origin { team: @states.get(id).team, shaded: @states.get(id).shaded, id, keeps_ground }
+  @origins.push(origin)
+  prove @origins[@origins.size - 1] == origin
+    and every i, earlier in old @origins { @origins[i] == earlier }
+  if keeps_ground {
+    @queue.push(Ticket { id, is_first_visit: false }, of_second_visit(priority), edit @budget)
+  }
 }
 
 // Tries every turn from the round's origins. If any plan will do, it stops at a meeting. It also
@@ -74,9 +134,7 @@ pub fn Frontier.explore(edit self, game: Game, max_effort: Int? = none) {
   claim if succeeds { Budget.spend never failed OutOfMemory }
 
   // Unless it's told that it may stop early, it only does so at a meeting.
-  claim if succeeds and is_whole and not @has_met() {
-    @origins.size == 0 and @has_explored(game, old self, 0)
-  }
+  claim if succeeds and is_whole and not @has_met() { @keeps_track_of(game, old self) }
 
   count = (@origins.size / game.thresholds.min_origins_per_explorer).clamp(1, max_explorers)
   while @explorers.size < count { @explorers.push(Explorer.new(game.numbering.ranger_count)) }
@@ -109,6 +167,7 @@ pub fn Frontier.explore(edit self, game: Game, max_effort: Int? = none) {
   @origins.clear()
   proof if is_whole and not @has_met() {
     done_explorers_owe_nothing(game, old self, done, self, count)
+    round_keeps_track(game, old self, self)
   }
 }
 

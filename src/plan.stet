@@ -17,6 +17,19 @@ pub spec fn is_played(park: Park, turns: [Turn]) -> Bool {
     and every t in 1..turns.size { follows(park, turns[t - 1], turns[t]) }
 }
 
+// Whatever moves this many rangers make, and for however long, something is left shaded.
+pub spec fn is_too_few(park: Park, ranger_count: Int) -> Bool {
+  opaque
+
+  every attempt: Attempt {
+    if is_played(park, attempt.turns) and attempt.turns[0].moves.size == ranger_count {
+      attempt.turns[attempt.turns.size - 1].shaded != 0
+    }
+  }
+}
+
+pub spec data Attempt { turns: List<Turn> }
+
 // At the start, the pony could be anywhere that's out of sight.
 pub spec fn is_start(park: Park, start: Turn) -> Bool {
   (every move in start.moves { move.from == move.to and move.to < park.names.size })

@@ -1,14 +1,18 @@
 // Decides whether a given number of rangers can catch the pony, and how.
+import ./chase { Places, hidden, is_hopeless, terrain_rules_out }
 import ./core
 import ./effort { Thresholds }
-import ./frontier { Frontier }
+import ./frontier {
+  Frontier, exhaustion_rules_out, new_frontier_is_sound, waiting_keeps_track, waiting_start_counts,
+}
 import ./game { Game }
 import ./memory { Budget, OutOfMemory }
 import ./park { Clearing, Park }
-import ./plan { Plan }
+import ./plan { Plan, is_too_few }
+import ./proofs/ordering { is_rising }
 import ./route
 import ./states { Order, Waypoint }
-import ./team { next_placement }
+import ./team { is_to_come, next_placement }
 import ./terrain { Terrain }
 
 // A larger round keeps the cores busier, but follows the queue's order less closely. So each round
@@ -34,8 +38,22 @@ type Search {
   route: List<Waypoint>? = none,  // the way to catch the pony that `best_first` found
 }
 
-// Returns none only once every state has been explored, of the whole map or of one of its cores.
-// Fails if they don't fit in `memory_bytes`.
+// Nothing has been overlooked so far. Each start has been given to the frontier, or is still to
+// come.
+spec fn Search.is_thorough(self) -> Bool {
+  @game.order is :least_shaded_first and (@route is not none or @has_lost_nothing())
+}
+
+spec fn Search.has_lost_nothing(self) -> Bool {
+  @frontier.is_sound(@game) and @game.numbering.fits(@next_start) and every placed: Places {
+    if @game.numbering.fits(placed.rangers) and is_rising(placed.rangers) {
+      @frontier.has_start_at(@game, placed.rangers)
+        or (@has_more_starts and is_to_come(@next_start, placed.rangers, @game.terrain.size))
+    }
+  }
+}
+
+// Fails if the search doesn't fit in `memory_bytes`.
 pub fn find_plan(
   park: Park,
   ranger_count: Size,
@@ -47,6 +65,9 @@ pub fn find_plan(
     plan.park == park and plan.ranger_count() == ranger_count
   }
 
+  // There's only no answer if there's no plan.
+  claim if succeeds and result is none { is_too_few(park, ranger_count) }
+
   // A search that was refused memory gives no answer.
   claim if succeeds { Budget.spend never failed OutOfMemory }
 
@@ -55,9 +76,15 @@ pub fn find_plan(
 
   // A plan usually turns up long before a search could rule one out. So each core is only tried
   // once the whole map has had a fair chance.
+  spec terrain = search.game.terrain
+  proof terrain_rules_out(park, terrain, ranger_count)
   if search.all_turns > thresholds.min_turns_for_cores
       and not search.best_first(thresholds.min_effort_for_cores) {
     for part in core.cores(search.game.terrain) {
+      invariant search.is_thorough()
+        and search.game.terrain == terrain
+        and search.game.numbering.ranger_count == ranger_count
+
       confined = core.confine(search.game.terrain, part)
       if search.best_first(effort.all_turns(confined, ranger_count) / turns_per_chance) { break }
       if not can_catch(confined, ranger_count, search.frontier.bytes_left(), thresholds) {
@@ -76,6 +103,7 @@ fn can_catch(
   memory_bytes: Size,
   thresholds: Thresholds = Thresholds {},
 ) -> Bool {
+  claim if succeeds { result or is_hopeless(terrain, ranger_count) }
   claim if succeeds { Budget.spend never failed OutOfMemory }
 
   var search = Search.new(terrain, ranger_count, :least_shaded_first, memory_bytes, thresholds)
@@ -112,30 +140,54 @@ fn Search.new(
   memory_bytes: Size,
   thresholds: Thresholds = Thresholds {},
 ) -> Search {
-  claim if succeeds { result.game.numbering.ranger_count == ranger_count }
+  claim if succeeds {
+    result.game.terrain == terrain and result.game.numbering.ranger_count == ranger_count
+  }
 
-  Search {
+  claim if succeeds and order is :least_shaded_first { result.is_thorough() }
+
+  search = Search {
     all_turns: effort.all_turns(terrain, ranger_count),
     game: Game.new(terrain, ranger_count, order, thresholds),
     frontier: Frontier.new(ranger_count, memory_bytes),
     next_start: List.filled(ranger_count, Clearing(0)),
   }
+
+  proof new_frontier_is_sound(search.game, search.frontier)
+  search
 }
 
 // Looks for a route, and returns true once it has one or there's nothing left to explore. If it
 // runs out of effort first, a later call can carry on. Exploring the least shaded states first
 // heads straight for a plan. If there's none, it finds small masks early, and they rule out the
 // most states.
-fn Search.best_first(edit self, max_effort: F64 = F64.infinity()) -> Bool {
+fn Search.best_first(edit self, max_effort: F64? = none) -> Bool {
+  proved require @is_thorough()
+  claim identical(@game, old @game)
+  claim if succeeds { @is_thorough() and (result or max_effort is not none) }
+  claim if succeeds and result and @route is none {
+    is_hopeless(@game.terrain, @game.numbering.ranger_count)
+  }
+
   claim if succeeds { Budget.spend never failed OutOfMemory }
 
   while @route is none {
-    if F64(@frontier.effort()) >= max_effort { return false }
+    invariant @is_thorough()
+
+    if max_effort is some(limit) and F64(@frontier.effort()) >= limit { return false }
     is_cautious = F64(@frontier.effort()) < @all_turns / turns_per_cautious_effort
     rounds = if is_cautious { cautious_rounds_per_doubling } else { rounds_per_doubling }
     round_size = (@frontier.explored_count / rounds).clamp(1, max_round)
-    if not @frontier.add_queued(round_size, is_cautious) {
-      if not @has_more_starts { break }
+    spec earlier = @frontier
+    has_queued = @frontier.add_queued(round_size, is_cautious)
+    proof waiting_keeps_track(@game, earlier, @frontier)
+    prove @has_lost_nothing()
+    if not has_queued {
+      if not @has_more_starts {
+        proof exhaustion_rules_out(@game, @frontier)
+        break
+      }
+
       if @add_starts(round_size) is some(start) {
         @route = [start]
         break
@@ -179,11 +231,25 @@ fn Search.breadth_first(edit self, known_turns: Int, max_effort: Int) -> List<Wa
 
 // Fills a round with the next starts, unless one of them already has nothing shaded.
 fn Search.add_starts(edit self, count: Size) -> Waypoint? {
+  claim if result is none and (old self).has_lost_nothing() and old @has_more_starts {
+    @has_lost_nothing()
+  }
+
   for _ in 0..count {
+    invariant if (old self).has_lost_nothing() and old @has_more_starts {
+      @has_lost_nothing() and @has_more_starts
+    }
+
     team = @game.numbering.team_of(@next_start)
     shaded = @game.terrain.shaded_at_start(@next_start)
     if shaded == 0 { return Waypoint { team, shaded } }
+    spec earlier = @frontier
     @frontier.add_start(team, shaded)
+    proof waiting_keeps_track(@game, earlier, @frontier)
+    proof if @game.numbering.fits(@next_start) {
+      waiting_start_counts(@game, @frontier, @next_start, team, shaded)
+    }
+
     @has_more_starts = next_placement(edit @next_start, @game.terrain.size)
     if not @has_more_starts { break }
   }

@@ -2,7 +2,7 @@
 import ./effort { shortening_effort }
 import ./memory { OutOfMemory }
 import ./park { Park }
-import ./plan { Plan }
+import ./plan { Plan, is_too_few }
 import ./search { find_plan, shorten }
 
 // `undecided` has the number of rangers whose search ran out of memory. Any fewer are too few.
@@ -12,6 +12,9 @@ pub fn solve(park: Park, memory_bytes: Size) -> Answer {
   require park.names.size > 0
 
   claim if result is :fewest(plan) { plan.park == park }
+
+  // No smaller team can be sure of catching the pony, whether or not memory ran out.
+  claim every smaller in 1..fewest_possible(result) { is_too_few(park, smaller) }
 
   // An answer only rules a team out if that team's search ran to its end and found no plan.
   claim every smaller in 1..fewest_possible(result) { find_plan(park, smaller, _) returned none }

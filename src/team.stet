@@ -245,8 +245,43 @@ fn odd_primes(count: Size) -> List<Prime> {
 // Steps through every way to place the rangers, beginning with all of them in clearing 0. Returns
 // false after the last.
 pub fn next_placement(edit rangers: [Clearing], clearing_count: Int) -> Bool {
-  ranger = rangers.find_last_where(clearing => clearing + 1 < clearing_count) else return false
+  claim every placed: Places {
+    if is_to_come(old rangers, placed.rangers, clearing_count) and placed.rangers != old rangers {
+      result and is_to_come(rangers, placed.rangers, clearing_count)
+    }
+  }
+
+  claim if every here in old rangers { here < clearing_count } {
+    every here in rangers { here < clearing_count }
+  }
+
+  ranger = rangers.find_last_where(clearing => clearing + 1 < clearing_count) else {
+    prove every placed: Places {
+      if is_to_come(rangers, placed.rangers, clearing_count) { placed.rangers == rangers }
+    } by {
+      higher_clearing_comes_first(rangers, placed.rangers, clearing_count, rangers.size)
+    }
+
+    return false
+  }
+
   next = rangers[ranger] + 1
   rangers[ranger..].fill(next)
+  prove every placed: Places {
+    if is_to_come(old rangers, placed.rangers, clearing_count) and placed.rangers != old rangers {
+      is_to_come(rangers, placed.rangers, clearing_count)
+    }
+  } by {
+    placements_skip_nothing(old rangers, rangers, placed.rangers, clearing_count, ranger)
+  }
+
   true
+}
+
+// The placement is in rising order, and isn't before `current` in the dictionary's order.
+pub spec fn is_to_come(current: [Clearing], placement: [Clearing], clearing_count: Int) -> Bool {
+  placement.size == current.size and is_rising(placement) and every i in 0..current.size {
+    placement[i] < clearing_count
+      and if agree_before(current, placement, i) { placement[i] >= current[i] }
+  }
 }

@@ -336,3 +336,14 @@ pub proof fn order_hides_nothing(terrain: Terrain, a: [Clearing], b: [Clearing])
 
   permutation_has_same_items(a, b)
 }
+
+proof fn terrain_covers_park(park: Park, terrain: Terrain, turns: [Turn]) {
+  require terrain.is_of(park), is_played(park, turns), is_hopeless(terrain, turns[0].moves.size)
+  claim turns[turns.size - 1].shaded != 0
+
+  if turns[turns.size - 1].shaded == 0 {
+    played_turns_catch(park, terrain, turns, 0)
+    prove turns[0].shaded == hidden(terrain, ends(turns[0].moves))
+    hopeless_start(terrain, ends(turns[0].moves), cost_after(turns, 0))
+  }
+}

@@ -345,3 +345,45 @@ proof fn unpacked_start_is_hidden(game: Game, team: Team, shaded: Clearings, ran
     chase.order_hides_nothing(game.terrain, placed.rangers, rangers)
   }
 }
+
+pub proof fn winning_start_is_rising(game: Game, rank: Int) {
+  require some_start_wins(game, rank)
+  claim any placed: Places { is_winning_start(game, placed.rangers, rank) }
+
+  unfold some_start_wins(game, rank)
+  prove every found: Places {
+    if rangers_win(game, found.rangers, hidden(game.terrain, found.rangers), rank) {
+      any placed: Places { is_winning_start(game, placed.rangers, rank) }
+    }
+  } by {
+    (sorted, shaded) =
+      (Places { rangers: ordering.in_order(found.rangers) }, hidden(game.terrain, found.rangers))
+    reordered_rangers_win(game, found.rangers, sorted.rangers, shaded, rank)
+    team_wins(game, sorted.rangers, shaded, rank)
+    prove is_winning_start(game, sorted.rangers, rank)
+  }
+}
+
+pub spec fn is_winning_start(game: Game, rangers: [Clearing], rank: Int) -> Bool {
+  game.numbering.fits(rangers)
+    and is_rising(rangers)
+    and wins(game, game.numbering.number(rangers), hidden(game.terrain, rangers), rank)
+}
+
+pub proof fn no_start_wins(game: Game) {
+  require every rank: Rank { not some_start_wins(game, rank.value) }
+  claim chase.is_hopeless(game.terrain, game.numbering.ranger_count)
+
+  prove every start: chase.Start {
+    if game.numbering.fits(start.rangers) {
+      not can_catch(game.terrain, start.rangers, hidden(game.terrain, start.rangers), start.cost)
+    }
+  } by {
+    (shaded, rank) =
+      (hidden(game.terrain, start.rangers), Rank { value: (start.cost + 1) * (1 << 64) - 1 })
+    cheaper_rangers_win(game, start.rangers, shaded, start.cost, 0, rank.value)
+    team_wins(game, start.rangers, shaded, rank.value)
+  }
+
+  unfold chase.is_hopeless(game.terrain, game.numbering.ranger_count)
+}

@@ -245,3 +245,56 @@ proof fn last_ranger_is_found(rangers: [Clearing], i: Int, row: [u64], found: In
   if found > rangers[i] { more_teams_fit_higher(i, rangers[i] + 1, found) }
   if found < rangers[i] { more_teams_fit_higher(i, found + 1, rangers[i]) }
 }
+
+spec fn agree_before(a: [Clearing], b: [Clearing], end: Int) -> Bool {
+  end <= min(a.size, b.size) and every i in 0..end { a[i] == b[i] }
+}
+
+proof fn higher_clearing_comes_first(
+  current: [Clearing],
+  placement: [Clearing],
+  clearing_count: Int,
+  end: Int,
+) {
+  require is_to_come(current, placement, clearing_count), 0 <= end <= current.size
+  claim agree_before(current, placement, end) or any i in 0..end {
+    placement[i] > current[i] and current[i] + 1 < clearing_count
+  }
+
+  decreases end
+
+  if end > 0 {
+    higher_clearing_comes_first(current, placement, clearing_count, end - 1)
+  }
+}
+
+proof fn placements_skip_nothing(
+  earlier: [Clearing],
+  current: [Clearing],
+  placement: [Clearing],
+  clearing_count: Int,
+  ranger: Int,
+) {
+  require is_to_come(earlier, placement, clearing_count),
+    placement != earlier,
+    current.size == earlier.size,
+    0 <= ranger < earlier.size
+  require every i in ranger + 1..earlier.size { earlier[i] + 1 >= clearing_count }
+  require every i in 0..earlier.size {
+    current[i] == if i < ranger { earlier[i] } else { earlier[ranger] + 1 }
+  }
+
+  claim is_to_come(current, placement, clearing_count)
+
+  higher_clearing_comes_first(earlier, placement, clearing_count, earlier.size)
+  prove not agree_before(earlier, placement, ranger + 1)
+  prove every i in 0..current.size {
+    if agree_before(current, placement, i) { placement[i] >= current[i] }
+  } by {
+    if i <= ranger {
+      prove agree_before(earlier, placement, i)
+    } else {
+      prove placement[ranger] == current[ranger]
+    }
+  }
+}
