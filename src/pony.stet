@@ -1,7 +1,7 @@
 // What a plan means for one pony that takes one route. There's no code here, only the theorems
 // that connect a plan's masks to the promises in SPEC.md.
 import ./park { Clearing, Clearings, Park, max_clearings }
-import ./plan { Plan }
+import ./plan { Attempt, Plan, Turn, is_played, is_too_few }
 import ./rules { Move, can_reach, can_run, is_seen }
 
 // A run lists the clearings that the pony is in during one turn, beginning with where it was.
@@ -16,71 +16,79 @@ spec fn end_of(run: [Clearing]) -> Int {
 
 // A pony that makes these runs, one for each turn so far, hasn't been caught. The first run is just
 // the clearing that it starts in.
-spec fn is_free(plan: Plan, runs: [List<Clearing>]) -> Bool {
+spec fn is_free(park: Park, turns: [Turn], runs: [List<Clearing>]) -> Bool {
   decreases runs.size
 
   t = runs.size - 1
-  if not 0 <= t < plan.turns.size { return false }
-  if is_seen(plan.park, plan.turns[t].moves, end_of(runs[t])) { return false }
-  if t == 0 {
-    return runs[0].size == 1 and runs[0][0] < plan.park.names.size
-  }
+  if not 0 <= t < turns.size { return false }
+  if is_seen(park, turns[t].moves, end_of(runs[t])) { return false }
+  if t == 0 { return runs[0].size == 1 and runs[0][0] < park.names.size }
 
-  is_free(plan, runs[..t])
-    and is_safe_run(plan.park, plan.turns[t].moves, runs[t], plan.park.speed)
+  is_free(park, turns, runs[..t])
+    and is_safe_run(park, turns[t].moves, runs[t], park.speed)
     and runs[t][0] == end_of(runs[t - 1])
 }
 
 // However the pony moves, it's caught by the end of the plan.
 pub proof fn no_pony_escapes(plan: Plan, runs: [List<Clearing>]) {
   require runs.size == plan.turns.size
-  claim not is_free(plan, runs)
+  claim not is_free(plan.park, plan.turns, runs)
 
-  if is_free(plan, runs) { free_pony_is_shaded(plan, runs) }
+  if is_free(plan.park, plan.turns, runs) { free_pony_is_shaded(plan.park, plan.turns, runs) }
+}
+
+// Whatever a team that's too few does, some pony is still free at the end.
+pub proof fn a_pony_escapes(park: Park, turns: [Turn]) {
+  require is_played(park, turns), is_too_few(park, turns[0].moves.size)
+
+  spec last = turns.size - 1
+  claim any clearing in 0..max_clearings {
+    route_to(park, turns, last, clearing).size == turns.size
+      and is_free(park, turns, route_to(park, turns, last, clearing))
+  }
+
+  prove is_played(park, Attempt { turns }.turns)
+  unfold is_too_few(park, turns[0].moves.size)
+  prove turns[last].shaded != 0
+  shaded_clearing_has_a_pony(park, turns, last, turns[last].shaded.trailing_zeros())
 }
 
 // The shading leaves out no clearing that the pony could occupy.
-pub proof fn free_pony_is_shaded(plan: Plan, runs: [List<Clearing>]) {
-  require is_free(plan, runs)
-  claim has_bit(plan.turns[runs.size - 1].shaded, end_of(runs[runs.size - 1]))
+pub proof fn free_pony_is_shaded(park: Park, turns: [Turn], runs: [List<Clearing>]) {
+  require is_played(park, turns), is_free(park, turns, runs)
+  claim has_bit(turns[runs.size - 1].shaded, end_of(runs[runs.size - 1]))
   decreases runs.size
 
   t = runs.size - 1
   if t > 0 {
-    free_pony_is_shaded(plan, runs[..t])
-    run_is_in_reach(
-      plan.park,
-      plan.turns[t].moves,
-      plan.turns[t - 1].shaded,
-      runs[t],
-      plan.park.speed,
-    )
+    free_pony_is_shaded(park, turns, runs[..t])
+    run_is_in_reach(park, turns[t].moves, turns[t - 1].shaded, runs[t], park.speed)
   }
 }
 
 // Every shaded clearing is one that some route really leaves the pony in.
-pub proof fn shaded_clearing_has_a_pony(plan: Plan, t: Int, clearing: Clearing) {
-  require 0 <= t < plan.turns.size, has_bit(plan.turns[t].shaded, clearing)
-  claim route_to(plan, t, clearing).size == t + 1
-  claim end_of(route_to(plan, t, clearing)[t]) == clearing
-  claim is_free(plan, route_to(plan, t, clearing))
+pub proof fn shaded_clearing_has_a_pony(park: Park, turns: [Turn], t: Int, clearing: Clearing) {
+  require is_played(park, turns), 0 <= t < turns.size, has_bit(turns[t].shaded, clearing)
+  claim route_to(park, turns, t, clearing).size == t + 1
+  claim end_of(route_to(park, turns, t, clearing)[t]) == clearing
+  claim is_free(park, turns, route_to(park, turns, t, clearing))
   decreases t
 
   if t > 0 {
-    (moves, shaded) = (plan.turns[t].moves, plan.turns[t - 1].shaded)
-    reach_has_a_run(plan.park, moves, shaded, plan.park.speed, clearing)
-    run = run_to(plan.park, moves, shaded, plan.park.speed, clearing)
-    shaded_clearing_has_a_pony(plan, t - 1, run[0])
+    (moves, shaded) = (turns[t].moves, turns[t - 1].shaded)
+    reach_has_a_run(park, moves, shaded, park.speed, clearing)
+    run = run_to(park, moves, shaded, park.speed, clearing)
+    shaded_clearing_has_a_pony(park, turns, t - 1, run[0])
   }
 }
 
 // Traces a pony back from a clearing that's shaded in turn t to the start.
-spec fn route_to(plan: Plan, t: Int, clearing: Clearing) -> [List<Clearing>] {
+spec fn route_to(park: Park, turns: [Turn], t: Int, clearing: Clearing) -> [List<Clearing>] {
   decreases t
 
-  if not 0 < t < plan.turns.size { return [[clearing]] }
-  run = run_to(plan.park, plan.turns[t].moves, plan.turns[t - 1].shaded, plan.park.speed, clearing)
-  route_to(plan, t - 1, run[0]) + [run]
+  if not 0 < t < turns.size { return [[clearing]] }
+  run = run_to(park, turns[t].moves, turns[t - 1].shaded, park.speed, clearing)
+  route_to(park, turns, t - 1, run[0]) + [run]
 }
 
 spec fn run_to(
