@@ -137,20 +137,26 @@ fn tabulate(trails: [Clearings; max_clearings]) -> TrailsByByte {
   claim tabulates(result, trails)
 
   var table = [[u64(0); 256]; 8]
-  for byte in 0..8 {
-    for value in 0..256 {
-      var ends = u64(0)
-      for bit in 0..8 {
-        invariant ends == led_to(trails, byte, value, bit)
+  for byte in 0..8 { table[byte] = tabulate_byte(trails, byte) }
+  table
+}
 
-        ends |= if has(u64(value), bit) { trails[8 * byte + bit] } else { 0 }
-      }
+fn tabulate_byte(trails: [Clearings; max_clearings], byte: Int) -> [Clearings; 256] {
+  require 0 <= byte < 8
+  claim every value in 0..256 { result[value] == led_to(trails, byte, value, 8) }
 
-      table[byte][value] = ends
-    }
+  var row = [u64(0); 256]
+  prove led_to(trails, byte, 0, 8) == 0
+  for value in 1..256 {
+    invariant every lower in 0..value { row[lower] == led_to(trails, byte, lower, 8) }
+
+    (bit, others) = (u8(value).trailing_zeros(), value & (value - 1))
+    proof one_more_clearing(trails, byte, value, others, bit)
+
+    row[value] = row[others] | trails[8 * byte + bit]
   }
 
-  table
+  row
 }
 
 spec fn bounds_influence(

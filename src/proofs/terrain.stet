@@ -29,6 +29,26 @@ proof fn table_finds_neighbors(
   }
 }
 
+proof fn one_more_clearing(
+  trails: [Clearings; max_clearings],
+  byte: Int,
+  value: Int,
+  others: Int,
+  bit: Int,
+) {
+  require 0 <= byte < 8, 0 <= others < value < 256, 0 <= bit < 8
+  require every b in 0..8 {
+    has_bit(u64(value), b) == (b == bit or has_bit(u64(others), b))
+  }
+
+  claim led_to(trails, byte, value, 8) == led_to(trails, byte, others, 8) | trails[8 * byte + bit]
+
+  prove every c in 0..max_clearings {
+    has_bit(led_to(trails, byte, value, 8), c)
+      == (has_bit(led_to(trails, byte, others, 8), c) or has_bit(trails[8 * byte + bit], c))
+  }
+}
+
 // Once one more trail leads nowhere new, no number of them does.
 proof fn spread_stays_settled(
   terrain: Terrain,
