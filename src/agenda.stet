@@ -4,9 +4,7 @@
 // the ranger is already at B, they can stay there while the others make the same moves. That turn
 // does at least as well with one walker fewer, so the walk needn't be tried with any of the others'
 // moves.
-import ./chase {
-  Moves, after, beginnings, can_move, can_reach, cost_of, ends, hidden, is_state, saves_only,
-}
+import ./chase { Moves, after, can_move, can_reach, cost_of, ends, hidden, saves_only }
 import ./effort { misses_per_effort }
 import ./game { Game }
 import ./park { Clearing, Clearings, max_clearings, only }
@@ -14,7 +12,7 @@ import ./proofs/ordering { is_rising }
 import ./rank {
   Rank, allowance, cheaper_rangers_win, is_start, leads_down, lower_start_wins, rangers_win,
   some_start_wins, stuck_state_needs_a_start, team_wins, unpacked_rangers_win, winner_has_a_turn,
-  winner_is_a_state, wins,
+  wins,
 }
 import ./rules { Move }
 import ./shard {
@@ -23,7 +21,7 @@ import ./shard {
 import ./states { Origin }
 import ./successors { keeps_to }
 import ./symmetry { lowest_team }
-import ./team { Team, prime, prime_of, product, product_of_prefix, product_without }
+import ./team { Team, prime, prime_of, product, product_without }
 import ./terrain { Terrain, needless_pony_adds_nothing }
 
 part proofs/agenda
@@ -87,7 +85,6 @@ pub simd fn Agenda.fill(
   @walks.clear()
   @probes.clear()
   for i in first..end {
-    invariant @is_consistent()
     invariant every rank: Rank {
       if game.order is :least_shaded_first
           and has_task(game, shards, origins, first, i, rank.value) {
@@ -134,11 +131,6 @@ inline fn Agenda.add_job(edit self, game: Game, origin: Origin, index: u32, can_
 
   Game { terrain, numbering, symmetries, .. } = game
   numbering.unpack(origin.team, origin.shaded, edit @rangers)
-  prove every rank: Rank {
-    if (old self).owes(game, 0, rank.value) { @owes(game, 0, rank.value) }
-  } by {
-    earlier_jobs_remain(game, old self, self, rank.value)
-  }
 
   // Any other origin is the lowest of its images already.
   if origin.id is none
@@ -221,7 +213,6 @@ inline fn add_walks(
     while left != 0 {
       invariant left & ~terrain.walks[from] == 0 and (left == 0 or game.numbering.is_by_primes)
       invariant is_pruned(terrain, rangers, needed, walker, worth_trying)
-      invariant has_probes(game, rangers, needed, (old walks).size, old probes, probes)
 
       to: Clearing = left.trailing_zeros()
       left &= left - 1
@@ -256,17 +247,11 @@ inline fn leave_out(terrain: Terrain, rangers: [Clearing], walker: Size) -> (Tea
   var others = u64(1), others_see = u64(0)
   for i, here in rangers {
     invariant others == product(rangers.without(walker)[..if i > walker { i - 1 } else { i }])
-    invariant is_seen_by_others(terrain, rangers, walker, i, others_see)
-
-    proof if i != walker {
-      product_of_prefix(rangers.without(walker), if i > walker { i - 1 } else { i })
-    }
 
     others *= if i == walker { 1 } else { prime_of(here) }
     others_see |= if i == walker { 0 } else { terrain.views[here] }
   }
 
-  prove rangers.without(walker)[..rangers.size - 1] == rangers.without(walker)
   (others, others_see)
 }
 

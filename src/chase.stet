@@ -210,6 +210,4 @@ pub proof fn terrain_rules_out(park: Park, terrain: Terrain, ranger_count: Int) 
   } by {
     terrain_covers_park(park, terrain, attempt.turns)
   }
-
-  unfold is_too_few(park, ranger_count)
 }

@@ -16,7 +16,7 @@ import ./shard {
 }
 import ./states { Origin }
 import ./successors { Outcome, Successors, has_outcome, max_endings }
-import ./symmetry { Symmetry, are_symmetries, lowest_team, team_under }
+import ./symmetry { Symmetry, lowest_team, team_under }
 import ./team { Team }
 
 part proofs/explorer
@@ -80,7 +80,6 @@ pub simd fn Explorer.run(edit self, game: Game, shards: [Shard]) {
   @candidate_count = 0
   proof no_notes_are_sound(game, @candidates_by_shard)
   while @candidate_count < game.thresholds.max_candidates {
-    invariant @has_sound_notes(game)
     invariant every rank: Rank {
       if (old self).owes(game, rank.value) {
         @owes(game, rank.value)
@@ -132,15 +131,6 @@ inline fn Explorer.begin_job(edit self, game: Game) {
   }
 
   @next_job += 1
-  prove every rank: Rank {
-    if (old self).owes(game, rank.value) {
-      @owes(game, rank.value) or some_start_wins(game, rank.value)
-    }
-  } by {
-    done_successors_win_nothing(game, (old self).successors, rank.value)
-    unfold @agenda.owes(game, @next_job - 1, rank.value)
-    unfold @agenda.owes(game, @next_job, rank.value)
-  }
 }
 
 inline fn Explorer.try_turns(edit self, game: Game) {
@@ -161,7 +151,6 @@ inline fn Explorer.try_turns(edit self, game: Game) {
     edit @unchecked,
     edit @unchecked_count,
   )
-  prove every i in 0..old @unchecked_count { @unchecked[i] == (old @unchecked)[i] }
   prove every rank: Rank {
     if kept == 0 and will_win(game, old @successors, rank.value) {
       will_win(game, @successors, rank.value) or @has_unchecked(game, rank.value)
@@ -192,7 +181,6 @@ inline fn Explorer.look_up(edit self, game: Game, shards: [Shard]) {
 
   var misses = 0
   for i in 0..@unchecked_count {
-    invariant @has_sound_notes(game) and @has_same_work(old self) and @unchecked == old @unchecked
     invariant every rank: Rank {
       if has_winner(game, @unchecked, i, rank.value) or (old self).offers(game, rank.value) {
         @offers(game, rank.value) or is_known(game, shards, rank.value)
@@ -243,7 +231,6 @@ fn Explorer.pass_on_images(edit self, game: Game, turn: Candidate) {
   team = lowest_team(game.symmetries, game.numbering, @rangers)
   if team != turn.team { @pass_on(Candidate { ..turn, has_lower_image: true }) }
   for i, symmetry in game.symmetries {
-    invariant only_adds_images(old @candidates_by_shard, @candidates_by_shard, turn, team)
     invariant every j in 0..i {
       is_image_listed(game, @candidates_by_shard, game.symmetries[j], @rangers, turn.shaded, team)
     }
@@ -251,7 +238,6 @@ fn Explorer.pass_on_images(edit self, game: Game, turn: Candidate) {
     if team_under(symmetry, game.numbering, @rangers) != team { continue }
     image = Candidate { ..turn, team, shaded: symmetry.of_mask(turn.shaded) }
     @pass_on(image)
-    prove is_listed(@candidates_by_shard, image)
   }
 
   proof images_are_passed_on(

@@ -1,10 +1,8 @@
 // Explores states a round at a time, on every core. First the explorers try the turns from the
 // round's origins, then the shards take in what they found, and then the new states are queued.
-import ./agenda { has_task, is_task }
+import ./agenda { has_task }
 import ./chase { Places, hidden, is_hopeless }
-import ./explorer {
-  Explorer, are_notes_sound, done_explorer_owes_nothing, is_listed, lists_a_winner,
-}
+import ./explorer { Explorer, is_listed }
 import ./game { Game }
 import ./memory { Budget, OutOfMemory }
 import ./park { Clearing, Clearings, max_clearings }
@@ -15,8 +13,8 @@ import ./rank {
   Rank, is_start, no_start_wins, winning_start_is_rising, some_start_wins, winner_is_a_state, wins,
 }
 import ./shard {
-  Candidate, Discovery, Shard, home_of, is_discovery_of, is_kept, is_known, is_noted,
-  nothing_is_taken_in, shard_count, some_kept_state_wins, takings_add_up,
+  Candidate, Discovery, Shard, home_of, is_discovery_of, is_kept, is_known, is_noted, shard_count,
+  some_kept_state_wins,
 }
 import ./states { Origin, State, States, Waypoint }
 import ./team { Team }
@@ -49,8 +47,6 @@ pub fn Frontier.add_start(edit self, team: Team, shaded: Clearings) {
   claim @waits_for_all_of(old self) and (shaded == 0 or @is_waiting_start(team, shaded))
 
   @origins.push(Origin { team, shaded })
-  prove @origins[@origins.size - 1] == Origin { team, shaded }
-  prove every i, origin in old @origins { @origins[i] == origin }
 }
 
 // Moves up to this many states from the queue to the next round. Returns false if there are none.
@@ -95,15 +91,7 @@ inline fn pop_several(edit queue: Queue, count: Size) -> List<(Ticket, Priority)
   }
 
   var tickets = List<(Ticket, Priority)>()
-  while tickets.size < count {
-    invariant every ticket: Ticket {
-      if (old queue).has(ticket) {
-        queue.has(ticket) or any entry in tickets { entry.0 == ticket }
-      }
-    }
-
-    tickets.push(queue.pop() else break)
-  }
+  while tickets.size < count { tickets.push(queue.pop() else break) }
 
   tickets
 }
@@ -127,7 +115,8 @@ inline fn Frontier.add_ticket(edit self, ticket: Ticket, priority: Priority, is_
 }
 
 // Tries every turn from the round's origins. If any plan will do, it stops at a meeting. It also
-// stops once the whole search has taken any `max_effort`. After either, the search can't go on.
+// stops once the whole search has taken `max_effort`, if that's given. After either, the search
+// can't go on.
 pub fn Frontier.explore(edit self, game: Game, max_effort: Int? = none) {
   spec is_whole = game.order is :least_shaded_first and max_effort is none
   require @shards.size == shard_count
@@ -261,28 +250,13 @@ fn take_in_share(game: Game, edit shard: Shard, explorers: [Explorer], index: In
     shard.has_taken_in(game, old shard, share_of(explorers, index))
   }
 
-  proof nothing_is_taken_in(shard, game)
   for i, explorer in explorers {
     invariant if game.order is :least_shaded_first {
       shard.has_taken_in(game, old shard, share_of(explorers[..i], index))
     }
 
-    spec before = shard
     shard.consider(game, explorer.candidates_by_shard[index])
-    prove explorers[..i + 1][..i] == explorers[..i]
-    proof if game.order is :least_shaded_first {
-      takings_add_up(
-        game,
-        old shard,
-        before,
-        shard,
-        share_of(explorers[..i], index),
-        explorer.candidates_by_shard[index],
-      )
-    }
   }
-
-  prove explorers[..explorers.size] == explorers
 }
 
 fn Frontier.queue_discoveries(edit self) {

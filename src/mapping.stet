@@ -133,6 +133,8 @@ pub proof fn image_keeps_plans(
       after(easier, mapped, image),
       cost - cost_of(mapped),
     )
+
+    // So the image of the first turn begins a plan too.
     chase.opening_catches(easier, images_of(mapping, rangers), image, cost, mapped)
   }
 }
@@ -151,12 +153,12 @@ pub proof fn easier_rules_out(
   require mapping.helps(terrain, easier), is_hopeless(easier, ranger_count)
   claim is_hopeless(terrain, ranger_count)
 
-  unfold is_hopeless(terrain, ranger_count)
   prove every start: Start {
     if start.rangers.size == ranger_count and is_placement(terrain, start.rangers) {
       not can_catch(terrain, start.rangers, hidden(terrain, start.rangers), start.cost)
     }
   } by {
+    // A start that caught the pony would have an image that does, and there's none.
     start_keeps_plans(mapping, terrain, easier, start.rangers, start.cost)
     chase.hopeless_start(easier, images_of(mapping, start.rangers), start.cost)
   }

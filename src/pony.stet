@@ -1,7 +1,7 @@
 // What a plan means for one pony that takes one route. There's no code here, only the theorems
 // that connect a plan's masks to the promises in SPEC.md.
 import ./park { Clearing, Clearings, Park, max_clearings }
-import ./plan { Attempt, Plan, Turn, is_played, is_too_few }
+import ./plan { Plan, Turn, is_played, is_too_few }
 import ./rules { Move, can_reach, can_run, is_seen }
 
 // A run lists the clearings that the pony is in during one turn, beginning with where it was.
@@ -47,9 +47,6 @@ pub proof fn a_pony_escapes(park: Park, turns: [Turn]) {
       and is_free(park, turns, route_to(park, turns, last, clearing))
   }
 
-  prove is_played(park, Attempt { turns }.turns)
-  unfold is_too_few(park, turns[0].moves.size)
-  prove turns[last].shaded != 0
   shaded_clearing_has_a_pony(park, turns, last, turns[last].shaded.trailing_zeros())
 }
 

@@ -12,7 +12,7 @@ import ./mapping { images_of }
 import ./park { Clearing, Clearings, max_clearings }
 import ./proofs/ordering { is_rising }
 import ./rules { Move }
-import ./symmetry { Symmetry, are_symmetries, is_symmetry, mirror_keeps_plans }
+import ./symmetry { Symmetry, mirror_keeps_plans }
 import ./team { Team, order_is_ignored }
 import ./visited { no_mask }
 

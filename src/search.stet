@@ -1,5 +1,5 @@
 // Decides whether a given number of rangers can catch the pony, and how.
-import ./chase { Places, hidden, is_hopeless, terrain_rules_out }
+import ./chase { Places, is_hopeless, terrain_rules_out }
 import ./core
 import ./effort { Thresholds }
 import ./frontier {

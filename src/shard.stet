@@ -68,22 +68,10 @@ pub fn Shard.prepare(edit self, candidate_count: Size, edit budget: Budget) {
 pub simd fn Shard.consider(edit self, game: Game, candidates: [Candidate]) {
   claim if game.order is :least_shaded_first { @has_taken_in(game, old self, candidates) }
 
-  proof nothing_is_taken_in(self, game)
   for i, candidate in candidates {
-    invariant if game.order is :least_shaded_first {
-      @has_taken_in(game, old self, candidates[..i])
-    }
-
     if candidates.get(i + 4) is some(later) { @visited.prefetch(later.team) }
-    spec before = self
     @consider_one(game, candidate)
-    prove candidates[..i + 1] == candidates[..i] + [candidate]
-    proof if game.order is :least_shaded_first {
-      takings_add_up(game, old self, before, self, candidates[..i], [candidate])
-    }
   }
-
-  prove candidates[..candidates.size] == candidates
 }
 
 inline fn Shard.consider_one(edit self, game: Game, candidate: Candidate) {
@@ -97,7 +85,6 @@ inline fn Shard.consider_one(edit self, game: Game, candidate: Candidate) {
 
   if candidate.has_lower_image {
     @visited.add(team, shaded, replaces: true)
-    proof added_is_taken_in(game, old self, self, candidate, shaded)
     return
   }
 
@@ -107,11 +94,9 @@ inline fn Shard.consider_one(edit self, game: Game, candidate: Candidate) {
     prove every rank: Rank {
       if wins(game, team, shaded, rank.value) { some_start_wins(game, rank.value) }
     } by {
-      unpacked_rangers_win(game, team, shaded, rank.value, @rangers)
       stuck_state_needs_a_start(game, @rangers, shaded, rank.value)
     }
 
-    proof useless_is_taken_in(game, old self, self, candidate)
     return
   }
 
@@ -140,11 +125,7 @@ inline fn Shard.consider_one(edit self, game: Game, candidate: Candidate) {
       )
       proof added_is_taken_in(game, old self, self, candidate, trimmed)
     } else {
-      proof if is_useless {
-        useless_is_taken_in(game, old self, self, candidate)
-      } else {
-        covered_is_taken_in(game, old self, self, candidate, trimmed)
-      }
+      proof if is_useless { useless_is_taken_in(game, old self, self, candidate) }
     }
     // Trimming can hide a meeting for a turn or two, so the shortest plan needs the exact masks.
     :oldest_first => @keep(game, candidate, if is_new { 0 } else { none })
@@ -163,5 +144,4 @@ inline fn Shard.keep(edit self, game: Game, state: Candidate, priority: Priority
     state.shaded == 0 or (game.order is :oldest_first and @visited.meets(state.team, state.shaded))
   @visited.add(state.team, state.shaded, replaces: priority is not none)
   @discoveries.push(Discovery { candidate: state, priority, is_meeting })
-  prove @discoveries[@discoveries.size - 1].candidate == state
 }

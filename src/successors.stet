@@ -191,14 +191,11 @@ inline fn Successors.divide_rangers(
   @blockers.clear()
   (@posts, @endings[0], @ending_count, @can_endings_save) = (0, Ending {}, 1, false)
   @division = proof_only(Division { blockers: [], others: [] })
-  proof no_moves_have_an_ending(terrain, shaded, @endings[..1], rangers, walks)
   for i, here in rangers {
-    invariant @is_done == old @is_done
     invariant @is_divided(terrain, numbering, rangers, walks, shaded, routes, i)
 
     spec before = self
     is_shared = (i > 0 and rangers[i - 1] == here) or rangers.get(i + 1) == here
-    prove range_list(0, i + 1) == range_list(0, i) + [i]
     if is_shared
         or terrain.views[here] & routes != 0
         or not numbering.is_by_primes
@@ -317,17 +314,7 @@ inline fn write_with_move(
     }
   }
 
-  for i in 0..count {
-    invariant every j in 0..max_endings {
-      if first <= j < first + i {
-        is_joined((old endings)[j - first], move, endings[j])
-      } else {
-        endings[j] == (old endings)[j]
-      }
-    }
-
-    endings[first + i] = endings[i].with_move(move)
-  }
+  for i in 0..count { endings[first + i] = endings[i].with_move(move) }
 }
 
 // The product can't overflow, since teams are only numbered by primes if every product fits.
@@ -364,7 +351,6 @@ pub inline fn Successors.advance(
   spec current = moves_of(@blockers)
   spec before = self
   prove unseen == hidden(terrain, ends(current))
-  prove if @is_set_up(terrain) { shaded & ~after(terrain, current, @shaded) == 0 }
 
   is_worth_joining = shaded != unseen or @can_endings_save
   if is_worth_joining {
@@ -428,10 +414,6 @@ inline fn look_out(terrain: Terrain, blockers: [Blocker]) -> (Clearings, Clearin
       has_bit(seen, c) == any j in 0..i { has_bit(terrain.views[blockers[j].to], c) }
     }
 
-    invariant every j in 0..i {
-      if blockers[j].from == blockers[j].to { terrain.views[blockers[j].to] & ~watched == 0 }
-    }
-
     seen |= terrain.views[blocker.to]
     watched |= if blocker.from == blocker.to { terrain.views[blocker.to] } else { 0 }
   }
@@ -458,14 +440,7 @@ inline fn join_endings(
   }
 
   var next = count
-  for i, ending in endings {
-    invariant count <= next <= outcomes.size and outcomes[..count] == (old outcomes)[..count]
-    invariant every j in 0..i {
-      if kept == 0 {
-        is_written(outcomes[..next], blocked.team, blocked.shaded, unseen, endings[j])
-      }
-    }
-
+  for ending in endings {
     shaded = blocked.shaded & ~(ending.seen | ending.saved)
     outcomes[next] = Outcome { team: blocked.team * ending.team, shaded, origin: blocked.origin }
     next += Int((shaded != unseen & ~ending.seen) & (shaded & kept == 0))
@@ -628,10 +603,6 @@ inline fn restart_blockers(edit blockers: [Blocker], first: Size) {
   claim every i in first..blockers.size { is_restarted(blockers, i) }
 
   for i in first..blockers.size {
-    invariant are_same_rangers(blockers, old blockers)
-      and every j in 0..first { blockers[j] == (old blockers)[j] }
-    invariant every j in first..i { is_restarted(blockers, j) }
-
     here = blockers[i].from
     var untried = blockers[i].walks
     if i > 0 and blockers[i - 1].from == here {

@@ -1,6 +1,6 @@
 // Where the rangers stand. They're interchangeable, so a Team doesn't say who is where.
 import ./chase { Places }
-import ./park { Clearing, Clearings, each_clearing, max_clearings }
+import ./park { Clearing, Clearings, max_clearings }
 import ./proofs/ordering { in_order, is_rising }
 
 part proofs/team
@@ -59,8 +59,6 @@ fn count_table(clearing_count: Size, ranger_count: Size) -> List<List<u64>> {
   var table = List<List<u64>>(), row = List.filled(clearing_count, u64(1))
   row[0] = 0
   for i in 0..ranger_count {
-    invariant is_count_table(table, clearing_count, i) and is_count_row(row, clearing_count, i - 1)
-
     for clearing in 1..clearing_count {
       invariant row.size == clearing_count and every c in 0..clearing_count {
         row[c] == teams_below(if c < clearing { i } else { i - 1 }, c)
@@ -84,7 +82,6 @@ pub inline fn prime_of(clearing: Clearing) -> u64 {
 pub inline fn Numbering.team_of(self, rangers: [Clearing]) -> Team {
   claim result == @number(rangers)
 
-  prove rangers.map(here => here) == rangers
   @team_at(rangers, here => here)
 }
 
@@ -93,12 +90,7 @@ pub inline fn Numbering.team_at<T: Plain>(self, rangers: [T], place: fn(T) -> Cl
 
   if not @is_by_primes { return @count_off(rangers.map(place)) }
   var team = u64(1)
-  for i, ranger in rangers {
-    invariant team == product(rangers.map(place)[..i])
-
-    prove rangers.map(place)[..i + 1][..i] == rangers.map(place)[..i]
-    team *= prime_of(place(ranger))
-  }
+  for ranger in rangers { team *= prime_of(place(ranger)) }
 
   team
 }
@@ -139,13 +131,9 @@ inline fn unpack_primes(team: Team, shaded: Clearings, edit rangers: [Clearing])
     invariant product(rangers[..i]) * left == team and is_rising(rangers[..i])
     invariant every j in 0..i { rangers[j] <= candidates.trailing_zeros() }
 
-    spec earlier = rangers[..i]
     rangers[i] = take_factor(edit left, edit candidates)
-    prove rangers[..i + 1] == earlier + [rangers[i]]
-    proof product_of_join(earlier, [rangers[i]])
   }
 
-  prove rangers[..rangers.size] == rangers
   prove every placed: Places {
     if placed.rangers.size == rangers.size and product(placed.rangers) == team {
       is_permutation(placed.rangers, rangers)
@@ -161,8 +149,6 @@ inline fn take_factor(edit left: u64, edit candidates: Clearings) -> Clearing {
   claim result == candidates.trailing_zeros() and result >= (old candidates).trailing_zeros()
 
   loop {
-    invariant left == old left and candidates.trailing_zeros() >= (old candidates).trailing_zeros()
-
     clearing: Clearing = candidates.trailing_zeros()
     quotient = left *% primes[clearing].inverse
     if quotient <= primes[clearing].max_quotient {
@@ -185,7 +171,6 @@ fn Numbering.count_off(self, rangers: [Clearing]) -> Team {
   for i, clearing in sorted {
     invariant team == 1 + offset(sorted[..i])
 
-    prove sorted[..i + 1][..i] == sorted[..i]
     team += @teams_below[i][clearing]
   }
 
@@ -267,13 +252,6 @@ pub fn next_placement(edit rangers: [Clearing], clearing_count: Int) -> Bool {
 
   next = rangers[ranger] + 1
   rangers[ranger..].fill(next)
-  prove every placed: Places {
-    if is_to_come(old rangers, placed.rangers, clearing_count) and placed.rangers != old rangers {
-      is_to_come(rangers, placed.rangers, clearing_count)
-    }
-  } by {
-    placements_skip_nothing(old rangers, rangers, placed.rangers, clearing_count, ranger)
-  }
 
   true
 }

@@ -146,10 +146,7 @@ fn tabulate_byte(trails: [Clearings; max_clearings], byte: Int) -> [Clearings; 2
   claim every value in 0..256 { result[value] == led_to(trails, byte, value, 8) }
 
   var row = [u64(0); 256]
-  prove led_to(trails, byte, 0, 8) == 0
   for value in 1..256 {
-    invariant every lower in 0..value { row[lower] == led_to(trails, byte, lower, 8) }
-
     (bit, others) = (u8(value).trailing_zeros(), value & (value - 1))
     proof one_more_clearing(trails, byte, value, others, bit)
 
@@ -277,7 +274,6 @@ pub inline fn Terrain.spread(
       has_bit(reached, c) == @spreads_to(from, allowed, step, c)
     }
 
-    invariant from & ~reached == 0 and reached & ~(from | allowed) == 0
     invariant reached.count_ones() >= step
 
     further = reached | (@around(reached) & allowed)

@@ -94,11 +94,6 @@ fn link(edit blocks: [Block], chain_count: Size) -> List<BlockId> {
 
   var chains = List.filled(chain_count, BlockId(0))
   for id in 1..blocks.size {
-    invariant chains.size == chain_count and is_chained(chains, blocks, id)
-    invariant every j, block in blocks {
-      block.team == (old blocks)[j].team and block.masks == (old blocks)[j].masks
-    }
-
     chain = chain_of(blocks[id].team, chain_count)
     blocks[id].next = chains[chain]
     chains[chain] = BlockId(id)
@@ -155,7 +150,6 @@ pub inline fn Visited.add(edit self, team: Team, shaded: Clearings, replaces: Bo
   block.masks[0] = shaded
   @chains[chain] = BlockId(@blocks.size)
   @blocks.push(block)
-  prove @blocks[@blocks.size - 1].masks[0] == shaded
 }
 
 // Looks for a free slot in the team's blocks, on the chain that begins with `first`.
@@ -172,7 +166,6 @@ inline fn place(
 
   var id = first, is_placed = false
   while id != 0 {
-    invariant every j, block in blocks { only_gives_way(block, (old blocks)[j], team, shaded) }
     invariant if is_placed {
       any j in id + 1..blocks.size { is_in(blocks[j], team, shaded) }
     }

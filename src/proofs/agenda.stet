@@ -81,7 +81,6 @@ proof fn beaten_is_no_task(game: Game, shards: [Shard], origin: Origin, rank: In
   claim not is_task(game, shards, origin, rank)
 
   if is_promising(game, origin, rank) {
-    winner_is_a_state(game, origin.team, origin.shaded, rank + 1)
     if origin.id is none {
       covered_winner_is_kept(game, shards, origin.team, origin.shaded, rank + 1)
     }
@@ -116,11 +115,7 @@ proof fn moved_ranger(
   claim product(rangers.with_item_at(walker, to)) == product(rangers.without(walker)) * prime(to)
 
   moved = rangers.with_item_at(walker, to)
-  prove moved.without(walker) == rangers.without(walker)
   product_without(moved, walker)
-  prove every i in 0..rangers.size {
-    moved[i] == if i == walker { to } else { rangers[i] }
-  }
 
   prove every c in 0..max_clearings {
     terrain.is_in_sight(moved, c) == (has_bit(others_see, c) or has_bit(terrain.views[to], c))
@@ -197,21 +192,13 @@ proof fn earlier_jobs_remain(game: Game, earlier: Agenda, agenda: Agenda, rank: 
 
   claim agenda.owes(game, 0, rank)
 
-  unfold earlier.owes(game, 0, rank)
   prove every j, job in earlier.jobs {
     every turn: Moves {
       if earlier.has_turn(game, job, rank, turn.moves) {
         agenda.has_turn(game, agenda.jobs[j], rank, turn.moves)
       }
     }
-  } by {
-    (first, end) = (Int(job.first_ranger), job.first_ranger + agenda.rangers.size)
-    prove agenda.jobs[j] == job
-    prove agenda.places[first..end] == earlier.places[first..end]
-      and agenda.walks[first..end] == earlier.walks[first..end]
   }
-
-  unfold agenda.owes(game, 0, rank)
 }
 
 proof fn new_job_is_owed(
@@ -243,7 +230,6 @@ proof fn new_job_is_owed(
   (first, end) = (Int(job.first_ranger), job.first_ranger + rangers.size)
   if some_start_wins(game, rank) { return }
   winner_has_a_turn(game, rangers, job.shaded, rank)
-  prove agenda.places[first..end] == rangers
   prove every turn: Moves {
     if leads_down(game, rangers, job.shaded, rank, turn.moves) {
       agenda.has_turn(game, job, rank, turn.moves)
@@ -255,7 +241,6 @@ proof fn new_job_is_owed(
         wins(game, probe.team, probe.shaded, rank)
       }
     } by {
-      prove is_probe(game, rangers, needed, probe.ranger - first, probe)
       staying_does_as_well(
         game,
         rangers,
@@ -268,8 +253,6 @@ proof fn new_job_is_owed(
       )
     }
   }
-
-  unfold agenda.owes(game, 0, rank)
 }
 
 proof fn turn_keeps_to_walks(
@@ -293,7 +276,6 @@ proof fn turn_keeps_to_walks(
       if move.from == rangers[i] and move.to != move.from { has_bit(walks[i], move.to) }
     }
   } by {
-    prove is_pruned(game.terrain, rangers, needed, i, walks[i])
     staying_does_as_well(game, rangers, job, needed, rank, moves, i, move.to)
   }
 }
@@ -352,8 +334,6 @@ proof fn staying_is_a_move(
   spec stayed = moves.with_item_at(at, Move { from: moves[at].to, to: moves[at].to })
   claim can_move(terrain, rangers.with_item_at(walker, moves[at].to), stayed)
   claim ends(stayed) == ends(moves) and cost_of(stayed) == cost_of(moves) - 1
-
-  prove beginnings(stayed) == beginnings(moves).with_item_at(at, moves[at].to)
 }
 
 proof fn staying_blocks_more(
@@ -374,18 +354,7 @@ proof fn staying_blocks_more(
 
   decreases trails
 
-  if trails > 0 {
-    staying_blocks_more(terrain, moves, at, shaded, trails - 1)
-    prove every i in 0..moves.size { i == at or stayed[i] == moves[i] }
-    prove stayed[at].from == moves[at].to
-    prove every a in 0..max_clearings {
-      every b in 0..max_clearings {
-        if a != moves[at].to and chase.can_run(terrain, stayed, a, b) {
-          b != moves[at].to and chase.can_run(terrain, moves, a, b)
-        }
-      }
-    }
-  }
+  if trails > 0 { staying_blocks_more(terrain, moves, at, shaded, trails - 1) }
 }
 
 spec fn is_found(shards: [Shard], probe: Probe) -> Bool {

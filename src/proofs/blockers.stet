@@ -149,8 +149,6 @@ proof fn open_trails_are_runnable(
     prove has_bit(open, from) and has_bit(reached, from) and has_bit(terrain.trails[from], post)
     prove is_led_to(terrain, moves, reached, post)
   }
-
-  prove open & (0 -% ((reached >> post) & 1)) == if has_bit(reached, post) { open } else { 0 }
 }
 
 spec fn are_same_rangers(a: [Blocker], b: [Blocker]) -> Bool {
@@ -227,20 +225,7 @@ proof fn odometer_skips_nothing(
   claim is_ahead(blockers, moves)
 
   untried_move_comes_first(earlier, moves, earlier.size)
-  prove not agree_before(earlier, moves, earlier.size)
-  prove not agree_before(earlier, moves, walker + 1)
   prove is_choice(blockers, moves)
-  prove every i in 0..moves.size {
-    if agree_before(blockers, moves, i) {
-      moves[i].to == blockers[i].to or has_bit(blockers[i].untried, moves[i].to)
-    }
-  } by {
-    if i <= walker {
-      prove agree_before(earlier, moves, i)
-    } else {
-      prove is_restarted(blockers, i)
-    }
-  }
 }
 
 proof fn later_turns_remain(
@@ -264,8 +249,4 @@ proof fn later_turns_remain(
       or (before.is_set_up(terrain)
         and before.ends_in(terrain, numbering, moves_of(before.blockers), team, shaded))
   }
-
-  unfold before.will_reach(terrain, numbering, team, shaded)
-  unfold now.will_reach(terrain, numbering, team, shaded)
-  prove if before.is_set_up(terrain) { now.is_set_up(terrain) }
 }

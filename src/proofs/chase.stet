@@ -35,7 +35,6 @@ pub proof fn catch_has_an_opening(
     == (cost >= 0
       and (shaded == 0 or any turn: Moves { opens(terrain, rangers, shaded, cost, turn.moves) }))
 
-  unfold can_catch(terrain, rangers, shaded, cost)
   if shaded == 0 {
     prove catches(terrain, rangers, shaded, cost, Course { turns: [] }.turns) == (cost >= 0)
   }
@@ -46,18 +45,6 @@ pub proof fn catch_has_an_opening(
     }
   } by {
     opening_catches(terrain, rangers, shaded, cost, turn.moves)
-  }
-
-  prove every course: Course {
-    if shaded != 0 and catches(terrain, rangers, shaded, cost, course.turns) {
-      any turn: Moves { opens(terrain, rangers, shaded, cost, turn.moves) }
-    }
-  } by {
-    (turn, rest) = (Moves { moves: course.turns[0] }, Course { turns: course.turns[1..] })
-    (next, left) = (after(terrain, turn.moves, shaded), cost - cost_of(turn.moves))
-    prove catches(terrain, ends(turn.moves), next, left, rest.turns)
-    unfold can_catch(terrain, ends(turn.moves), next, left)
-    prove opens(terrain, rangers, shaded, cost, turn.moves)
   }
 }
 
@@ -139,10 +126,6 @@ pub proof fn less_reaches_less(
 pub proof fn hopeless_start(terrain: Terrain, rangers: [Clearing], cost: Int) {
   require is_hopeless(terrain, rangers.size), is_placement(terrain, rangers)
   claim not can_catch(terrain, rangers, hidden(terrain, rangers), cost)
-
-  unfold is_hopeless(terrain, rangers.size)
-  start = Start { rangers, cost }
-  prove not can_catch(terrain, start.rangers, hidden(terrain, start.rangers), start.cost)
 }
 
 spec fn cost_after(turns: [Turn], t: Int) -> Int {
@@ -167,7 +150,6 @@ proof fn played_turns_catch(park: Park, terrain: Terrain, turns: [Turn], t: Int)
     reach_follows_rules(park, terrain, moves, turns[t].shaded, park.speed)
     prove after(terrain, moves, turns[t].shaded) == turns[t + 1].shaded
     prove beginnings(moves) == ends(turns[t].moves)
-    opening_catches(terrain, ends(turns[t].moves), turns[t].shaded, cost_after(turns, t), moves)
   }
 }
 
@@ -264,8 +246,6 @@ pub proof fn clear_ground_is_savable(terrain: Terrain, rangers: [Clearing], sava
   prove beginnings(still.moves) == rangers and ends(still.moves) == rangers
   prove can_move(terrain, rangers, still.moves)
   no_pony_reaches_nothing(terrain, still.moves, terrain.speed)
-  prove after(terrain, still.moves, 0) == 0
-  unfold saves_only(terrain, rangers, 0, savable)
 }
 
 proof fn no_pony_reaches_nothing(terrain: Terrain, moves: [Move], trails: Int) {
@@ -284,10 +264,6 @@ pub proof fn unsavable_is_shaded(
 ) {
   require saves_only(terrain, rangers, shaded, savable), can_move(terrain, rangers, moves)
   claim hidden(terrain, ends(moves)) & ~savable & ~after(terrain, moves, shaded) == 0
-
-  prove can_move(terrain, rangers, Moves { moves }.moves)
-
-  unfold saves_only(terrain, rangers, shaded, savable)
 }
 
 // If nothing can be saved, every turn leaves the pony anywhere that's out of sight.
@@ -302,7 +278,6 @@ pub proof fn stuck_turn_shades_all(
     can_move(terrain, rangers, moves)
   claim after(terrain, moves, shaded) == hidden(terrain, ends(moves))
 
-  unsavable_is_shaded(terrain, rangers, shaded, 0, moves)
   turn_leaves_a_state(terrain, moves, shaded)
 }
 
@@ -326,8 +301,6 @@ pub proof fn more_shading_saves_less(
     less_reaches_less(terrain, turn.moves, more, shaded, terrain.speed)
     reach_grows(terrain, turn.moves, more, 0, terrain.speed)
   }
-
-  unfold saves_only(terrain, rangers, more, savable & ~more)
 }
 
 pub proof fn order_hides_nothing(terrain: Terrain, a: [Clearing], b: [Clearing]) {

@@ -131,21 +131,6 @@ spec fn extends_all(
   }
 }
 
-proof fn no_moves_have_an_ending(
-  terrain: Terrain,
-  shaded: Clearings,
-  endings: [Ending],
-  rangers: [Clearing],
-  walks: [Clearings],
-) {
-  require endings == [Ending {}]
-  claim has_all_endings(terrain, shaded, endings, rangers, walks, [])
-
-  prove sums_up(terrain, shaded, endings[0], [])
-
-  unfold has_all_endings(terrain, shaded, endings, rangers, walks, [])
-}
-
 proof fn longer_moves_have_an_ending(
   terrain: Terrain,
   shaded: Clearings,
@@ -161,15 +146,12 @@ proof fn longer_moves_have_an_ending(
   require extends_all(terrain, shaded, earlier, endings, rangers[i], walks[i] | only(rangers[i]))
   claim has_all_endings(terrain, shaded, endings, rangers, walks, others + [i])
 
-  unfold has_all_endings(terrain, shaded, earlier, rangers, walks, others)
   prove every turn: Moves {
     if is_aligned(rangers, walks, turn.moves) {
       has_ending(terrain, shaded, endings, pick(turn.moves, others + [i]))
     }
   } by {
     (picked, move) = (pick(turn.moves, others), turn.moves[i])
-    prove pick(turn.moves, others + [i]) == picked + [move]
-    prove has_ending(terrain, shaded, earlier, picked)
     prove every before in earlier {
       if sums_up(terrain, shaded, before, picked) {
         has_ending(terrain, shaded, endings, picked + [move])
@@ -188,8 +170,6 @@ proof fn longer_moves_have_an_ending(
       }
     }
   }
-
-  unfold has_all_endings(terrain, shaded, endings, rangers, walks, others + [i])
 }
 
 proof fn longer_ending_sums_up(
@@ -204,8 +184,6 @@ proof fn longer_ending_sums_up(
   claim sums_up(terrain, shaded, ending, moves + [move])
 
   prove ends(moves + [move]) == ends(moves) + [move.to]
-
-  product_of_join(ends(moves), [move.to])
 }
 
 // Puts the moves in the rangers' order, and those from one clearing in the odometer's.
@@ -233,10 +211,7 @@ proof fn aligned_moves_fit(
   require can_move(terrain, rangers, moves), is_rising(rangers), keeps_to(rangers, walks, moves)
   claim is_aligned(rangers, walks, aligned(moves))
 
-  permutation_map(aligned(moves), moves, move => move.from)
-  permutation_has_same_items(aligned(moves), moves)
   ordering.only_one_order(beginnings(aligned(moves)), rangers)
-  prove every i, move in aligned(moves) { move.from == beginnings(aligned(moves))[i] }
 }
 
 spec fn Successors.is_begun(
@@ -292,16 +267,10 @@ proof fn every_turn_is_ahead(
   endings = successors.endings[..successors.ending_count]
   aligned_moves_fit(terrain, rangers, walks, moves)
   picks_share_out(moves, division)
-  prove is_choice(successors.blockers, blocking.moves)
   restarted_is_behind(successors.blockers, blocking.moves)
   prove successors.is_set_up(terrain) by { posts_are_unshaded(terrain, rangers, shaded) }
-  others_are_apart(terrain, rangers, walks, routes, moves, division.others)
   prove numbering.is_by_primes or others.size == 0 by {
     if others.size > 0 { prove 0 <= division.others[0] }
-  }
-
-  prove has_ending(terrain, shaded, endings, others) by {
-    unfold has_all_endings(terrain, shaded, endings, rangers, walks, division.others)
   }
 
   prove every e in 0..endings.size {
@@ -328,13 +297,6 @@ proof fn every_turn_is_ahead(
       endings[e],
     )
   }
-
-  unfold successors.will_reach(
-    terrain,
-    numbering,
-    numbering.number(ends(moves)),
-    after(terrain, moves, shaded),
-  )
 }
 
 proof fn posts_are_unshaded(terrain: Terrain, rangers: [Clearing], shaded: Clearings) {
@@ -345,14 +307,6 @@ proof fn posts_are_unshaded(terrain: Terrain, rangers: [Clearing], shaded: Clear
 proof fn restarted_is_behind(blockers: [Blocker], moves: [Move]) {
   require is_choice(blockers, moves), every i in 0..blockers.size { is_restarted(blockers, i) }
   claim is_ahead(blockers, moves)
-
-  prove every i in 0..moves.size {
-    if agree_before(blockers, moves, i) {
-      moves[i].to == blockers[i].to or has_bit(blockers[i].untried, moves[i].to)
-    }
-  } by {
-    prove is_restarted(blockers, i)
-  }
 }
 
 proof fn picks_share_out(moves: [Move], division: Division) {
@@ -363,22 +317,17 @@ proof fn picks_share_out(moves: [Move], division: Division) {
   )
 
   (sorted, indexes) = (aligned(moves), division.blockers + division.others)
-  permutation_map(indexes, range_list(0, moves.size), i => sorted.get(i)
-    else Move { from: 0, to: 0 })
   prove pick(sorted, range_list(0, moves.size)) == sorted
-  prove pick(sorted, indexes) == pick(sorted, division.blockers) + pick(sorted, division.others)
-  permutation_transitive(pick(sorted, indexes), sorted, moves)
 }
 
 proof fn teams_multiply(numbering: Numbering, moves: [Move], blocking: [Move], others: [Move]) {
   require is_permutation(blocking + others, moves), numbering.is_by_primes or others.size == 0
   claim numbering.number(ends(moves)) == numbering.number(ends(blocking)) * product(ends(others))
 
-  permutation_map(blocking + others, moves, move => move.to)
   prove ends(blocking + others) == ends(blocking) + ends(others)
+
   order_is_ignored(numbering, ends(blocking + others), ends(moves))
   product_of_join(ends(blocking), ends(others))
-  if others.size == 0 { prove ends(blocking + others) == ends(blocking) }
 }
 
 // Each of the others has a clearing to themselves, and sees none of the pony's routes from it.
@@ -386,29 +335,6 @@ spec fn are_apart(terrain: Terrain, routes: Clearings, moves: [Move], others: [M
   every other in others {
     terrain.views[other.from] & routes == 0 and every move in moves {
       if move.from == other.from { move == other }
-    }
-  }
-}
-
-proof fn others_are_apart(
-  terrain: Terrain,
-  rangers: [Clearing],
-  walks: [Clearings],
-  routes: Clearings,
-  moves: [Move],
-  others: [Int],
-) {
-  require is_rising(rangers), is_aligned(rangers, walks, aligned(moves))
-  require every i in others {
-    is_alone(rangers, i) and terrain.views[rangers[i]] & routes == 0
-  }
-
-  claim are_apart(terrain, routes, moves, pick(aligned(moves), others))
-
-  permutation_has_same_items(aligned(moves), moves)
-  prove every i in others {
-    every j in 0..rangers.size {
-      if rangers[j] == rangers[i] { j == i }
     }
   }
 }

@@ -83,21 +83,6 @@ spec fn has_passed_on(
   }
 }
 
-pub proof fn done_explorer_owes_nothing(game: Game, explorer: Explorer, rank: Int) {
-  require explorer.is_done()
-  claim not explorer.owes(game, rank)
-
-  done_successors_win_nothing(game, explorer.successors, rank)
-  unfold explorer.agenda.owes(game, explorer.next_job, rank)
-}
-
-proof fn done_successors_win_nothing(game: Game, successors: Successors, rank: Int) {
-  require successors.is_done
-  claim not will_win(game, successors, rank)
-
-  unfold will_win(game, successors, rank)
-}
-
 proof fn begun_turn_wins(
   game: Game,
   successors: Successors,
@@ -116,8 +101,6 @@ proof fn begun_turn_wins(
   claim will_win(game, successors, rank) or some_start_wins(game, rank)
 
   turn_lowers_rank(game, rangers, shaded, rank, moves)
-  prove wins(game, Number { value: team }.value, next, rank)
-  unfold will_win(game, successors, rank)
 }
 
 proof fn advanced_turn_wins(
@@ -150,18 +133,11 @@ proof fn advanced_turn_wins(
   } by {
     less_shading_wins(game, team.value, mask, outcome.shaded, rank)
   }
-
-  unfold will_win(game, earlier, rank)
-  unfold will_win(game, successors, rank)
 }
 
 proof fn no_notes_are_sound(game: Game, by_shard: [List<Candidate>]) {
   require every candidates in by_shard { candidates.size == 0 }
   claim are_notes_sound(game, by_shard)
-
-  prove every candidate: Candidate { not is_listed(by_shard, candidate) }
-
-  unfold are_notes_sound(game, by_shard)
 }
 
 proof fn longer_list_wins(game: Game, earlier: [List<Candidate>], by_shard: [List<Candidate>]) {
@@ -188,15 +164,6 @@ proof fn candidate_is_passed_on(
   claim has_passed_on(game, earlier, by_shard, candidate)
 
   longer_list_wins(game, earlier, by_shard)
-  prove is_listed(by_shard, candidate)
-  prove every rank: Rank {
-    if wins(game, candidate.team, candidate.shaded, rank.value) {
-      lists_a_winner(game, by_shard, rank.value)
-    }
-  }
-
-  unfold are_notes_sound(game, earlier)
-  unfold are_notes_sound(game, by_shard)
 }
 
 // Nothing is taken off the lists, and the turn is only noted if its lowest team isn't its own.
@@ -276,9 +243,6 @@ proof fn images_are_passed_on(
   } by {
     lowest_image_wins(game, by_shard, turn, rangers, lowest, rank.value + 1)
   }
-
-  unfold are_notes_sound(game, earlier)
-  unfold are_notes_sound(game, by_shard)
 }
 
 proof fn lowest_image_wins(
@@ -300,14 +264,10 @@ proof fn lowest_image_wins(
     and if lowest != turn.team { lists_a_winner(game, by_shard, rank - 1) }
 
   unpacked_rangers_win(game, turn.team, turn.shaded, rank, rangers)
-  unfold are_symmetries(game.terrain, game.symmetries)
   prove every symmetry in game.symmetries {
     if every c in 0..game.terrain.size { symmetry.images[c] == c } { lowest <= turn.team }
-  } by {
-    prove images_of(symmetry, rangers) == rangers
   }
 
-  prove lowest <= turn.team
   prove every symmetry in game.symmetries {
     every image: Candidate {
       if lowest == game.numbering.number(images_of(symmetry, rangers))
@@ -320,7 +280,4 @@ proof fn lowest_image_wins(
   } by {
     image_wins(game, symmetry, rangers, turn.shaded, image.shaded, rank)
   }
-
-  unfold lists_a_winner(game, by_shard, rank)
-  unfold lists_a_winner(game, by_shard, rank - 1)
 }

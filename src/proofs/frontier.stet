@@ -82,24 +82,11 @@ pub spec fn Frontier.keeps_track_of(self, game: Game, earlier: Frontier) -> Bool
 pub proof fn new_frontier_is_sound(game: Game, frontier: Frontier) {
   require frontier.is_new()
   claim frontier.is_sound(game)
-
-  unfold frontier.is_sound(game)
 }
 
 pub proof fn waiting_keeps_track(game: Game, earlier: Frontier, frontier: Frontier) {
   require frontier.waits_for_all_of(earlier)
   claim frontier.keeps_track_of(game, earlier)
-
-  unfold earlier.is_sound(game)
-  unfold frontier.is_sound(game)
-  prove every team: Team {
-    every shaded: Clearings {
-      if earlier.has_start(game, team, shaded) { frontier.has_start(game, team, shaded) }
-    }
-  } by {
-    unfold earlier.has_start(game, team, shaded)
-    unfold frontier.has_start(game, team, shaded)
-  }
 }
 
 pub proof fn waiting_start_counts(
@@ -114,11 +101,6 @@ pub proof fn waiting_start_counts(
     shaded == hidden(game.terrain, rangers)
   require frontier.is_waiting_start(team, shaded)
   claim frontier.has_start_at(game, rangers)
-
-  prove game.numbering.fits(Places { rangers }.rangers)
-
-  unfold is_start(game, team, shaded)
-  unfold frontier.has_start(game, team, shaded)
 }
 
 proof fn round_keeps_track(game: Game, earlier: Frontier, frontier: Frontier) {
@@ -135,16 +117,6 @@ proof fn round_keeps_track(game: Game, earlier: Frontier, frontier: Frontier) {
     } by {
       round_settles_state(game, earlier, frontier, team, shaded)
     }
-
-    unfold frontier.is_sound(game)
-  }
-
-  prove every team: Team {
-    every shaded: Clearings {
-      if earlier.has_start(game, team, shaded) { frontier.has_start(game, team, shaded) }
-    }
-  } by {
-    round_settles_start(game, earlier, frontier, team, shaded)
   }
 }
 
@@ -160,50 +132,8 @@ proof fn round_settles_state(
     is_kept(frontier.shards, team, shaded)
   claim frontier.has_in_queue(team, shaded) or is_settled(game, frontier.shards, team, shaded)
 
-  unfold frontier.has_explored(game, earlier, 0)
-  unfold earlier.is_sound(game)
+  // It's new, or was queued, or was one of the round's origins, or was settled already.
   settled_stays_settled(game, earlier.shards, frontier.shards, team, shaded)
-  if is_kept(earlier.shards, team, shaded)
-      and earlier.origins.find_where(
-        origin => origin.id is not none and is_whole_origin(origin, team, shaded)
-      ) is some(at) {
-    prove every rank: Rank {
-      if wins(game, team, shaded, rank.value + 1) { is_known(game, frontier.shards, rank.value) }
-    } by {
-      prove is_task(game, earlier.shards, earlier.origins[at], rank.value)
-    }
-
-    unfold is_settled(game, frontier.shards, team, shaded)
-  }
-}
-
-proof fn round_settles_start(
-  game: Game,
-  earlier: Frontier,
-  frontier: Frontier,
-  team: Team,
-  shaded: Clearings,
-) {
-  require frontier.has_explored(game, earlier, 0), earlier.has_start(game, team, shaded)
-  claim frontier.has_start(game, team, shaded)
-
-  unfold frontier.has_explored(game, earlier, 0)
-  unfold earlier.has_start(game, team, shaded)
-  prove every rank: Rank {
-    if wins(game, team, shaded, rank.value + 1) {
-      some_kept_state_wins(game, frontier.shards, rank.value + 1)
-        or is_known(game, frontier.shards, rank.value)
-    }
-  } by {
-    prove not some_kept_state_wins(game, earlier.shards, Rank { value: rank.value + 1 }.value)
-    if earlier.origins.find_where(
-      origin => origin.id is none and is_whole_origin(origin, team, shaded)
-    ) is some(at) {
-      prove is_task(game, earlier.shards, earlier.origins[at], rank.value)
-    }
-  }
-
-  unfold frontier.has_start(game, team, shaded)
 }
 
 pub spec fn Frontier.is_exhausted(self, game: Game) -> Bool {
@@ -233,20 +163,16 @@ proof fn no_rank_is_known(game: Game, frontier: Frontier, rank: Int) {
 
   lower = Rank { value: rank - 1 }
   if rank >= 0 { no_rank_is_known(game, frontier, lower.value) }
-  unfold frontier.is_sound(game)
   prove every team: Team {
     every shaded: Clearings {
       not is_kept(frontier.shards, team, shaded) or not wins(game, team, shaded, rank)
     }
   } by {
     winner_is_a_state(game, team, shaded, rank)
-    prove wins(game, team, shaded, lower.value + 1)
     unfold is_settled(game, frontier.shards, team, shaded)
   }
 
-  prove not some_kept_state_wins(game, frontier.shards, rank) by {
-    unfold some_kept_state_wins(game, frontier.shards, rank)
-  }
+  prove not some_kept_state_wins(game, frontier.shards, rank)
 
   if not some_start_wins(game, rank) { return }
   winning_start_is_rising(game, rank)
@@ -264,7 +190,6 @@ proof fn no_rank_is_known(game: Game, frontier: Frontier, rank: Int) {
     (team, shaded) =
       (u64(game.numbering.number(placed.rangers)), hidden(game.terrain, placed.rangers))
     winner_is_a_state(game, team, shaded, rank)
-    prove wins(game, team, shaded, lower.value + 1)
     unfold frontier.has_start(game, team, shaded)
   }
 }

@@ -55,7 +55,6 @@ proof fn image_shades_less(
     }
   }
 
-  unfold mapping.helps(terrain, easier)
   prove every c in 0..max_clearings {
     if can_reach(easier, mapped_moves(mapping, moves), image, terrain.speed, c) {
       has_reached_source(mapping, terrain, moves, shaded, terrain.speed, c)
@@ -102,7 +101,6 @@ proof fn image_reaches_less(
   } by {
     image_reaches_less(mapping, terrain, easier, moves, shaded, image, trails - 1, from)
     image_runs_less(mapping, terrain, easier, moves)
-    unfold mapping.helps(terrain, easier)
     prove mapping.is_image(mapping.core, to)
   }
 }

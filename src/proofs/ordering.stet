@@ -31,8 +31,6 @@ pub spec fn in_order_by<T: Exact>(items: [T], key: fn(T) -> Int) -> [T] {
 proof fn inserting_is_appending<T: Exact>(items: [T], at: Int, item: T) {
   require 0 <= at <= items.size
   claim is_permutation(items[..at] + [item] + items[at..], items + [item])
-
-  prove items == items[..at] + items[at..]
 }
 
 pub spec fn in_order(rangers: [Clearing]) -> [Clearing] {

@@ -175,15 +175,6 @@ proof fn task_is_in_a_share(
 
   if has_task(game, shards, origins, 0, share_start(origins.size, count, limit - 1), rank) {
     task_is_in_a_share(game, shards, origins, count, limit - 1, rank)
-  } else {
-    prove has_task(
-      game,
-      shards,
-      origins,
-      share_start(origins.size, count, limit - 1),
-      share_start(origins.size, count, limit),
-      rank,
-    )
   }
 }
 
@@ -213,19 +204,6 @@ proof fn shares_cover_all(
 
   claim have_run(game, shards, origins, earlier, explorers, is_first_pass)
 
-  prove every i in 0..count { explorers[i].has_sound_notes(game) } by {
-    unfold has_run(
-      game,
-      shards,
-      origins,
-      earlier[i],
-      explorers[i],
-      share_start(origins.size, count, i),
-      share_start(origins.size, count, i + 1),
-      is_first_pass,
-    )
-  }
-
   prove every rank: Rank {
     if is_due(game, shards, origins, earlier, is_first_pass, rank.value) {
       is_known(game, shards, rank.value) or any explorer in explorers {
@@ -236,39 +214,7 @@ proof fn shares_cover_all(
     if is_first_pass {
       task_is_in_a_share(game, shards, origins, count, count, rank.value)
     }
-
-    prove every i in 0..count {
-      if (if is_first_pass {
-        has_task(
-          game,
-          shards,
-          origins,
-          share_start(origins.size, count, i),
-          share_start(origins.size, count, i + 1),
-          rank.value,
-        )
-      } else {
-        earlier[i].owes(game, rank.value)
-      }) {
-        is_known(game, shards, rank.value)
-          or explorers[i].owes(game, rank.value)
-          or explorers[i].offers(game, rank.value)
-      }
-    } by {
-      unfold has_run(
-        game,
-        shards,
-        origins,
-        earlier[i],
-        explorers[i],
-        share_start(origins.size, count, i),
-        share_start(origins.size, count, i + 1),
-        is_first_pass,
-      )
-    }
   }
-
-  unfold have_run(game, shards, origins, earlier, explorers, is_first_pass)
 }
 
 // All that the explorers have for one shard.
@@ -287,7 +233,6 @@ proof fn share_has_what_is_listed(explorers: [Explorer], candidate: Candidate) {
 
   if explorers.last() is some(last) {
     share_has_what_is_listed(explorers[..explorers.size - 1], candidate)
-    unfold is_listed(last.candidates_by_shard, candidate)
   }
 }
 
@@ -337,17 +282,6 @@ proof fn preparing_changes_nothing(
   require prepared.holds_same_as(earlier),
     shard.has_taken_in(game, prepared, share_of(explorers, index))
   claim has_taken_share(game, earlier, shard, explorers, index)
-
-  unfold shard.has_taken_in(game, prepared, share_of(explorers, index))
-  prove every team: Team {
-    every rank: Rank {
-      if earlier.keeps_a_winner(game, team, rank.value) {
-        prepared.keeps_a_winner(game, team, rank.value)
-      }
-    }
-  }
-
-  unfold has_taken_share(game, earlier, shard, explorers, index)
 }
 
 spec fn have_taken_shares(
@@ -372,22 +306,11 @@ proof fn winner_stays_kept(
     some_kept_state_wins(game, earlier, rank)
   claim some_kept_state_wins(game, shards, rank)
 
-  unfold some_kept_state_wins(game, earlier, rank)
   prove every team: Team {
     if earlier[home_of(team)].keeps_a_winner(game, team, rank) {
       shards[home_of(team)].keeps_a_winner(game, team, Rank { value: rank }.value)
     }
-  } by {
-    unfold has_taken_share(
-      game,
-      earlier[home_of(team)],
-      shards[home_of(team)],
-      explorers,
-      home_of(team),
-    )
   }
-
-  unfold some_kept_state_wins(game, shards, rank)
 }
 
 proof fn offer_becomes_known(
@@ -403,7 +326,6 @@ proof fn offer_becomes_known(
     explorer.offers(game, rank)
   claim is_known(game, shards, rank)
 
-  unfold lists_a_winner(game, explorer.candidates_by_shard, rank)
   prove every candidate: Candidate {
     if is_listed(explorer.candidates_by_shard, candidate)
         and wins(game, candidate.team, candidate.shaded, Rank { value: rank }.value) {
@@ -413,8 +335,6 @@ proof fn offer_becomes_known(
     home = home_of(candidate.team)
     share_has_what_is_listed(explorers, candidate)
     unfold has_taken_share(game, earlier[home], shards[home], explorers, home)
-    prove some_start_wins(game, rank) or shards[home].keeps_a_winner(game, candidate.team, rank)
-    unfold some_kept_state_wins(game, shards, rank)
   }
 }
 
@@ -434,21 +354,16 @@ proof fn new_mask_is_accounted_for(
   claim is_settled(game, shards, team, shaded)
 
   home = home_of(team)
-  unfold has_taken_share(game, earlier[home], shards[home], explorers, home)
-  prove is_noted(share_of(explorers, home), team, shaded)
   note = share_of(explorers, home)
       .first_where(other => other.has_lower_image and other.team == team and other.shaded == shaded)
     else never
   share_has_what_is_listed(explorers, note)
   explorer = explorers.first_where(other => is_listed(other.candidates_by_shard, note)) else never
-  unfold are_notes_sound(game, explorer.candidates_by_shard)
   prove every rank: Rank {
     if wins(game, team, shaded, rank.value + 1) { is_known(game, shards, rank.value) }
   } by {
     offer_becomes_known(game, earlier, shards, explorers, explorer, rank.value)
   }
-
-  unfold is_settled(game, shards, team, shaded)
 }
 
 proof fn settled_stays_settled(
@@ -460,9 +375,6 @@ proof fn settled_stays_settled(
 ) {
   require keeps_winners(game, earlier, shards)
   claim if is_settled(game, earlier, team, shaded) { is_settled(game, shards, team, shaded) }
-
-  unfold is_settled(game, earlier, team, shaded)
-  unfold is_settled(game, shards, team, shaded)
 }
 
 // `before` is the frontier as the pass began, and `offered` as it was once the explorers had run.
@@ -499,15 +411,6 @@ proof fn pass_loses_nothing(
 
   claim now.has_explored(game, first, count)
 
-  unfold before.has_explored(game, first, count)
-  unfold have_run(
-    game,
-    before.shards,
-    before.origins,
-    before.explorers[..count],
-    explorers,
-    is_first_pass,
-  )
   prove every rank: Rank {
     if some_kept_state_wins(game, before.shards, rank.value) {
       some_kept_state_wins(game, now.shards, rank.value)
@@ -522,15 +425,6 @@ proof fn pass_loses_nothing(
       is_known(game, now.shards, rank.value) or is_owed(game, now.explorers, count, rank.value)
     }
   } by {
-    prove is_known(game, before.shards, rank.value)
-      or is_due(
-        game,
-        before.shards,
-        before.origins,
-        before.explorers[..count],
-        is_first_pass,
-        rank.value,
-      )
     prove every explorer in explorers {
       if explorer.offers(game, rank.value) { is_known(game, now.shards, rank.value) }
     } by {
@@ -547,14 +441,11 @@ proof fn pass_loses_nothing(
       }
     }
   } by {
-    settled_stays_settled(game, before.shards, now.shards, team, shaded)
     if not is_kept(before.shards, team, shaded)
         and not now.shards[home_of(team)].has_discovered(team, shaded) {
       new_mask_is_accounted_for(game, before.shards, now.shards, explorers, team, shaded)
     }
   }
-
-  unfold now.has_explored(game, first, count)
 }
 
 proof fn done_explorers_owe_nothing(
@@ -572,8 +463,6 @@ proof fn done_explorers_owe_nothing(
 
   prove every rank: Rank {
     every i in 0..count { not done.explorers[i].owes(game, rank.value) }
-  } by {
-    done_explorer_owes_nothing(game, done.explorers[i], rank.value)
   }
 
   unfold done.has_explored(game, first, count)

@@ -5,11 +5,6 @@ pub proof fn team_wins(game: Game, rangers: [Clearing], shaded: Clearings, rank:
   require rangers_win(game, rangers, shaded, rank)
   claim wins(game, game.numbering.number(rangers), shaded, rank)
   claim if shaded == hidden(game.terrain, rangers) { some_start_wins(game, rank) }
-
-  prove rangers_win(game, Places { rangers }.rangers, shaded, rank)
-
-  unfold wins(game, game.numbering.number(rangers), shaded, rank)
-  unfold some_start_wins(game, rank)
 }
 
 pub proof fn unpacked_rangers_win(
@@ -24,8 +19,6 @@ pub proof fn unpacked_rangers_win(
     and is_rising(rangers)
     and game.numbering.number(rangers) == team
 
-  unfold wins(game, team, shaded, rank)
-  unfold game.numbering.is_unpacked(team, rangers)
   prove every placed: Places {
     if game.numbering.number(placed.rangers) == team
         and rangers_win(game, placed.rangers, shaded, rank) {
@@ -64,7 +57,6 @@ pub proof fn less_shading_wins(
   require wins(game, team, shaded, rank), less & ~shaded == 0
   claim wins(game, team, less, rank)
 
-  unfold wins(game, team, shaded, rank)
   prove every placed: Places {
     if game.numbering.number(placed.rangers) == team
         and rangers_win(game, placed.rangers, shaded, rank) {
@@ -73,7 +65,6 @@ pub proof fn less_shading_wins(
   } by {
     cost = allowance(team, rank)
     chase.less_is_easier(game.terrain, placed.rangers, shaded, cost, placed.rangers, less, cost)
-    team_wins(game, placed.rangers, less, rank)
   }
 }
 
@@ -81,16 +72,9 @@ pub proof fn winner_is_a_state(game: Game, team: Int, shaded: Clearings, rank: I
   require wins(game, team, shaded, rank)
   claim shaded != no_mask and rank >= 0
 
-  unfold wins(game, team, shaded, rank)
   prove every placed: Places {
     if rangers_win(game, placed.rangers, shaded, rank) { shaded != no_mask and rank >= 0 }
   } by {
-    chase.catch_has_an_opening(
-      game.terrain,
-      placed.rangers,
-      shaded,
-      allowance(game.numbering.number(placed.rangers), rank),
-    )
     prove not has_bit(shaded, placed.rangers[0])
   }
 }
@@ -141,13 +125,6 @@ pub spec fn leads_down(
 pub proof fn winner_has_a_turn(game: Game, rangers: [Clearing], shaded: Clearings, rank: Int) {
   require rangers_win(game, rangers, shaded, rank + 1), shaded != 0
   claim any turn: Moves { leads_down(game, rangers, shaded, rank, turn.moves) }
-
-  chase.catch_has_an_opening(
-    game.terrain,
-    rangers,
-    shaded,
-    allowance(game.numbering.number(rangers), rank + 1),
-  )
 }
 
 pub proof fn turn_lowers_rank(
@@ -174,7 +151,6 @@ pub proof fn turn_lowers_rank(
     team,
     rank,
   )
-  team_wins(game, ends(moves), next, rank)
 }
 
 // A state from which nothing can be saved is no better than a start.
@@ -189,7 +165,6 @@ pub proof fn stuck_state_needs_a_start(
 
   if shaded == 0 {
     chase.clear_ground_is_savable(game.terrain, rangers, 0)
-    team_wins(game, rangers, shaded, rank)
     return
   }
 
@@ -208,7 +183,6 @@ proof fn start_wins_at_higher_rank(game: Game, rank: Int) {
   require some_start_wins(game, rank - 1)
   claim some_start_wins(game, rank)
 
-  unfold some_start_wins(game, rank - 1)
   prove every placed: Places {
     if rangers_win(game, placed.rangers, hidden(game.terrain, placed.rangers), rank - 1) {
       some_start_wins(game, rank)
@@ -225,7 +199,6 @@ proof fn start_wins_at_higher_rank(game: Game, rank: Int) {
       shaded,
       allowance(team, rank),
     )
-    team_wins(game, rangers, shaded, rank)
   }
 }
 
@@ -245,9 +218,6 @@ pub proof fn trimmed_rangers_win(
     some_start_wins(game, rank)
   }
 
-  cost = chase.Number { value: allowance(game.numbering.number(rangers), rank) }
-  prove can_catch(game.terrain, rangers, shaded, cost.value)
-  team_wins(game, rangers, trimmed, rank)
   if savable & ~trimmed == 0 {
     chase.more_shading_saves_less(game.terrain, rangers, shaded, savable, trimmed)
     stuck_state_needs_a_start(game, rangers, trimmed, rank)
@@ -275,22 +245,8 @@ pub proof fn image_wins(
     and if mirrored < team { wins(game, mirrored, image, rank - 1) }
 
   (images, cost) = (images_of(symmetry, rangers), allowance(team, rank))
-  unfold are_symmetries(game.terrain, game.symmetries)
   mirror_keeps_plans(game.terrain, symmetry, rangers, shaded, image, cost)
   chase.less_is_easier(game.terrain, images, image, cost, images, image, allowance(mirrored, rank))
-  team_wins(game, images, image, rank)
-  if mirrored < team {
-    chase.less_is_easier(
-      game.terrain,
-      images,
-      image,
-      cost,
-      images,
-      image,
-      allowance(mirrored, rank - 1),
-    )
-    team_wins(game, images, image, rank - 1)
-  }
 }
 
 pub proof fn lower_start_wins(
@@ -311,7 +267,6 @@ pub proof fn lower_start_wins(
 
   unpacked_rangers_win(game, team, shaded, rank + 1, rangers)
   unpacked_start_is_hidden(game, team, shaded, rangers)
-  unfold are_symmetries(game.terrain, game.symmetries)
   prove every symmetry in game.symmetries {
     if game.numbering.number(images_of(symmetry, rangers)) < team { some_start_wins(game, rank) }
   } by {
@@ -327,7 +282,6 @@ pub proof fn lower_start_wins(
       image,
       allowance(mirrored, rank),
     )
-    team_wins(game, images, image, rank)
   }
 }
 
@@ -335,8 +289,6 @@ proof fn unpacked_start_is_hidden(game: Game, team: Team, shaded: Clearings, ran
   require is_start(game, team, shaded), game.numbering.is_unpacked(team, rangers)
   claim shaded == hidden(game.terrain, rangers)
 
-  unfold is_start(game, team, shaded)
-  unfold game.numbering.is_unpacked(team, rangers)
   prove every placed: Places {
     if is_permutation(placed.rangers, rangers) {
       hidden(game.terrain, placed.rangers) == hidden(game.terrain, rangers)
@@ -350,7 +302,6 @@ pub proof fn winning_start_is_rising(game: Game, rank: Int) {
   require some_start_wins(game, rank)
   claim any placed: Places { is_winning_start(game, placed.rangers, rank) }
 
-  unfold some_start_wins(game, rank)
   prove every found: Places {
     if rangers_win(game, found.rangers, hidden(game.terrain, found.rangers), rank) {
       any placed: Places { is_winning_start(game, placed.rangers, rank) }
@@ -359,8 +310,6 @@ pub proof fn winning_start_is_rising(game: Game, rank: Int) {
     (sorted, shaded) =
       (Places { rangers: ordering.in_order(found.rangers) }, hidden(game.terrain, found.rangers))
     reordered_rangers_win(game, found.rangers, sorted.rangers, shaded, rank)
-    team_wins(game, sorted.rangers, shaded, rank)
-    prove is_winning_start(game, sorted.rangers, rank)
   }
 }
 

@@ -61,10 +61,8 @@ proof fn ending_completes_turn(
 
   chase.moves_stay_on_map(terrain, rangers, moves)
   chase.turn_leaves_a_state(terrain, moves, shaded)
-  chase.turn_leaves_a_state(terrain, blocking, shaded)
   chase.unsavable_is_shaded(terrain, rangers, shaded, savable, moves)
   sights_add_up(terrain, moves, blocking, others)
-  prove is_split(terrain, rangers, shaded, savable, routes, moves, blocking, others)
   prove every c in 0..max_clearings {
     if has_bit(savable, c)
         and has_bit(after(terrain, blocking, shaded), c)
@@ -86,10 +84,8 @@ proof fn sights_add_up(terrain: Terrain, moves: [Move], blocking: [Move], others
       == (terrain.is_in_sight(ends(blocking), c) or terrain.is_in_sight(ends(others), c))
   }
 
-  permutation_has_same_items(blocking + others, moves)
   permutation_map(blocking + others, moves, move => move.to)
   prove ends(blocking + others) == ends(blocking) + ends(others)
-  permutation_has_same_items(ends(blocking) + ends(others), ends(moves))
 }
 
 // The last trail of a run that gets past the blockers.
@@ -240,7 +236,6 @@ proof fn run_is_unblocked(
     and terrain.spreads_to(savable, clear, terrain.speed - trails, at)
   spread_grows(terrain, savable, clear, terrain.speed - trails, terrain.speed - 1)
   run_spreads(terrain, blocking, shaded, trails, at)
-  prove is_on_route(terrain, shaded, savable, at)
   prove is_unseen_by(terrain, moves, others, at)
   if can_reach(terrain, blocking, shaded, trails - 1, at) {
     run_is_unblocked(

@@ -13,8 +13,6 @@ spec fn has_enough_rangers(
 proof fn still_pony_stays(terrain: Terrain, rangers: [Clearing], shaded: Clearings) {
   require terrain.speed == 0
   claim saves_only(terrain, rangers, shaded, terrain.everywhere & ~shaded)
-
-  unfold saves_only(terrain, rangers, shaded, terrain.everywhere & ~shaded)
 }
 
 // `near` is where the pony can be before its last trail, whatever the rangers do.
@@ -52,7 +50,6 @@ proof fn savable_is_enough(
 
   claim saves_only(terrain, rangers, shaded, savable)
 
-  prove savable & shaded == 0
   prove every turn: Moves {
     if can_move(terrain, rangers, turn.moves) {
       hidden(terrain, ends(turn.moves)) & ~savable & ~after(terrain, turn.moves, shaded) == 0
@@ -66,8 +63,6 @@ proof fn savable_is_enough(
       last_trail_is_open(terrain, rangers, turn.moves, shaded, seen, near, c)
     }
   }
-
-  unfold saves_only(terrain, rangers, shaded, savable)
 }
 
 proof fn last_trail_is_open(
@@ -114,13 +109,9 @@ proof fn some_way_is_unwalked(moves: [Move], here: Clearing, ways: Clearings) {
   claim any way in 0..max_clearings { has_bit(ways, way) and not walks_along(moves, here, way) }
   decreases moves.size
 
-  if moves.size == 0 {
-    prove has_bit(ways, ways.trailing_zeros())
-    return
-  }
+  if moves.size == 0 { return }
 
   (earlier, last) = (moves[..moves.size - 1], moves[moves.size - 1])
-  prove chase.beginnings(moves) == chase.beginnings(earlier) + [last.from]
   some_way_is_unwalked(earlier, here, if last.from == here { ways & ~only(last.to) } else { ways })
 }
 

@@ -96,31 +96,6 @@ pub spec fn Shard.has_taken_in(self, game: Game, earlier: Shard, candidates: [Ca
     }
 }
 
-pub proof fn nothing_is_taken_in(shard: Shard, game: Game) {
-  claim shard.has_taken_in(game, shard, [])
-
-  unfold shard.has_taken_in(game, shard, [])
-}
-
-pub proof fn takings_add_up(
-  game: Game,
-  first: Shard,
-  second: Shard,
-  third: Shard,
-  earlier: [Candidate],
-  later: [Candidate],
-) {
-  require second.has_taken_in(game, first, earlier), third.has_taken_in(game, second, later)
-  claim third.has_taken_in(game, first, earlier + later)
-
-  unfold second.has_taken_in(game, first, earlier)
-  unfold third.has_taken_in(game, second, later)
-  prove every i, found in second.discoveries { third.discoveries[i] == found }
-  prove every i, candidate in earlier { (earlier + later)[i] == candidate }
-  prove every i, candidate in later { (earlier + later)[earlier.size + i] == candidate }
-  unfold third.has_taken_in(game, first, earlier + later)
-}
-
 pub proof fn covering_mask_wins(
   game: Game,
   shard: Shard,
@@ -152,7 +127,6 @@ pub proof fn covered_winner_is_kept(
   claim some_kept_state_wins(game, shards, rank)
 
   covering_mask_wins(game, shards[home_of(team)], team, shaded, rank)
-  unfold some_kept_state_wins(game, shards, rank)
 }
 
 spec fn stands_in(game: Game, candidate: Candidate, mask: Clearings) -> Bool {
@@ -183,8 +157,6 @@ proof fn covered_is_taken_in(
   } by {
     covering_mask_wins(game, shard, candidate.team, mask, rank.value)
   }
-
-  unfold shard.has_taken_in(game, earlier, [candidate])
 }
 
 proof fn useless_is_taken_in(game: Game, earlier: Shard, shard: Shard, candidate: Candidate) {
@@ -196,8 +168,6 @@ proof fn useless_is_taken_in(game: Game, earlier: Shard, shard: Shard, candidate
   }
 
   claim shard.has_taken_in(game, earlier, [candidate])
-
-  unfold shard.has_taken_in(game, earlier, [candidate])
 }
 
 proof fn added_is_taken_in(
@@ -231,8 +201,4 @@ proof fn added_is_taken_in(
   } by {
     less_shading_wins(game, candidate.team, larger, mask, rank.value)
   }
-
-  prove shard.has_discovered(candidate.team, mask) or is_noted([candidate], candidate.team, mask)
-
-  unfold shard.has_taken_in(game, earlier, [candidate])
 }

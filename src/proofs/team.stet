@@ -58,7 +58,6 @@ proof fn inverse_divides(value: u64, clearing: Clearing) {
   }
 
   primes_are_sound()
-  unfold prime(clearing)
   exact_quotient(value, primes[clearing].value, primes[clearing].inverse)
 }
 
@@ -90,17 +89,6 @@ spec fn reciprocal_of(a: Clearing, b: Clearing) -> Int {
 proof fn euclid(p: Int, q: Int, inverse: Int, rest: Int) {
   require p > 1, q > 0, rest > 0, (inverse * q) % p == 1, (rest * q) % p == 0
   claim rest % p == 0
-
-  (k, j) = (rest * q / p, inverse * q / p)
-  prove rest * q == p * k and inverse * q == p * j + 1
-  prove inverse * (rest * q) == inverse * (p * k)
-  prove rest * (inverse * q) == rest * (p * j + 1)
-  multiple_divides(p, k * inverse - rest * j, rest)
-}
-
-proof fn multiple_divides(p: Int, times: Int, multiple: Int) {
-  require p > 0, multiple == p * times
-  claim multiple % p == 0
 }
 
 proof fn factor_is_a_ranger(rangers: [Clearing], clearing: Clearing) {
@@ -118,17 +106,7 @@ pub proof fn product_of_join(a: [Clearing], b: [Clearing]) {
   claim product(a + b) == product(a) * product(b)
   decreases b.size
 
-  if b.size > 0 {
-    product_of_join(a, b[..b.size - 1])
-    prove (a + b)[..a.size + b.size - 1] == a + b[..b.size - 1]
-  }
-}
-
-pub proof fn product_of_prefix(rangers: [Clearing], count: Int) {
-  require 0 <= count < rangers.size
-  claim product(rangers[..count + 1]) == product(rangers[..count]) * prime(rangers[count])
-
-  prove rangers[..count + 1][..count] == rangers[..count]
+  if b.size > 0 { product_of_join(a, b[..b.size - 1]) }
 }
 
 pub proof fn product_without(rangers: [Clearing], at: Int) {
@@ -155,7 +133,6 @@ proof fn factors_are_unique(rangers: [Clearing], found: [Clearing], left: Int) {
   at = rangers.find_where(here => here == last) else 0
   product_without(rangers, at)
   factors_are_unique(rangers.without(at), earlier, left)
-  prove found == earlier + [last]
 }
 
 proof fn product_ignores_order(a: [Clearing], b: [Clearing]) {
@@ -163,11 +140,9 @@ proof fn product_ignores_order(a: [Clearing], b: [Clearing]) {
   claim product(a) == product(b)
   decreases b.size
 
-  permutation_size(a, b)
   if b.size == 0 { return }
   (earlier, last) = (b[..b.size - 1], b[b.size - 1])
   at = a.find_where(here => here == last) else 0
-  prove b == earlier + [last] and a.has(last)
   product_without(a, at)
   product_ignores_order(a.without(at), earlier)
 }
@@ -239,8 +214,6 @@ proof fn last_ranger_is_found(rangers: [Clearing], i: Int, row: [u64], found: In
   require found + 1 == row.size or row[found + 1] > offset(rangers[..i + 1])
   claim found == rangers[i] and offset(rangers[..i + 1]) - row[found] == offset(rangers[..i])
 
-  prove rangers[..i + 1][..i] == rangers[..i]
-
   offset_is_below(rangers[..i + 1], rangers[i] + 1)
   if found > rangers[i] { more_teams_fit_higher(i, rangers[i] + 1, found) }
   if found < rangers[i] { more_teams_fit_higher(i, found + 1, rangers[i]) }
@@ -265,36 +238,5 @@ proof fn higher_clearing_comes_first(
 
   if end > 0 {
     higher_clearing_comes_first(current, placement, clearing_count, end - 1)
-  }
-}
-
-proof fn placements_skip_nothing(
-  earlier: [Clearing],
-  current: [Clearing],
-  placement: [Clearing],
-  clearing_count: Int,
-  ranger: Int,
-) {
-  require is_to_come(earlier, placement, clearing_count),
-    placement != earlier,
-    current.size == earlier.size,
-    0 <= ranger < earlier.size
-  require every i in ranger + 1..earlier.size { earlier[i] + 1 >= clearing_count }
-  require every i in 0..earlier.size {
-    current[i] == if i < ranger { earlier[i] } else { earlier[ranger] + 1 }
-  }
-
-  claim is_to_come(current, placement, clearing_count)
-
-  higher_clearing_comes_first(earlier, placement, clearing_count, earlier.size)
-  prove not agree_before(earlier, placement, ranger + 1)
-  prove every i in 0..current.size {
-    if agree_before(current, placement, i) { placement[i] >= current[i] }
-  } by {
-    if i <= ranger {
-      prove agree_before(earlier, placement, i)
-    } else {
-      prove placement[ranger] == current[ranger]
-    }
   }
 }

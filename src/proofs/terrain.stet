@@ -11,21 +11,12 @@ proof fn table_finds_neighbors(
     has_bit(around_by(table, clearings), c) == is_near(trails, clearings, c)
   }
 
-  unfold tabulates(table, trails)
-  prove every byte in 0..8 {
-    every bit in 0..8 {
-      has_bit(u8.wrap(clearings >> (8 * byte)), bit) == has_bit(clearings, 8 * byte + bit)
-    }
-  }
-
   prove every from in 0..max_clearings {
     every c in 0..max_clearings {
       if has_bit(clearings, from) and has_bit(trails[from], c) {
         has_bit(table[from / 8][u8.wrap(clearings >> (8 * (from / 8)))], c)
       }
     }
-  } by {
-    prove has_bit(u8.wrap(clearings >> (8 * (from / 8))), from % 8) == has_bit(clearings, from)
   }
 }
 

@@ -31,7 +31,6 @@ pub proof fn needless_pony_adds_nothing(
     more & ~terrain.everywhere == 0
   claim after(terrain, moves, more) & ~after(terrain, moves, shaded) == 0
 
-  chase.unsavable_is_shaded(terrain, rangers, shaded, savable, moves)
   chase.turn_leaves_a_state(terrain, moves, more)
   prove every c in 0..max_clearings {
     if has_bit(savable, c) and can_reach(terrain, moves, more, terrain.speed, c) {
@@ -74,7 +73,6 @@ proof fn run_passes_shaded(
     }
   } by {
     if not has_bit(shaded, from) {
-      prove has_bit(terrain.trails[to], from)
       run_passes_shaded(terrain, moves, shaded, savable, needed, more, trails - 1, from)
     }
   }
@@ -113,10 +111,9 @@ proof fn needless_ground_is_harmless(
   claim is_as_good(terrain, rangers, shaded, terrain.everywhere & ~(needed | seen))
 
   more = terrain.everywhere & ~(needed | seen)
-  prove savable & shaded == 0 by { unfold saves_only(terrain, rangers, shaded, savable) }
+  prove savable & shaded == 0
   if shaded == 0 {
     chase.clear_ground_is_savable(terrain, rangers, savable)
-    prove more == 0
     return
   }
 
@@ -139,7 +136,6 @@ proof fn needless_ground_is_harmless(
         after(terrain, turn.moves, more),
         cost.value,
       )
-      chase.opening_catches(terrain, rangers, more, cost.value, turn.moves)
     }
   }
 }
@@ -173,7 +169,6 @@ proof fn nothing_grows_back(terrain: Terrain, patches: Clearings, turn: Int, las
 
   if last > turn {
     nothing_grows_back(terrain, patches, turn, last - 1)
-    prove shrunk(terrain, patches, last - 1) == 0
     prove shrunk_once(terrain, 0) == 0
   }
 }
@@ -237,7 +232,6 @@ proof fn lost_patches_are_harmless(
   (base, patches, trimmed) =
     (terrain.everywhere & ~useful, useful & ~held, terrain.everywhere & ~(held | kept))
   prove is_cut_off(terrain, rangers, base, patches & ~kept)
-  prove fades(terrain, rangers, patches, ~kept, 0)
   prove every cost: Number {
     if can_catch(terrain, rangers, base, cost.value) {
       can_catch(terrain, rangers, trimmed, cost.value)
@@ -276,7 +270,6 @@ proof fn fading_patch_is_harmless(
   }
 
   if now & lost == 0 { return }
-  prove shaded != 0 and elapsed < lookahead
   chase.catch_has_an_opening(terrain, rangers, shaded, cost)
   prove every turn: Moves {
     if opens(terrain, rangers, shaded, cost, turn.moves) {
@@ -302,7 +295,6 @@ proof fn fading_patch_is_harmless(
       after(terrain, moves, shaded | (now & lost)),
       cost,
     )
-    chase.opening_catches(terrain, rangers, shaded | (now & lost), cost, moves)
   }
 }
 
