@@ -47,6 +47,18 @@ test "a bad map or command line is explained" with scenarios {
   with_tool(() => {
     expect run_command("-", input: "{ring}lookout Gate: Old Elm")
       == CommandResult { exit_code: 1, stderr: "pony: line 3: no trail leads to \"Old Elm\"\n" }
+    for (map, message) in [
+      (
+        "speed 1\ntrail Gate",
+        "line 2: a trail needs two or more clearings, as in: trail Gate, Pond",
+      ),
+      ("speed 1", "the map has no trails"),
+      ("trail Gate, Pond", "the map needs the pony's speed, as in: speed 1"),
+    ] {
+      expect run_command("-", input: map)
+        == CommandResult { exit_code: 1, stderr: "pony: {message}\n" }
+    }
+
     write_file("binary", [u8(0xff)])
     expect run_command("binary")
       == CommandResult { exit_code: 1, stderr: "pony: the map isn't UTF-8 text\n" }

@@ -1,3 +1,18 @@
+import random
+import ./model { World }
+
+test "a map is read with just the trails, sight lines and speed that it gives" (seed: u32) {
+  var rng = random.new(seed)
+  world = World.random(edit rng, each(6, 64))
+  park = parse(world.map_text())
+  expect park.names == List.filled_by(world.size, i => "{i}") and park.speed == world.speed
+
+  var trails = [u64(0); max_clearings], sights = [u64(0); max_clearings]
+  for (a, b) in world.trails + world.trails.map(((a, b)) => (b, a)) { trails[a] |= u64(1) << b }
+  for (a, b) in world.sights { sights[a] |= u64(1) << b }
+  expect park.trails == trails and park.sights == sights
+}
+
 test "trails lead both ways, and sight lines only one" {
   park = parse("speed 2\ntrail Gate, Old Oak, Pond\nlookout Gate: Pond")
   expect park.names == ["Gate", "Old Oak", "Pond"] and park.speed == 2

@@ -40,3 +40,11 @@ test "trimming makes no difference to when the pony is caught, or to what's left
 
   expect trimmed == shaded
 }
+
+test "a layout is refused unless its walks go both ways and stay on the map" {
+  var layout = Layout { speed: 1, size: 2, everywhere: 0b11 }
+  (layout.views[0], layout.views[1], layout.walks[0], layout.walks[1]) = (0b01, 0b10, 0b10, 0b01)
+  expect layout.is_valid()
+  layout.walks[1] = each(0, 0b11, 0b101)
+  expect not layout.is_valid()
+}
