@@ -70,19 +70,39 @@ The search's tables may use three quarters of the free memory, or the size in `-
 | 102 | The system refused memory before the limit was reached, and nothing is concluded. |
 
 ## What's proved
-These hold for every map, under the game's rules as src/rules.stet states them.
-- **A plan catches the pony whatever route it takes,** and rangers only stay or walk one trail. Each
-  plan is checked before it's printed, and it's that check which is proved. The program would stop
-  with a panic if the search proposed a bad one.
+These hold for every map once it's been read, under the game's rules as src/rules.stet states them.
+- **A plan catches the pony whatever route it takes,** and rangers only stay or walk one trail. This
+  is checked on every plan before it's printed, and it's that check which is proved.
 - **The shading is exact.** Every route that's still uncaught ends in a shaded clearing, and every
   shaded clearing has such a route (src/pony.stet).
-- **Running out of memory rules no team out.** A search that goes over its memory limit gives no
-  answer, and a team is only called too small if the search for it ended without a plan.
+- **No smaller team can be sure of catching the pony.** Wherever fewer rangers start and however long
+  they search, some route leaves it free (`solve` in src/solver.stet, and src/pony.stet). This is
+  proved of the search as it runs, with its tables, its threads and each of the shortcuts above. So
+  a search that gave up early can't pass for one that found no plan.
+- **Running out of memory rules no team out.** If a team's search goes over the memory limit, the
+  program exits with 3 and prints nothing to standard output. Its message is about that team, and
+  every smaller one really is too few.
+- **What's printed is the plan that was checked:** its number of rangers, their moves, and each
+  turn's own shading, by name (src/report.stet). Apart from `--help`, nothing else is printed to
+  standard output, and nothing else exits with 0.
+
+To follow the proof about smaller teams, start at src/rank.stet. Its lemmas are in src/proofs/.
+
+## What's checked as it runs
+The program stops with a panic, and gives no answer, if one of these fails. The checks are proved to
+be enough, but it's only tested that they always pass.
+- The plan that the search proposes is played out by the rules.
+- Each part of the map that's used to rule a team out is no harder than the whole, and each mirror
+  image really is one (src/mapping.stet).
+- The map's trails go both ways, and only join its clearings.
 
 ## What's only tested
-- That the search overlooks no plan, and so that the number of rangers really is the fewest. That
-  includes each of the shortcuts above. It's compared on small random maps with a plain version that
-  discards only exact repeats, and on somewhat larger ones with a search that takes no shortcuts, as
-  is the length of the shortest plan.
-- Reading the map, and the printed text, which the plain version replays turn by turn.
-- That the tables count their memory correctly.
+The proofs are about runs that finish. They say nothing about these:
+- That the search ends, and without a panic. On random maps, it's compared with plain searches that
+  take no shortcuts, for teams of up to four. Those tests also lower the sizes at which it starts to
+  use threads and parts of the map. On 118 campgrounds of 30 to 64 clearings, the built program has
+  to agree with the numbers from before it was tuned, and its plans are played out again.
+- That the plan is the shortest, where that's quick to find, and is the same on any number of cores.
+- Reading the map and the command line, and the wording of the messages.
+- That the tables count their memory correctly. Exit code 102 comes from Stet's runtime, and no test
+  here reaches it.
