@@ -21,6 +21,7 @@ pub fn solve(park: Park, memory_bytes: Size) -> Answer {
 
   // Once memory has run out, no larger team is called the fewest.
   claim (result is :undecided(_)) == (find_plan failed OutOfMemory)
+  claim if result is :undecided(count) { find_plan(park, count, _) failed OutOfMemory }
 
   for count in 1..=park.names.size {
     found = find_plan(park, count, memory_bytes) catch OutOfMemory {} { return :undecided(count) }
