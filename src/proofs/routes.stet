@@ -196,11 +196,21 @@ proof fn leaver_is_followed(
   prove terrain.speed == 1 or terrain.trails[to] & clear == 0
   prove terrain.speed == 1 or ways_in == terrain.trails[to]
   prove has_bit(ways_in, from) and ways_in != u64(1) << from
-  other = (ways_in & ~only(from)).trailing_zeros()
-  prove other < max_clearings and other != from and has_bit(ways_in, other)
+  other = another_clearing(ways_in, from)
   posts_are_unshaded(terrain, rangers, shaded)
   prove can_run(terrain, moves, other, to)
   chase.reach_grows(terrain, moves, shaded, 0, trails - 1)
+}
+
+spec fn another_clearing(clearings: Clearings, one: Clearing) -> Clearing {
+  opaque
+
+  require has_bit(clearings, one), clearings != u64(1) << one
+  claim result != one and has_bit(clearings, result)
+
+  prove clearings & ~(u64(1) << one) != 0 by bits
+
+  (clearings & ~(u64(1) << one)).trailing_zeros()
 }
 
 // The earlier part of such a run, which ends in `at` and goes on to `next`.
