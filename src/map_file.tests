@@ -41,6 +41,11 @@ test "a bad line is refused, with its number" {
   }
 }
 
+test "a name with a # is refused, and isn't cut short" {
+  expect parse("speed 1\ntrail Gate, Pond, Site #1, Site #2, Gate") fails :bad_line(2, _)
+  expect parse("speed 2\ntrail Gate, Site #1\ntrail Gate, Site #2") fails :bad_line(2, _)
+}
+
 test "a map that leaves something out is refused" {
   expect parse("speed 1") fails :no_trails
   expect parse("trail A, B") fails :no_speed
