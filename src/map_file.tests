@@ -1,16 +1,40 @@
 import random
 import ./model { World }
 
+// The park has just the world's clearings, trails, sight lines and speed.
+fn expect_world(park: Park, world: World) {
+  var trails = [u64(0); max_clearings], sights = [u64(0); max_clearings]
+  for (a, b) in world.trails + world.trails.map(((a, b)) => (b, a)) { trails[a] |= u64(1) << b }
+  for (a, b) in world.sights { sights[a] |= u64(1) << b }
+  expect park.names.size == world.size and park.speed == world.speed
+  expect park.trails == trails and park.sights == sights
+}
+
 test "a map is read with just the trails, sight lines and speed that it gives" (seed: u32) {
   var rng = random.new(seed)
   world = World.random(edit rng, each(6, 64))
   park = parse(world.map_text())
-  expect park.names == List.filled_by(world.size, i => "{i}") and park.speed == world.speed
+  expect park.names == List.filled_by(world.size, i => "{i}")
+  expect_world(park, world)
+}
 
-  var trails = [u64(0); max_clearings], sights = [u64(0); max_clearings]
-  for (a, b) in world.trails + world.trails.map(((a, b)) => (b, a)) { trails[a] |= u64(1) << b }
-  for (a, b) in world.sights { sights[a] |= u64(1) << b }
-  expect park.trails == trails and park.sights == sights
+// A comma is left out, since it's what goes between names.
+test "whatever sign a name has, it's read in full or the map is refused" (seed: u32) {
+  var rng = random.new(seed)
+  world = World.random(edit rng, 6)
+  odd = rng.below(world.size)
+  for sign in "!\"#$%&'()*+-./:;<=>?@[\\]^_`\{|}~".chars {
+    for name in ["Site {sign}1", "Site{sign} 1", "Site{sign}1", "Site 1{sign}", "{sign}1"] {
+      names = List.filled_by(world.size, i => if i == odd { name } else { "Site {i}" })
+      park = parse(world.map_lines(i => names[i]).join("\n")) catch _ {
+        expect sign is '#' | ':'
+        continue
+      }
+
+      expect park.names == names
+      expect_world(park, world)
+    }
+  }
 }
 
 test "trails lead both ways, and sight lines only one" {

@@ -56,12 +56,15 @@ pub fn World.tangled(edit rng: random.Rng, size: Int, loops: Int) -> World {
 }
 
 // The trails mention the clearings in order, so the program numbers them as the model does.
-pub fn World.map_text(self) -> Text {
-  var text = "speed {@speed}\n"
-  for (a, b) in @trails { text.add("trail {a}, {b}\n") }
-  for (a, b) in @sights { text.add("lookout {a}: {b}\n") }
-  text
+pub fn World.map_lines(self, name_of: fn(Int) -> Text) -> List<Text> {
+  var lines: List<Text> = ["speed {@speed}"]
+  for (a, b) in @trails { lines.push("trail {name_of(a)}, {name_of(b)}") }
+  for (a, b) in @sights { lines.push("lookout {name_of(a)}: {name_of(b)}") }
+  lines
 }
+
+// Each clearing is named by its number.
+pub fn World.map_text(self) -> Text { @map_lines(clearing => "{clearing}").join("\n") + "\n" }
 
 // Where a ranger or the pony can be after one trail, or none.
 pub fn World.choices(self, from: Int) -> List<Int> {
