@@ -33,6 +33,9 @@ trail Pond, Ridge, Tower
 lookout Tower: Meadow, Pond              # A ranger at Tower sees these. It doesn't work in reverse.
 ```
 
+A comment at the end of a line needs a space on each side of its `#`. A name such as `Site #4` is
+refused, so write `Site 4`.
+
 ## The game
 The rangers start where they like, and the pony starts anywhere out of their sight. In each turn they
 all move at once: each ranger walks one trail or stays, and the pony runs up to its speed or stays.

@@ -9,6 +9,7 @@ import ./park { Clearing, Clearings, Park, Speed, max_clearings, only }
 pub table Problem    | message: LogLine {
   unknown_keyword    | "expected a line that begins with trail, lookout or speed"
   bad_name           | "a clearing's name can't be empty, or hold a comma, a colon or a control character"
+  stray_hash         | "a clearing's name can't hold a #, and a comment needs a space on each side of its #"
   short_trail        | "a trail needs two or more clearings, as in: trail Gate, Pond"
   looped_trail       | "a trail can't lead from a clearing straight back to it"
   too_many_clearings | "a map can have at most 64 clearings"
@@ -65,7 +66,7 @@ pub fn parse(text: Str) -> Park {
 }
 
 fn Draft.add_line(edit self, line: Str, line_number: Int) {
-  content = unicode.trim(line.cut('#').0)
+  content = unicode.trim(without_comment(line))
   keyword = content.words().first() else return
   rest = content.trim_prefix(keyword)
   match keyword.lower_ascii() {
@@ -74,6 +75,16 @@ fn Draft.add_line(edit self, line: Str, line_number: Int) {
     "speed" => @set_speed(rest)
     else => fail Problem.unknown_keyword
   }
+}
+
+// A # that touches a word may be part of a name, as in "Site #4". To take it for a comment would
+// drop the rest of the line without a warning.
+fn without_comment(line: Str) -> Str {
+  marker = unicode.words(line).first_where(word => word.has('#')) else return line
+  content = line.cut('#').0
+  is_whole_line = unicode.trim(content).is_empty()
+  if not is_whole_line and not marker.bytes.all(byte => byte == '#') { fail Problem.stray_hash }
+  content
 }
 
 fn Draft.add_trails(edit self, list: Str) {

@@ -66,8 +66,19 @@ test "a bad line is refused, with its number" {
 }
 
 test "a name with a # is refused, and isn't cut short" {
-  expect parse("speed 1\ntrail Gate, Pond, Site #1, Site #2, Gate") fails :bad_line(2, _)
-  expect parse("speed 2\ntrail Gate, Site #1\ntrail Gate, Site #2") fails :bad_line(2, _)
+  expect parse("speed 1\ntrail Gate, Pond, Site #1, Site #2, Gate") fails :bad_line(2, :stray_hash)
+  expect parse("speed 2\ntrail Gate, Site #1\ntrail Gate, Site #2") fails :bad_line(2, :stray_hash)
+}
+
+test "a comment is a whole line, or follows a # that stands apart" {
+  plain = "speed 1\ntrail A, B"
+  for comment in ["\n#note", "\n  #1, C", " # Site #1, C", "\t#\tnote", " ## note", " #"] {
+    expect parse(plain + comment) == parse(plain)
+  }
+
+  for unclear in [" #note", "# note", "#"] {
+    expect parse(plain + unclear) fails :bad_line(2, :stray_hash)
+  }
 }
 
 test "a map that leaves something out is refused" {
