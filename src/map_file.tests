@@ -50,6 +50,13 @@ test "order, case, spacing, comments and repeats make no difference" {
   expect parse(untidy) == parse("speed 0\ntrail Étang, B\nlookout Étang: B")
 }
 
+test "names that look the same are one clearing" {
+  ring = "speed 1\ntrail Old Oak, Gate, Pond, "
+  for again in ["Old\u{a0}Oak", "Old  Oak", "Old Oak\u{200b}"] {
+    expect parse(ring + again) == parse(ring + "Old Oak")
+  }
+}
+
 test "a bad line is refused, with its number" {
   expect parse("\npath A, B") fails :bad_line(2, :unknown_keyword)
   expect parse("trail A B") fails :bad_line(1, :short_trail)
