@@ -37,6 +37,50 @@ test "whatever sign a name has, it's read in full or the map is refused" (seed: 
   }
 }
 
+// Every character that has a property and may be in a name. The ranges include both of their ends.
+fn allowed_with(property: Str) -> List<Char> {
+  ranges = unicode.property_ranges(property) else panic("Unicode has that property")
+  var found = List<Char>()
+  for range in ranges.chunks(2) {
+    for code in range[0]..=range[1] {
+      if Char.of(u32(code)) is some(c) and not c.is_unsafe_to_print() { found.push(c) }
+    }
+  }
+
+  found
+}
+
+// Types a name's words with any kind and amount of space, and with invisible characters anywhere.
+fn retype(edit rng: random.Rng, name: Str, spaces: [Char], invisibles: [Char]) -> Text {
+  var typed = ""
+  for c in " {name} ".chars {
+    if c == ' ' {
+      for _ in 0..=rng.below(2) { typed.push_char(spaces[rng.below(spaces.size)]) }
+    } else {
+      typed.push_char(c)
+    }
+
+    if rng.below(4) == 0 { typed.push_char(invisibles[rng.below(invisibles.size)]) }
+  }
+
+  typed
+}
+
+test "only what can be seen of a name says which clearing it is" (seed: u32) {
+  var rng = random.new(seed)
+  names = ["Old Oak", "OldOak", "Ol d Oak", "Étang 1", "Etang 1", "Étang 11", "Étang 1 1", "X"]
+  world = World.random(edit rng, names.size)
+  spaces = allowed_with("White_Space")
+
+  // From U+E0000 on, they're nearly all unassigned, or the tags that spell out a flag.
+  invisibles = allowed_with("Default_Ignorable_Code_Point").filter(c => c < '\u{e0000}')
+  lines = world.map_lines(i => retype(edit rng, names[i], spaces, invisibles))
+  expect_world(parse(lines.join("\n")), world)
+
+  blank = retype(edit rng, "", spaces, invisibles)
+  expect parse("speed 1\ntrail A,{blank}") fails :bad_line(2, :bad_name)
+}
+
 test "trails lead both ways, and sight lines only one" {
   park = parse("speed 2\ntrail Gate, Old Oak, Pond\nlookout Gate: Pond")
   expect park.names == ["Gate", "Old Oak", "Pond"] and park.speed == 2
