@@ -20,8 +20,9 @@ different one could change how many rangers a map needs.
 5. Running out of memory is never reported as proof that more rangers are needed.
 
 ## Other rules
-- Names that differ only in case are the same clearing, which is printed as a trail first spelled it.
-- A name can't be empty, or hold a comma, a colon, a `#` or a control character.
+- Names are the same clearing if they differ only in case, in the kind or number of spaces between
+  their words, or in invisible characters. It's printed as a trail first spelled it.
+- A name can't be blank, or hold a comma, a colon, a `#` or a control character.
 - A map's lines can come in any order. Repeating a trail or a sight line changes nothing.
 - A map is refused if it has no trail, a trail from a clearing to itself, no speed or two speeds, or
   a lookout line that names a clearing which is on no trail, since that's probably a misspelling.

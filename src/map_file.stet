@@ -114,7 +114,7 @@ fn Draft.set_speed(edit self, text: Str) {
 }
 
 fn Draft.find_or_add(edit self, name: Str) -> Clearing {
-  key = unicode.name_key(name)
+  key = key_of(name)
   if @by_key.get(key) is some(known) { return known }
   clearing = Clearing.of(@names.size) else fail Problem.too_many_clearings
   @names.push(name)
@@ -123,15 +123,26 @@ fn Draft.find_or_add(edit self, name: Str) -> Clearing {
 }
 
 fn Draft.find(self, name: Str, line_number: Int) -> Clearing {
-  @by_key.get(unicode.name_key(name)) else fail MapError.unknown_clearing(line_number, name)
+  @by_key.get(key_of(name)) else fail MapError.unknown_clearing(line_number, name)
 }
 
 fn parse_name(text: Str) -> Str {
   name = unicode.trim(text)
-  if name.is_empty() { fail Problem.bad_name }
+  if key_of(name).is_empty() { fail Problem.bad_name }
   for c in name.chars {
     if c is ',' | ':' or c.is_unsafe_to_print() { fail Problem.bad_name }
   }
 
   name
+}
+
+// Names are the same if they only differ in case, in spacing or in characters that can't be seen.
+fn key_of(name: Str) -> Text {
+  var visible = ""
+  for c in name.chars {
+    spells_a_flag = c is '\u{e0020}'..='\u{e007f}'
+    if spells_a_flag or not unicode.is_default_ignorable(c) { visible.push_char(c) }
+  }
+
+  unicode.name_key(unicode.words(visible).join(" "))
 }

@@ -101,6 +101,12 @@ test "names that look the same are one clearing" {
   }
 }
 
+test "flags that only differ in their invisible tags are different names" {
+  scotland = "\u{1f3f4}\u{e0067}\u{e0062}\u{e0073}\u{e0063}\u{e0074}\u{e007f}"
+  wales = "\u{1f3f4}\u{e0067}\u{e0062}\u{e0077}\u{e006c}\u{e0073}\u{e007f}"
+  expect parse("speed 1\ntrail {scotland}, Gate, {wales}").names.size == 3
+}
+
 test "a bad line is refused, with its number" {
   expect parse("\npath A, B") fails :bad_line(2, :unknown_keyword)
   expect parse("trail A B") fails :bad_line(1, :short_trail)
