@@ -138,6 +138,12 @@ test "a comment is a whole line, or follows a # that stands apart" {
   }
 }
 
+test "a comment doesn't swallow the next line" {
+  ring = parse("speed 1\ntrail A, B, C, A")
+  expect parse("speed 1\ntrail A, B, C # north side\u{2028}trail C, A\n") == ring
+  expect parse("# A ring\rspeed 1\rtrail A, B, C, A\r") == ring
+}
+
 test "a map that leaves something out is refused" {
   expect parse("speed 1") fails :no_trails
   expect parse("trail A, B") fails :no_speed
