@@ -81,6 +81,34 @@ test "only what can be seen of a name says which clearing it is" (seed: u32) {
   expect parse("speed 1\ntrail A,{blank}") fails :bad_line(2, :bad_name)
 }
 
+// These are all of the line breaks that Unicode makes mandatory (UAX #14).
+const line_breaks: List<Text> = [
+  "\n",
+  "\r\n",
+  "\r",
+  "\u{b}",
+  "\u{c}",
+  "\u{85}",
+  "\u{2028}",
+  "\u{2029}",
+]
+
+test "every line is read and counted, whatever ends it and whatever its comment" (seed: u32) {
+  var rng = random.new(seed)
+  world = World.random(edit rng, 6)
+  var text = "", line_count = 0
+  for line in world.map_lines(i => "{i}") {
+    forms: List<List<Text>> = [[line], ["{line} # trail 0, X"], ["# speed 9", line], [line, " "]]
+    for written in forms[rng.below(forms.size)] {
+      text.add(written + line_breaks[rng.below(line_breaks.size)])
+      line_count += 1
+    }
+  }
+
+  expect_world(parse(text), world)
+  expect parse(text + "path") fails :bad_line(line_count + 1, :unknown_keyword)
+}
+
 test "trails lead both ways, and sight lines only one" {
   park = parse("speed 2\ntrail Gate, Old Oak, Pond\nlookout Gate: Pond")
   expect park.names == ["Gate", "Old Oak", "Pond"] and park.speed == 2
