@@ -23,6 +23,7 @@ different one could change how many rangers a map needs.
 - Names are the same clearing if they differ only in case, in the kind or number of spaces between
   their words, or in invisible characters. It's printed as a trail first spelled it.
 - A name can't be blank, or hold a comma, a colon, a `#` or a control character.
+- Any of Unicode's line breaks ends a line and its comment, including a lone CR.
 - A map's lines can come in any order. Repeating a trail or a sight line changes nothing.
 - A map is refused if it has no trail, a trail from a clearing to itself, no speed or two speeds, or
   a lookout line that names a clearing which is on no trail, since that's probably a misspelling.

@@ -50,7 +50,9 @@ type Draft {
 
 pub fn parse(text: Str) -> Park {
   var draft = Draft {}
-  for index, line in text.trim_prefix("\u{feff}").lines() {
+  lines =
+    text.trim_prefix("\u{feff}").lines().flat_map(line => unicode.split_where(line, is_line_break))
+  for index, line in lines {
     draft.add_line(line, index + 1) catch problem { fail MapError.bad_line(index + 1, problem) }
   }
 
@@ -63,6 +65,11 @@ pub fn parse(text: Str) -> Park {
   }
 
   Park { names: draft.names, trails: draft.trails, sights, speed }
+}
+
+// Besides LF and CR LF, an old Mac or a word processor may end a line, and its comment, with these.
+fn is_line_break(c: Char) -> Bool {
+  c is '\r' | '\u{b}' | '\u{c}' | '\u{85}' | '\u{2028}' | '\u{2029}'
 }
 
 fn Draft.add_line(edit self, line: Str, line_number: Int) {
