@@ -11,6 +11,13 @@ different one could change how many rangers a map needs.
 - **Can a fast pony cross a clearing that a ranger is walking to or from?** Yes, by other trails. This
   favors the pony, so a plan doesn't depend on how quickly the rangers walk.
 - **Where do the rangers start?** Wherever suits them.
+- **Should a trail's misspelled name be caught?** It isn't. A trail line brings in its own names, so
+  `Old Oka`, or a curly apostrophe in place of a straight one, makes a new clearing with no warning.
+  That can open a loop and give too few rangers. The alternative is to list the clearings in the map.
+- **Should a name be able to hold a `#`?** It can't. `Site #4` is refused, but `Site # 4` can't be
+  told from `Site` and a comment. The alternative is to allow comments only on lines of their own.
+- **Do real maps need six or more rangers, or come in separate pieces?** The program takes it that
+  they seldom do. It searches the pieces together, with no time limit and no sign of progress.
 
 ## Rules that must always hold
 1. A printed plan catches the pony however it moves. Meeting a ranger along a trail catches it.

@@ -62,6 +62,10 @@ three or four rangers mostly took under a quarter of a second, and the 5 by 5 an
 third of a second at speed 1. Those that need five took up to a few seconds, and 2 of 230 weren't
 finished in 20 seconds. To time a season's sheets, run `python3 bench/season.py tmp/main`.
 
+Other shapes can take far longer. A map of 33 clearings with many dead ends took half a minute for
+four rangers. Three separate rings of 21 took 50 seconds and 4 GB, though each is solved at once by
+itself. With a trail between every two of 12 clearings, it wasn't finished in 100 seconds.
+
 The search's tables may use three quarters of the free memory, or the size in `--memory 500M`.
 
 | Exit code | Meaning |
@@ -70,6 +74,7 @@ The search's tables may use three quarters of the free memory, or the size in `-
 | 1 | The map has a mistake. |
 | 2 | The command line is wrong, or the map can't be read. |
 | 3 | Memory ran out. The message names the team that was being tried, which may well be enough. |
+| 101 | The plan couldn't be written, as on a full disk, or the program panicked. |
 | 102 | The system refused memory before the limit was reached, and nothing is concluded. |
 
 ## What's proved
@@ -83,8 +88,7 @@ These hold for every map once it's been read, under the game's rules as src/rule
   proved of the search as it runs, with its tables, its threads and each of the shortcuts above. So
   a search that gave up early can't pass for one that found no plan.
 - **Running out of memory rules no team out.** If a team's search goes over the memory limit, the
-  program exits with 3 and prints nothing to standard output. Its message is about that team, and
-  every smaller one really is too few.
+  program exits with 3 and prints nothing to standard output. Every smaller team really is too few.
 - **What's printed is the plan that was checked:** its number of rangers, their moves, and each
   turn's own shading, by name (src/report.stet). Apart from `--help`, nothing else is printed to
   standard output, and nothing else exits with 0.
@@ -106,6 +110,7 @@ The proofs are about runs that finish. They say nothing about these:
   use threads and parts of the map. On 118 campgrounds of 30 to 64 clearings, the built program has
   to agree with the numbers from before it was tuned, and its plans are played out again.
 - That the plan is the shortest, where that's quick to find, and is the same on any number of cores.
-- Reading the map and the command line, and the wording of the messages.
-- That the tables count their memory correctly. Exit code 102 comes from Stet's runtime, and no test
-  here reaches it.
+- Reading the map and the command line, and what the messages say, including the size of the team
+  that memory ran out for.
+- That the tables count their memory correctly, so that the search keeps to its limit and doesn't
+  give up while there's room. Exit code 102 comes from Stet's runtime, and no test here reaches it.
