@@ -1,23 +1,11 @@
 # Notes
 
 ## Open questions
-SPEC.md leaves the game's details open. These are the answers that the program takes, and a
-different one could change how many rangers a map needs.
-
-- **Who moves when?** Everyone moves at once. Each ranger walks one trail or stays, and the pony runs
-  as many trails as its speed, or fewer, or none. It ends every turn in a clearing.
-- **Does seeing the pony count as catching it?** Yes.
-- **Does a lookout see a pony that only runs through?** Only if its ranger stays for the whole turn.
-- **Can a fast pony cross a clearing that a ranger is walking to or from?** Yes, by other trails. This
-  favors the pony, so a plan doesn't depend on how quickly the rangers walk.
-- **Where do the rangers start?** Wherever suits them.
 - **Should a trail's misspelled name be caught?** It isn't. A trail line brings in its own names, so
   `Old Oka`, or a curly apostrophe in place of a straight one, makes a new clearing with no warning.
   That can open a loop and give too few rangers. The alternative is to list the clearings in the map.
 - **Should a name be able to hold a `#`?** It can't. `Site #4` is refused, but `Site # 4` can't be
   told from `Site` and a comment. The alternative is to allow comments only on lines of their own.
-- **Do real maps need six or more rangers, or come in separate pieces?** The program takes it that
-  they seldom do. It searches the pieces together, with no time limit and no sign of progress.
 
 ## Rules that must always hold
 1. A printed plan catches the pony however it moves. Meeting a ranger along a trail catches it.
@@ -27,6 +15,15 @@ different one could change how many rangers a map needs.
 5. Running out of memory is never reported as proof that more rangers are needed.
 
 ## Other rules
+- Everyone moves at once. Each ranger walks one trail or stays, and the pony runs as many trails as
+  its speed, or fewer, or none. It ends every turn in a clearing.
+- Seeing the pony counts as catching it.
+- A lookout sees a pony that only runs through if its ranger stays for the whole turn, and only then.
+- A fast pony can cross a clearing that a ranger is walking to or from, by other trails. This favors
+  the pony, so a plan doesn't depend on how quickly the rangers walk.
+- The rangers start wherever suits them.
+- Real maps seldom need six rangers or come in separate pieces. So the pieces are searched together,
+  with no time limit and no sign of progress, and README.md warns of such maps.
 - Names are the same clearing if they differ only in case, in the kind or number of spaces between
   their words, or in invisible characters. It's printed as a trail first spelled it.
 - A name can't be blank, or hold a comma, a colon, a `#` or a control character.
