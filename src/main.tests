@@ -70,6 +70,19 @@ test "a bad map or command line is explained" with scenarios {
   })
 }
 
+fn expect_refusal(map: Str, message: Str) {
+  expect run_command("-", input: map) == CommandResult { exit_code: 1, stderr: "pony: {message}\n" }
+}
+
+test "a misspelled name is refused if the map lists its clearings" with scenarios {
+  with_tool(() => {
+    expect_refusal(
+      "speed 1\nclearings Old Oak, Pond, Gate\ntrail Old Oak, Pond, Gate, Old Oka\n",
+      `line 3: "Old Oka" isn't in the list of clearings`,
+    )
+  })
+}
+
 // Reads a line such as "Ranger 1 walks from 3 to 4", in which the clearings' names are numbers.
 fn read_move(line: Str) -> (Int, Int) {
   numbers = line.words().filter_map(word => word.to_int())
