@@ -109,6 +109,65 @@ test "every line is read and counted, whatever ends it and whatever its comment"
   expect parse(text + "path") fails :bad_line(line_count + 1, :unknown_keyword)
 }
 
+// The message that a map is refused with, if it is.
+fn refusal(lines: [Text]) -> Text? {
+  _ = parse(lines.join("\n")) catch error { return "{error}" }
+  none
+}
+
+fn site_names(count: Int) -> List<Text> { List.filled_by(count, i => "Site {i}") }
+
+// Lists the names in any order, with repeats, on one line or several, anywhere in the map.
+fn with_list(edit rng: random.Rng, take lines: List<Text>, names: [Text]) -> List<Text> {
+  var entries = copy names
+  for _ in 0..rng.below(3) { entries.push(names[rng.below(names.size)]) }
+  rng.shuffle(edit entries)
+  for part in entries.chunks(1 + rng.below(entries.size)) {
+    lines.insert(rng.below(lines.size + 1), "clearings {part.join(", ")}")
+  }
+
+  lines
+}
+
+test "a correct list changes nothing in the map that's read" (seed: u32) {
+  var rng = random.new(seed)
+  world = World.random(edit rng, each(6, 64))
+  names = site_names(world.size)
+  lines = world.map_lines(i => names[i])
+  listed = with_list(edit rng, lines, names.map(name => name.upper_ascii().replace(" ", "  ")))
+  expect parse(listed.join("\n")) == parse(lines.join("\n"))
+}
+
+// Each slip is different, so that they often take a large map past 64 clearings.
+test "the first name that isn't listed is refused, wherever it's typed" (seed: u32) {
+  var rng = random.new(seed)
+  world = World.random(edit rng, each(6, 64))
+  mention_count = 2 * (world.trails.size + world.sights.size)
+  slips = List.filled_by(1 + rng.below(mention_count), _ => rng.below(mention_count))
+  var mention = -1
+  typed = world.map_lines(i => {
+    mention += 1
+    if slips.has(mention) { "Stie  {mention}" } else { "Site {i}" }
+  })
+
+  // The list may also have a clearing that's on no trail, which has to wait its turn.
+  lines = with_list(edit rng, typed, site_names(world.size + rng.below(2)))
+  index = lines.find_where(line => line.contains("Stie")) else panic("there's a slip")
+  first = slips.min() else panic("there's a slip")
+  expect refusal(lines) == "line {index + 1}: \"Stie  {first}\" isn't in the list of clearings"
+}
+
+test "a listed clearing that's on no trail is refused, even if a lookout names it" (seed: u32) {
+  var rng = random.new(seed)
+  world = World.random(edit rng, each(6, 64))
+  names = site_names(world.size)
+  var typed = world.map_lines(i => names[i])
+  typed.push(each("", "lookout Site 0: meadow", "lookout meadow: Site 0"))
+  lines = with_list(edit rng, typed, names + ["Meadow"])
+  index = lines.find_where(line => line.contains("Meadow")) else panic("it's listed")
+  expect refusal(lines) == "line {index + 1}: \"Meadow\" is listed, but it's on no trail"
+}
+
 test "trails lead both ways, and sight lines only one" {
   park = parse("speed 2\ntrail Gate, Old Oak, Pond\nlookout Gate: Pond")
   expect park.names == ["Gate", "Old Oak", "Pond"] and park.speed == 2
