@@ -1,9 +1,6 @@
 # Notes
 
 ## Open questions
-- **Should a trail's misspelled name be caught?** It isn't. A trail line brings in its own names, so
-  `Old Oka`, or a curly apostrophe in place of a straight one, makes a new clearing with no warning.
-  That can open a loop and give too few rangers. The alternative is to list the clearings in the map.
 - **Should a name be able to hold a `#`?** It can't. `Site #4` is refused, but `Site # 4` can't be
   told from `Site` and a comment. The alternative is to allow comments only on lines of their own.
 
@@ -13,6 +10,8 @@
 3. Rangers can follow a printed plan: each one stays, or walks a single trail of the map.
 4. No smaller team than the printed one can be sure of catching the pony.
 5. Running out of memory is never reported as proof that more rangers are needed.
+6. A map with a list is solved only if its trails name exactly the listed clearings.
+7. Adding a correct list to a map changes nothing that's printed.
 
 ## Other rules
 - Everyone moves at once. Each ranger walks one trail or stays, and the pony runs as many trails as
@@ -28,7 +27,12 @@
   their words, or in invisible characters. It's printed as a trail first spelled it.
 - A name can't be blank, or hold a comma, a colon, a `#` or a control character.
 - Any of Unicode's line breaks ends a line and its comment, including a lone CR.
-- A map's lines can come in any order. Repeating a trail or a sight line changes nothing.
+- A map's lines can come in any order. Repeating a trail, a sight line or a listed name changes nothing.
+- A clearings line has one name or more, written and compared as on a trail line. Only a map with a
+  list is checked for misspellings on its trails.
+- A mistake in writing a clearings line is reported first. Next is the first other line with a mistake,
+  such as a name that isn't listed, even if it would be a 65th clearing. Then comes the first listed
+  clearing that's on no trail. Those two messages give the line, and the name as it's typed there.
 - A map is refused if it has no trail, a trail from a clearing to itself, no speed or two speeds, or
   a lookout line that names a clearing which is on no trail, since that's probably a misspelling.
 - Rangers may share a clearing or a trail. A speed of 0 is allowed, and so is a map in separate pieces.

@@ -28,10 +28,16 @@ A map has up to 64 clearings, one for each bit of a word. Pass `-` to read it fr
 
 ```text
 speed 2                                  # The pony can run up to two trails in a turn.
+clearings Gate, Old Oak, Pond, Meadow, Ridge, Tower
 trail Gate, Old Oak, Pond, Meadow, Gate  # A two-way trail joins each clearing to the next.
 trail Pond, Ridge, Tower
 lookout Tower: Meadow, Pond              # A ranger at Tower sees these. It doesn't work in reverse.
 ```
+
+**List your clearings.** The `clearings` line is optional, but without it a misspelling on a trail goes
+unnoticed: `Old Oka` becomes one more clearing, and the sheet's answer may be wrong. With a list, a
+name that isn't listed is refused, and so is a listed clearing that's on no trail. The list can come
+anywhere, on one line or several. It only checks, so the sheet's spelling and order come from the trails.
 
 A comment at the end of a line needs a space on each side of its `#`. A name such as `Site #4` is
 refused, so write `Site 4`.

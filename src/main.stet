@@ -13,7 +13,8 @@ const exit_undecided = 3
 
 // Prints the fewest rangers that are sure to catch the pony on a trail map, and their moves.
 data Options {
-  map: cli.FileOrDash,  // a file of trail, lookout and speed lines, or - for standard input
+  // a file of clearings, trail, lookout and speed lines, or - for standard input
+  map: cli.FileOrDash,
   // the most that the search may use, such as 500M. The default is 3/4 of what's free
   memory: Text?,
 }

@@ -83,6 +83,49 @@ test "a misspelled name is refused if the map lists its clearings" with scenario
   })
 }
 
+test "a list is held against the trails, and the message has the name as it's typed"
+    with scenarios {
+  sites = List.filled_by(64, i => "Site {i + 1}").join(", ")
+  with_tool(() => {
+    expect_refusal(
+      "speed 1\ntrail Gate, Pond, Ridge\nclearings Gate, Pond, Ridge, Meadow\n",
+      `line 3: "Meadow" is listed, but it's on no trail`,
+    )
+
+    expect_refusal(
+      "speed 1\ntrail {sites}\ntrail Site 64, Stie 1\nclearings {sites}\n",
+      `line 3: "Stie 1" isn't in the list of clearings`,
+    )
+
+    expect_refusal(
+      "speed 1\nlookout Gate: the \"ROK\"\ntrail Gate, The \"Rok\"\nclearings Gate, The \"Rock\"",
+      `line 2: "the "ROK"" isn't in the list of clearings`,
+    )
+  })
+}
+
+test "the sheet's spelling and order come from the trails, and not the list" with scenarios {
+  map = "clearings gate, POND\nspeed 1\ntrail Old Oak, Pond, Gate, Old Oak\nClearings old  oak, Gate  # the rest\n"
+  expected = """
+    Fewest rangers: 2
+    Turns: 1
+
+    Start
+      Ranger 1 starts at Old Oak
+      Ranger 2 starts at Pond
+      Shaded: Gate
+
+    Turn 1
+      Ranger 1 stays at Old Oak
+      Ranger 2 walks from Pond to Gate
+      Nothing is shaded. The pony is caught.
+
+    """
+  with_tool(() => {
+    expect run_command("-", input: map) == CommandResult { stdout: expected }
+  })
+}
+
 // Reads a line such as "Ranger 1 walks from 3 to 4", in which the clearings' names are numbers.
 fn read_move(line: Str) -> (Int, Int) {
   numbers = line.words().filter_map(word => word.to_int())

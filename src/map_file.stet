@@ -1,13 +1,15 @@
 // Reads the text in which staff describe a park:
 //
 //     speed 2
+//     clearings Gate, Old Oak, Pond
 //     trail Gate, Old Oak, Pond  # Two trails, which meet at Old Oak.
 //     lookout Gate: Pond
+import system
 import unicode
 import ./park { Clearing, Clearings, Park, Speed, max_clearings, only }
 
 pub table Problem    | message: LogLine {
-  unknown_keyword    | "expected a line that begins with trail, lookout or speed"
+  unknown_keyword    | "expected a line that begins with clearings, trail, lookout or speed"
   bad_name           | "a clearing's name can't be empty, or hold a comma, a colon or a control character"
   stray_hash         | "a clearing's name can't hold a #, and a comment needs a space on each side of its #"
   short_trail        | "a trail needs two or more clearings, as in: trail Gate, Pond"
@@ -21,6 +23,8 @@ pub table Problem    | message: LogLine {
 pub type MapError =
   | bad_line(number: Int, Problem)
   | unknown_clearing(line_number: Int, name: Text)
+  | unlisted_name(line_number: Int, name: Text)
+  | listed_off_trail(line_number: Int, name: Text)
   | no_trails
   | no_speed
   | not_utf8
@@ -30,6 +34,10 @@ pub MapError is Shown {
     match self {
       :bad_line(number, problem) => "line {number}: {problem.message}"
       :unknown_clearing(number, name) => "line {number}: no trail leads to {name}"
+      :unlisted_name(number, name) =>
+        "line {number}: {as_typed(name)} isn't in the list of clearings"
+      :listed_off_trail(number, name) =>
+        "line {number}: {as_typed(name)} is listed, but it's on no trail"
       :no_trails => "the map has no trails"
       :no_speed => "the map needs the pony's speed, as in: speed 1"
       :not_utf8 => "the map isn't UTF-8 text"
@@ -37,10 +45,15 @@ pub MapError is Shown {
   }
 }
 
+// A LogLine's own quoting would escape a name's quotation marks, and cut a long name short.
+fn as_typed(name: Str) -> LogLine { system.unquoted_line("\"{name}\"") }
+
+type Listing { line_number: Int, name: Text }
 type SightLine { line_number: Int, from: Text, to: Text }
 
 // A sight line can come before the trails that name its ends, so it's kept by name until the end.
 type Draft {
+  listed: Map<Text, Listing> = Map(),  // by key, and empty if the map has no list
   names: List<Text> = [],
   by_key: Map<Text, Clearing> = Map(),
   trails: [Clearings; max_clearings] = [0; max_clearings],
@@ -52,8 +65,20 @@ pub fn parse(text: Str) -> Park {
   var draft = Draft {}
   lines =
     text.trim_prefix("\u{feff}").lines().flat_map(line => unicode.split_where(line, is_line_break))
+
+  // The list can come anywhere, so it's read before the lines that it checks.
   for index, line in lines {
-    draft.add_line(line, index + 1) catch problem { fail MapError.bad_line(index + 1, problem) }
+    if is_list(line) { draft.add_line(line, index + 1) }
+  }
+
+  for index, line in lines {
+    if not is_list(line) { draft.add_line(line, index + 1) }
+  }
+
+  for key, listing in draft.listed {
+    if not draft.by_key.has(key) {
+      fail MapError.listed_off_trail(listing.line_number, listing.name)
+    }
   }
 
   if draft.names.is_empty() { fail MapError.no_trails }
@@ -72,31 +97,50 @@ fn is_line_break(c: Char) -> Bool {
   c is '\r' | '\u{b}' | '\u{c}' | '\u{85}' | '\u{2028}' | '\u{2029}'
 }
 
+// Returns a line's keyword in lower case, and the rest of it up to any comment. A line that's blank
+// or only a comment has neither.
+fn split_keyword(line: Str) -> (Text, Str)? {
+  content = unicode.trim(line.cut('#').0)
+  keyword = try content.words().first()
+  (keyword.lower_ascii(), content.trim_prefix(keyword))
+}
+
+fn is_list(line: Str) -> Bool { split_keyword(line) is some(("clearings", _)) }
+
 fn Draft.add_line(edit self, line: Str, line_number: Int) {
-  content = unicode.trim(without_comment(line))
-  keyword = content.words().first() else return
-  rest = content.trim_prefix(keyword)
-  match keyword.lower_ascii() {
-    "trail" => @add_trails(rest)
-    "lookout" => @add_lookout(rest, line_number)
-    "speed" => @set_speed(rest)
-    else => fail Problem.unknown_keyword
+  (keyword, rest) = split_keyword(line) else return
+  {
+    check_comment(line)
+    match keyword {
+      "clearings" => @add_listings(rest, line_number)
+      "trail" => @add_trails(rest, line_number)
+      "lookout" => @add_lookout(rest, line_number)
+      "speed" => @set_speed(rest)
+      else => fail Problem.unknown_keyword
+    }
+  } catch Problem(problem) {
+    fail MapError.bad_line(line_number, problem)
   }
 }
 
 // A # that touches a word may be part of a name, as in "Site #4". To take it for a comment would
 // drop the rest of the line without a warning.
-fn without_comment(line: Str) -> Str {
-  marker = unicode.words(line).first_where(word => word.has('#')) else return line
-  content = line.cut('#').0
-  is_whole_line = unicode.trim(content).is_empty()
-  if not is_whole_line and not marker.bytes.all(byte => byte == '#') { fail Problem.stray_hash }
-  content
+fn check_comment(line: Str) {
+  marker = unicode.words(line).first_where(word => word.has('#')) else return
+  if not marker.bytes.all(byte => byte == '#') { fail Problem.stray_hash }
 }
 
-fn Draft.add_trails(edit self, list: Str) {
+fn Draft.add_listings(edit self, list: Str, line_number: Int) {
+  for text in list.split(',') {
+    name = parse_name(text)
+    key = key_of(name)
+    if not @listed.has(key) { @listed[key] = Listing { line_number, name } }
+  }
+}
+
+fn Draft.add_trails(edit self, list: Str, line_number: Int) {
   var stops = List<Clearing>()
-  for name in list.split(',') { stops.push(@find_or_add(parse_name(name))) }
+  for name in list.split(',') { stops.push(@find_or_add(@checked_name(name, line_number))) }
   if stops.size < 2 { fail Problem.short_trail }
   for i in 1..stops.size {
     (a, b) = (stops[i - 1], stops[i])
@@ -107,9 +151,10 @@ fn Draft.add_trails(edit self, list: Str) {
 }
 
 fn Draft.add_lookout(edit self, text: Str, line_number: Int) {
-  (from, some(list)) = text.cut(':') else fail Problem.bad_lookout
+  (lookout, some(list)) = text.cut(':') else fail Problem.bad_lookout
+  from = @checked_name(lookout, line_number)
   for to in list.split(',') {
-    @sight_lines.push(SightLine { line_number, from: parse_name(from), to: parse_name(to) })
+    @sight_lines.push(SightLine { line_number, from, to: @checked_name(to, line_number) })
   }
 }
 
@@ -131,6 +176,16 @@ fn Draft.find_or_add(edit self, name: Str) -> Clearing {
 
 fn Draft.find(self, name: Str, line_number: Int) -> Clearing {
   @by_key.get(key_of(name)) else fail MapError.unknown_clearing(line_number, name)
+}
+
+// Reads a name on a trail or lookout line, which has to be listed if the map has a list.
+fn Draft.checked_name(self, text: Str, line_number: Int) -> Text {
+  name = parse_name(text)
+  if not @listed.is_empty() and not @listed.has(key_of(name)) {
+    fail MapError.unlisted_name(line_number, name)
+  }
+
+  name
 }
 
 fn parse_name(text: Str) -> Str {

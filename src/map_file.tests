@@ -238,14 +238,34 @@ test "a map that leaves something out is refused" {
   expect parse("speed 1\ntrail A, B\nlookout C: A") fails :unknown_clearing(3, "C")
 }
 
+test "a bad clearings line is refused before the names that it was meant to list" {
+  for list in ["", " B,", " B: C", " B\u{1b}"] {
+    expect parse("clearings A\ntrail A, B\nclearings{list}") fails :bad_line(3, :bad_name)
+  }
+
+  expect parse("trail A, B\nclearings A, Site #1, B") fails :bad_line(2, :stray_hash)
+}
+
+test "of the listed clearings that are on no trail, the first is refused" {
+  expect parse("speed 1\nclearings A, z, Y\ntrail A, B\nclearings Z, B") fails :listed_off_trail(
+    2,
+    "z",
+  )
+  expect parse("speed 1\nclearings A") fails :listed_off_trail(2, "A")
+}
+
 test "a map can have as many clearings as a word has bits" {
   full = "speed 1\ntrail " + List.filled_by(64, i => "c{i}").join(", ")
   expect parse(full).everywhere() == u64.max_value()
   expect parse(full + ", another") fails :bad_line(2, :too_many_clearings)
+
+  list = "\nclearings another, " + List.filled_by(64, i => "c{i}").join(", ")
+  expect parse(full + ", another" + list) fails :bad_line(2, :too_many_clearings)
+  expect parse(full + list) fails :listed_off_trail(3, "another")
 }
 
 test "a damaged map is read or refused, without a panic" (position: u8, inserted: Text) {
-  text = "speed 2\ntrail A, B, C # note\nlookout A: C, B\n"
+  text = "speed 2\ntrail A, B, C # note\nlookout A: C, B\n" + each("", "clearings A, B, C\n")
   at = Int(position) % text.size
   park = parse("{text[..at]}{inserted}{text[at + 1..]}") catch _ { return }
   expect park.trails.all(ends => ends & ~park.everywhere() == 0)
