@@ -126,6 +126,51 @@ test "the sheet's spelling and order come from the trails, and not the list" wit
   })
 }
 
+test "a curly apostrophe doesn't make a second clearing" with scenarios {
+  map = "speed 1\ntrail Miller's Pond, Gate, Ridge, Miller’s Pond\n"
+  expected = """
+    Fewest rangers: 2
+    Turns: 1
+
+    Start
+      Ranger 1 starts at Miller's Pond
+      Ranger 2 starts at Gate
+      Shaded: Ridge
+
+    Turn 1
+      Ranger 1 stays at Miller's Pond
+      Ranger 2 walks from Gate to Ridge
+      Nothing is shaded. The pony is caught.
+
+    """
+  with_tool(() => {
+    expect run_command("-", input: map) == CommandResult { stdout: expected }
+  })
+}
+
+test "a name's dashes and quotation marks are printed as a trail first had them" with scenarios {
+  map = """
+    speed 1
+    trail Half–Mile, “The Rock”, Gate
+    trail Gate, Half-Mile
+    lookout "The Rock": Half—Mile
+
+    """
+  expected = """
+    Fewest rangers: 2
+    Turns: 0
+
+    Start
+      Ranger 1 starts at “The Rock”
+      Ranger 2 starts at Gate
+      Nothing is shaded. The pony is caught.
+
+    """
+  with_tool(() => {
+    expect run_command("-", input: map) == CommandResult { stdout: expected }
+  })
+}
+
 // Reads a line such as "Ranger 1 walks from 3 to 4", in which the clearings' names are numbers.
 fn read_move(line: Str) -> (Int, Int) {
   numbers = line.words().filter_map(word => word.to_int())
