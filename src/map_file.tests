@@ -168,6 +168,39 @@ test "a listed clearing that's on no trail is refused, even if a lookout names i
   expect refusal(lines) == "line {index + 1}: \"Meadow\" is listed, but it's on no trail"
 }
 
+// Types each apostrophe, quotation mark and dash as any of its kinds.
+fn swap_signs(edit rng: random.Rng, name: Str) -> Text {
+  var typed = ""
+  for c in name.chars {
+    family = ["'‘’", "\"“”", "-–—"].first_where(signs => signs.char_list().has(c))
+    kinds = family?.char_list() else [c]
+    typed.push_char(kinds[rng.below(kinds.size)])
+  }
+
+  typed
+}
+
+test "no kind of apostrophe, quotation mark or dash changes the map that's read" (seed: u32) {
+  var rng = random.new(seed)
+  names = ["A'B", "A\"B", "A-B", "AB", "A B", "A''B", "A--B", "'A' - \"B\"", "-", "'"]
+  world = World.random(edit rng, names.size)
+  var first_typed = Map<Int, Text>()
+  var lines = world.map_lines(i => {
+    typed = swap_signs(edit rng, names[i])
+    if not first_typed.has(i) { first_typed[i] = typed }
+    typed
+  })
+
+  if each(false, true) {
+    listed = names[..world.size].map(name => swap_signs(edit rng, name))
+    lines = with_list(edit rng, lines, listed)
+  }
+
+  park = parse(lines.join("\n"))
+  expect_world(park, world)
+  expect park.names == first_typed.values()
+}
+
 test "trails lead both ways, and sight lines only one" {
   park = parse("speed 2\ntrail Gate, Old Oak, Pond\nlookout Gate: Pond")
   expect park.names == ["Gate", "Old Oak", "Pond"] and park.speed == 2
