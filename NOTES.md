@@ -1,6 +1,9 @@
 # Notes
 
 ## Open questions
+- **Should other look-alike signs count as one too?** Only the nine in README.md do. So a non-breaking
+  hyphen, a minus sign, `--` for a dash, `´`, `ʼ` or `„` still makes a different name. With a list, that's
+  refused. Without one, it goes unnoticed, like any misspelling.
 - **Should a name be able to hold a `#`?** It can't. `Site #4` is refused, but `Site # 4` can't be
   told from `Site` and a comment. The alternative is to allow comments only on lines of their own.
 
@@ -12,6 +15,8 @@
 5. Running out of memory is never reported as proof that more rangers are needed.
 6. A map with a list is solved only if its trails name exactly the listed clearings.
 7. Adding a correct list to a map changes nothing that's printed.
+8. Which kind of apostrophe, quotation mark or dash is typed in a name never changes the number of
+   rangers. README.md gives the kinds.
 
 ## Other rules
 - Everyone moves at once. Each ranger walks one trail or stays, and the pony runs as many trails as

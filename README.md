@@ -39,6 +39,10 @@ unnoticed: `Old Oka` becomes one more clearing, and the sheet's answer may be wr
 name that isn't listed is refused, and so is a listed clearing that's on no trail. The list can come
 anywhere, on one line or several. It only checks, so the sheet's spelling and order come from the trails.
 
+Word processors and phones swap some signs unasked. So when names are compared, `'`, `‘` and `’` count
+as one sign. So do `"`, `“` and `”`, and so do `-`, `–` and `—`. A name is printed as a trail first
+spelled it.
+
 A comment at the end of a line needs a space on each side of its `#`. A name such as `Site #4` is
 refused, so write `Site 4`.
 

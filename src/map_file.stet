@@ -198,13 +198,22 @@ fn parse_name(text: Str) -> Str {
   name
 }
 
-// Names are the same if they only differ in case, in spacing or in characters that can't be seen.
+// Names are the same if they only differ in case, in spacing, in characters that can't be seen or
+// in signs that get swapped unasked.
 fn key_of(name: Str) -> Text {
   var visible = ""
   for c in name.chars {
     spells_a_flag = c is '\u{e0020}'..='\u{e007f}'
-    if spells_a_flag or not unicode.is_default_ignorable(c) { visible.push_char(c) }
+    if spells_a_flag or not unicode.is_default_ignorable(c) { visible.push_char(plain_sign(c)) }
   }
 
   unicode.name_key(unicode.words(visible).join(" "))
+}
+
+// Undoes what word processors and phones do to an apostrophe, a quotation mark or a dash.
+table plain_sign(c: Char) -> Char {
+  '‘' or '’' => '\''
+  '“' or '”' => '"'
+  '–' or '—' => '-'
+  else       => c
 }
