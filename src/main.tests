@@ -171,6 +171,39 @@ test "a name's dashes and quotation marks are printed as a trail first had them"
   })
 }
 
+test "a numbered site isn't taken for a comment" with scenarios {
+  with_tool(() => {
+    expect_refusal(
+      "speed 1\ntrail Gate, Pond, Site # 1, Site # 2, Gate\n",
+      "line 2: a # before a number could be part of a name or begin a comment. Write a name without the #, as in \"Site 1\", and begin a comment with a word, as in \"# about 2 miles\"",
+    )
+  })
+}
+
+test "other comments can have numbers" with scenarios {
+  map = "# 2027 season\nspeed 1  # 1 trail in a turn\ntrail Gate, Pond, Ridge  # about 2 miles\n"
+  expected = """
+    Fewest rangers: 1
+    Turns: 2
+
+    Start
+      Ranger 1 starts at Gate
+      Shaded: Pond, Ridge
+
+    Turn 1
+      Ranger 1 walks from Gate to Pond
+      Shaded: Ridge
+
+    Turn 2
+      Ranger 1 walks from Pond to Ridge
+      Nothing is shaded. The pony is caught.
+
+    """
+  with_tool(() => {
+    expect run_command("-", input: map) == CommandResult { stdout: expected }
+  })
+}
+
 // Reads a line such as "Ranger 1 walks from 3 to 4", in which the clearings' names are numbers.
 fn read_move(line: Str) -> (Int, Int) {
   numbers = line.words().filter_map(word => word.to_int())
