@@ -24,7 +24,15 @@ test "whatever sign a name has, it's read in full or the map is refused" (seed: 
   world = World.random(edit rng, 6)
   odd = rng.below(world.size)
   for sign in "!\"#$%&'()*+-./:;<=>?@[\\]^_`\{|}~".chars {
-    for name in ["Site {sign}1", "Site{sign} 1", "Site{sign}1", "Site 1{sign}", "{sign}1"] {
+    for name in [
+      "Site {sign}1",
+      "Site{sign} 1",
+      "Site{sign}1",
+      "Site {sign} 1",
+      "Site 1{sign}",
+      "{sign}1",
+      "{sign} 1",
+    ] {
       names = List.filled_by(world.size, i => if i == odd { name } else { "Site {i}" })
       park = parse(world.map_lines(i => names[i]).join("\n")) catch _ {
         expect sign is '#' | ':'
@@ -199,6 +207,28 @@ test "no kind of apostrophe, quotation mark or dash changes the map that's read"
   park = parse(lines.join("\n"))
   expect_world(park, world)
   expect park.names == first_typed.values()
+}
+
+test "a comment is refused just if it begins with a digit and follows a name" (seed: u32) {
+  var rng = random.new(seed)
+  world = World.random(edit rng, 6)
+  names = site_names(world.size)
+  lines = with_list(edit rng, world.map_lines(i => names[i]) + [""], names)
+  spaces = allowed_with("White_Space") + ['\t']
+  invisibles = allowed_with("Default_Ignorable_Code_Point").filter(c => c < '\u{e0000}')
+  for index, line in lines {
+    has_names = not line.is_empty() and not line.starts_with("speed")
+    for first in "0123456789/:Aa-(#½٣".chars {
+      var commented = copy lines
+      commented[index] += " # " + retype(edit rng, "{first}1, Site 0", spaces, invisibles)
+      if has_names and first is '0'..='9' {
+        message = refusal(commented) else "accepted"
+        expect message.starts_with("line {index + 1}: a # before a number")
+      } else {
+        expect_world(parse(commented.join("\n")), world)
+      }
+    }
+  }
 }
 
 test "trails lead both ways, and sight lines only one" {
