@@ -4,8 +4,6 @@
 - **Should other look-alike signs count as one too?** Only the nine in README.md do. So a non-breaking
   hyphen, a minus sign, `--` for a dash, `´`, `ʼ` or `„` still makes a different name. With a list, that's
   refused. Without one, it goes unnoticed, like any misspelling.
-- **Should a name be able to hold a `#`?** It can't. `Site #4` is refused, but `Site # 4` can't be
-  told from `Site` and a comment. The alternative is to allow comments only on lines of their own.
 
 ## Rules that must always hold
 1. A printed plan catches the pony however it moves. Meeting a ranger along a trail catches it.
@@ -29,8 +27,11 @@
 - Real maps seldom need six rangers or come in separate pieces. So the pieces are searched together,
   with no time limit and no sign of progress, and README.md warns of such maps.
 - Names are the same clearing if they differ only in case, in the kind or number of spaces between
-  their words, or in invisible characters. It's printed as a trail first spelled it.
+  their words, in invisible characters, or in the signs of rule 8.
 - A name can't be blank, or hold a comma, a colon, a `#` or a control character.
+- On a trail, lookout or clearings line, a comment is refused if a digit from 0 to 9 comes first after
+  its first `#` and any spaces or invisible characters. So `## 2 miles` is a comment. A comment on a
+  speed line, or on a line of its own, can begin with anything.
 - Any of Unicode's line breaks ends a line and its comment, including a lone CR.
 - A map's lines can come in any order. Repeating a trail, a sight line or a listed name changes nothing.
 - A clearings line has one name or more, written and compared as on a trail line. Only a map with a

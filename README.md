@@ -44,7 +44,9 @@ as one sign. So do `"`, `“` and `”`, and so do `-`, `–` and `—`. A name 
 spelled it.
 
 A comment at the end of a line needs a space on each side of its `#`. A name such as `Site #4` is
-refused, so write `Site 4`.
+refused, so write `Site 4`. `Site # 4` is refused too, since a comment on a trail, lookout or clearings
+line can't begin with a digit. Begin it with a word, as in `# about 2 miles`. This only catches numbers:
+`Loop # A` still reads as `Loop` and a comment.
 
 ## The game
 The rangers start where they like, and the pony starts anywhere out of their sight. In each turn they
@@ -120,7 +122,8 @@ The proofs are about runs that finish. They say nothing about these:
   use threads and parts of the map. On 118 campgrounds of 30 to 64 clearings, the built program has
   to agree with the numbers from before it was tuned, and its plans are played out again.
 - That the plan is the shortest, where that's quick to find, and is the same on any number of cores.
-- Reading the map and the command line, and what the messages say, including the size of the team
-  that memory ran out for.
+- Reading the map, which includes comparing its names and checking them against its list.
+- Reading the command line, and what the messages say, including the size of the team that memory
+  ran out for.
 - That the tables count their memory correctly, so that the search keeps to its limit and doesn't
   give up while there's room. Exit code 102 comes from Stet's runtime, and no test here reaches it.

@@ -12,6 +12,7 @@ pub table Problem    | message: LogLine {
   unknown_keyword    | "expected a line that begins with clearings, trail, lookout or speed"
   bad_name           | "a clearing's name can't be empty, or hold a comma, a colon or a control character"
   stray_hash         | "a clearing's name can't hold a #, and a comment needs a space on each side of its #"
+  numbered_comment   | "a # before a number could be part of a name or begin a comment. Write a name without the #, as in \"Site 1\", and begin a comment with a word, as in \"# about 2 miles\""
   short_trail        | "a trail needs two or more clearings, as in: trail Gate, Pond"
   looped_trail       | "a trail can't lead from a clearing straight back to it"
   too_many_clearings | "a map can have at most 64 clearings"
@@ -110,7 +111,7 @@ fn is_list(line: Str) -> Bool { split_keyword(line) is some(("clearings", _)) }
 fn Draft.add_line(edit self, line: Str, line_number: Int) {
   (keyword, rest) = split_keyword(line) else return
   {
-    check_comment(line)
+    check_comment(line, keyword)
     match keyword {
       "clearings" => @add_listings(rest, line_number)
       "trail" => @add_trails(rest, line_number)
@@ -123,11 +124,17 @@ fn Draft.add_line(edit self, line: Str, line_number: Int) {
   }
 }
 
-// A # that touches a word may be part of a name, as in "Site #4". To take it for a comment would
-// drop the rest of the line without a warning.
-fn check_comment(line: Str) {
+// A # that touches a word or comes before a number may be part of a name, as in "Site #4" or
+// "Site # 4". To take it for a comment would drop the rest of the line without a warning.
+fn check_comment(line: Str, keyword: Str) {
   marker = unicode.words(line).first_where(word => word.has('#')) else return
   if not marker.bytes.all(byte => byte == '#') { fail Problem.stray_hash }
+
+  // A key has no leading spaces or invisible characters for a digit to hide behind.
+  has_names = keyword is "clearings" | "trail" | "lookout"
+  if has_names and line.cut('#').1 is some(comment) and key_of(comment).get(0) is some('0'..='9') {
+    fail Problem.numbered_comment
+  }
 }
 
 fn Draft.add_listings(edit self, list: Str, line_number: Int) {
