@@ -1,9 +1,7 @@
 # Notes
 
 ## Open questions
-- **Should other look-alike signs count as one too?** Only the nine in README.md do. So a non-breaking
-  hyphen, a minus sign, `--` for a dash, `´`, `ʼ` or `„` still makes a different name. With a list, that's
-  refused. Without one, it goes unnoticed, like any misspelling.
+None.
 
 ## Rules that must always hold
 1. A printed plan catches the pony however it moves. Meeting a ranger along a trail catches it.
@@ -15,6 +13,9 @@
 7. Adding a correct list to a map changes nothing that's printed.
 8. Which kind of apostrophe, quotation mark or dash is typed in a name never changes the number of
    rangers. README.md gives the kinds.
+9. An answer is said to catch the pony exactly when no route leaves it free, and its shading is exact.
+   So every plan that the program prints passes, written as an answer.
+10. A printed escape is one that the pony can really run, at its speed, without being caught in any turn.
 
 ## Other rules
 - Everyone moves at once. Each ranger walks one trail or stays, and the pony runs as many trails as
@@ -27,11 +28,12 @@
 - Real maps seldom need six rangers or come in separate pieces. So the pieces are searched together,
   with no time limit and no sign of progress, and README.md warns of such maps.
 - Names are the same clearing if they differ only in case, in the kind or number of spaces between
-  their words, in invisible characters, or in the signs of rule 8.
+  their words, in invisible characters, or in the signs of rule 8. Only those nine signs are merged, so
+  a non-breaking hyphen, a minus sign, `--`, `´`, `ʼ` or `„` makes a different name.
 - A name can't be blank, or hold a comma, a colon, a `#` or a control character.
-- On a trail, lookout or clearings line, a comment is refused if a digit from 0 to 9 comes first after
-  its first `#` and any spaces or invisible characters. So `## 2 miles` is a comment. A comment on a
-  speed line, or on a line of its own, can begin with anything.
+- On a trail, lookout, clearings or ranger line, a comment is refused if a digit from 0 to 9 comes first
+  after its first `#` and any spaces or invisible characters. So `## 2 miles` is a comment. A comment on
+  a speed line, or on a line of its own, can begin with anything.
 - Any of Unicode's line breaks ends a line and its comment, including a lone CR.
 - A map's lines can come in any order. Repeating a trail, a sight line or a listed name changes nothing.
 - A clearings line has one name or more, written and compared as on a trail line. Only a map with a
@@ -40,8 +42,15 @@
   such as a name that isn't listed, even if it would be a 65th clearing. Then comes the first listed
   clearing that's on no trail. Those two messages give the line, and the name as it's typed there.
 - A map is refused if it has no trail, a trail from a clearing to itself, no speed or two speeds, or
-  a lookout line that names a clearing which is on no trail, since that's probably a misspelling.
+  a lookout line that names a clearing which is on no trail, since that's probably a misspelling. That
+  message has the name as it's typed.
 - Rangers may share a clearing or a trail. A speed of 0 is allowed, and so is a map in separate pieces.
 - When memory runs out, larger teams aren't tried. If it only runs out while a plan is being
   shortened, the longer plan is printed.
 - A map gets the same plan on any number of cores.
+- With `--check`, the command line is checked first, then the map, and only then is the answer opened.
+  A `--memory` that isn't a size is still refused, though no size makes a difference.
+- An answer's mistakes are found line by line, and from left to right, whatever their kind. A `#` that's
+  refused is reported in place of any mistake in the name just before it, which it may be part of.
+- An answer that isn't UTF-8 is refused as a whole, with exit code 1, as a map is.
+- An answer can have any number of rangers and turns. It needn't use the fewest of either to pass.
