@@ -74,6 +74,14 @@ fn expect_refusal(map: Str, message: Str) {
   expect run_command("-", input: map) == CommandResult { exit_code: 1, stderr: "pony: {message}\n" }
 }
 
+test "a lookout's name that's on no trail is printed as it's typed" with scenarios {
+  with_tool(() => {
+    for name in ["Elm", `the  "Rock"`, `Up\Down`, "Long".repeat(300)] {
+      expect_refusal("{ring}lookout Gate: {name}", "line 3: no trail leads to \"{name}\"")
+    }
+  })
+}
+
 test "a misspelled name is refused if the map lists its clearings" with scenarios {
   with_tool(() => {
     expect_refusal(

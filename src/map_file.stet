@@ -34,7 +34,7 @@ pub MapError is Shown {
   fn text(self) -> LogLine {
     match self {
       :bad_line(number, problem) => "line {number}: {problem.message}"
-      :unknown_clearing(number, name) => "line {number}: no trail leads to {name}"
+      :unknown_clearing(number, name) => "line {number}: no trail leads to {as_typed(name)}"
       :unlisted_name(number, name) =>
         "line {number}: {as_typed(name)} isn't in the list of clearings"
       :listed_off_trail(number, name) =>
