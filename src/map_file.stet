@@ -47,7 +47,7 @@ pub MapError is Shown {
 }
 
 // A LogLine's own quoting would escape a name's quotation marks, and cut a long name short.
-fn as_typed(name: Str) -> LogLine { system.unquoted_line("\"{name}\"") }
+pub fn as_typed(name: Str) -> LogLine { system.unquoted_line("\"{name}\"") }
 
 type Listing { line_number: Int, name: Text }
 type SightLine { line_number: Int, from: Text, to: Text }
@@ -64,8 +64,7 @@ type Draft {
 
 pub fn parse(text: Str) -> Park {
   var draft = Draft {}
-  lines =
-    text.trim_prefix("\u{feff}").lines().flat_map(line => unicode.split_where(line, is_line_break))
+  lines = split_lines(text)
 
   // The list can come anywhere, so it's read before the lines that it checks.
   for index, line in lines {
@@ -93,6 +92,10 @@ pub fn parse(text: Str) -> Park {
   Park { names: draft.names, trails: draft.trails, sights, speed }
 }
 
+pub fn split_lines(text: Str) -> List<Str> {
+  text.trim_prefix("\u{feff}").lines().flat_map(line => unicode.split_where(line, is_line_break))
+}
+
 // Besides LF and CR LF, an old Mac or a word processor may end a line, and its comment, with these.
 fn is_line_break(c: Char) -> Bool {
   c is '\r' | '\u{b}' | '\u{c}' | '\u{85}' | '\u{2028}' | '\u{2029}'
@@ -100,7 +103,7 @@ fn is_line_break(c: Char) -> Bool {
 
 // Returns a line's keyword in lower case, and the rest of it up to any comment. A line that's blank
 // or only a comment has neither.
-fn split_keyword(line: Str) -> (Text, Str)? {
+pub fn split_keyword(line: Str) -> (Text, Str)? {
   content = unicode.trim(line.cut('#').0)
   keyword = try content.words().first()
   (keyword.lower_ascii(), content.trim_prefix(keyword))
@@ -111,7 +114,7 @@ fn is_list(line: Str) -> Bool { split_keyword(line) is some(("clearings", _)) }
 fn Draft.add_line(edit self, line: Str, line_number: Int) {
   (keyword, rest) = split_keyword(line) else return
   {
-    check_comment(line, keyword)
+    check_comment(line, has_names: keyword is "clearings" | "trail" | "lookout")
     match keyword {
       "clearings" => @add_listings(rest, line_number)
       "trail" => @add_trails(rest, line_number)
@@ -126,12 +129,11 @@ fn Draft.add_line(edit self, line: Str, line_number: Int) {
 
 // A # that touches a word or comes before a number may be part of a name, as in "Site #4" or
 // "Site # 4". To take it for a comment would drop the rest of the line without a warning.
-fn check_comment(line: Str, keyword: Str) {
+pub fn check_comment(line: Str, has_names: Bool) {
   marker = unicode.words(line).first_where(word => word.has('#')) else return
   if not marker.bytes.all(byte => byte == '#') { fail Problem.stray_hash }
 
   // A key has no leading spaces or invisible characters for a digit to hide behind.
-  has_names = keyword is "clearings" | "trail" | "lookout"
   if has_names and line.cut('#').1 is some(comment) and key_of(comment).get(0) is some('0'..='9') {
     fail Problem.numbered_comment
   }
@@ -195,7 +197,7 @@ fn Draft.checked_name(self, text: Str, line_number: Int) -> Text {
   name
 }
 
-fn parse_name(text: Str) -> Str {
+pub fn parse_name(text: Str) -> Str {
   name = unicode.trim(text)
   if key_of(name).is_empty() { fail Problem.bad_name }
   for c in name.chars {
@@ -207,7 +209,7 @@ fn parse_name(text: Str) -> Str {
 
 // Names are the same if they only differ in case, in spacing, in characters that can't be seen or
 // in signs that get swapped unasked.
-fn key_of(name: Str) -> Text {
+pub fn key_of(name: Str) -> Text {
   var visible = ""
   for c in name.chars {
     spells_a_flag = c is '\u{e0020}'..='\u{e007f}'

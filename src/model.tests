@@ -140,3 +140,28 @@ pub fn World.fewest_turns(self, ranger_count: Int) -> Int? {
 
   none
 }
+
+// Each ranger's stops on a random walk. Some rangers have more of them than others.
+pub fn World.random_answer(
+  self,
+  edit rng: random.Rng,
+  max_rangers: Int,
+  max_turns: Int,
+) -> List<List<Int>> {
+  var rangers = List<List<Int>>()
+  for _ in 0..=rng.below(max_rangers) {
+    var stops: List<Int> = [rng.below(@size)]
+    for turn in 0..rng.below(max_turns + 1) {
+      choices = @choices(stops[turn])
+      stops.push(choices[rng.below(choices.size)])
+    }
+
+    rangers.push(stops)
+  }
+
+  rangers
+}
+
+pub fn answer_text(rangers: [List<Int>]) -> Text {
+  rangers.map(stops => "ranger {stops.map(stop => "{stop}").join(", ")}\n").join("")
+}
