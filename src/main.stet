@@ -2,24 +2,35 @@ import cli
 import io
 import settings
 import unix { Machine }
+import ./answer { Answer }
+import ./answer_file
 import ./map_file
+import ./marking
 import ./park { Park }
 import ./report
 import ./solver
 
-const exit_bad_map = 1
+const exit_mistake = 1
 const exit_cannot_start = 2
 const exit_undecided = 3
+const exit_escaped = 4
 
 // Prints the fewest rangers that are sure to catch the pony on a trail map, and their moves.
 data Options {
   // a file of clearings, trail, lookout and speed lines, or - for standard input
   map: cli.FileOrDash,
+  // mark a camper's answer instead: play it out, and exit with 0 if it catches the pony, or show
+  // how the pony escapes and exit with 4. ANSWER is a file, or - for standard input, with a line
+  // for each ranger, such as "ranger Gate, Gate, Pond": where they start, then where they are after
+  // each turn
+  check: cli.FileOrDash?,
   // the most that the search may use, such as 500M. The default is 3/4 of what's free
   memory: Text?,
 }
 
-Options is cli.Cli { map as "MAP", memory as "--memory SIZE" }
+Options is cli.Cli {
+  map as "MAP", check as "--check ANSWER", memory as "--memory SIZE"
+}
 
 fn main() -> u8 {
   // The map that was read is the one that's solved, and it's solved once.
@@ -43,21 +54,60 @@ fn main() -> u8 {
     any solver.solve(_, _) returned :undecided(count) { count == named }
   }
 
+  // The answer that was read is the one that's marked, on the map that was read, with no search.
+  claim before marking.mark(park, answer) {
+    (any map_file.parse(_) returned read { read == park })
+      and any answer_file.parse(on, _) returned read { on == park and read == answer }
+  }
+
+  claim if marking.mark called { solver.solve never called }
+
+  // The marking is all that's printed, and the exit code agrees with it.
+  claim every marking.mark(_, _) returned marked {
+    result == (if marked.is_caught() { 0 } else { 4 })
+      and io.printed() == report.describe_marking(marked).trim_end().bytes + ['\n']
+  }
+
   // Apart from --help, there's no other way to print anything or to exit with 0.
-  claim if result == 0 { solver.solve returned :fewest(_) or cli.report returned 0 }
-  claim before Console.print(_) { solver.solve returned :fewest(_) or cli.report called }
+  claim if result == 0 {
+    solver.solve returned :fewest(_) or marking.mark returned _ or cli.report returned 0
+  }
+
+  claim before Console.print(_) {
+    solver.solve returned :fewest(_) or marking.mark returned _ or cli.report called
+  }
+
   claim never uses Stdout except [Console.print, cli.read, cli.report]
 
   options = cli.read<Options>("pony") catch e { return cli.report(e) }
-  memory_bytes = memory_limit(options.memory) catch e { return cli.report(e) }
-  park = read_park(options.map) catch e {
-    return match e {
-      map_file.MapError(error) => io.report(exit_bad_map, "pony: {error}")
+  {
+    if options.check is some(file) { print_marking(options, file) } else { print_plan(options) }
+  } catch e {
+    match e {
+      cli.Error(error) => cli.report(error)
+      map_file.MapError(error) => io.report(exit_mistake, "pony: {error}")
+      answer_file.AnswerError(error) => io.report(exit_mistake, "pony: {error}")
       io.Error(error) => io.report(exit_cannot_start, "pony: {error}")
     }
   }
+}
 
-  match solver.solve(park, memory_bytes) {
+fn print_marking(options: Options, file: cli.FileOrDash) -> u8 {
+  if options.map.file() is none and file.file() is none {
+    fail cli.invalid("pony", "the map and the answer can't both come from standard input")
+  }
+
+  // Marking has no use for the size, but a wrong command line is still refused.
+  if options.memory is some(text) { _ = parse_memory(text) }
+  park = read_park(options.map)
+  marked = marking.mark(park, read_answer(park, file))
+  Console.print(report.describe_marking(marked).trim_end())
+  if marked.is_caught() { 0 } else { exit_escaped }
+}
+
+fn print_plan(options: Options) -> u8 {
+  memory_bytes = memory_limit(options.memory)
+  match solver.solve(read_park(options.map), memory_bytes) {
     :fewest(plan) => {
       Console.print(report.describe(plan).trim_end())
       0
@@ -79,15 +129,22 @@ fn read_park(file: cli.FileOrDash) -> Park {
   map_file.parse(text)
 }
 
-fn memory_limit(option: Text?) -> Size {
-  if option is some(text) {
-    if settings.SizeBase.binary.parse_size(text) is some(bytes) and Size.of(bytes) is some(size) {
-      return size
-    }
+fn read_answer(park: Park, file: cli.FileOrDash) -> Answer {
+  bytes = io.reader_or_stdin(file.path()).read_all()
+  text = bytes.utf8() else fail answer_file.AnswerError.not_utf8
+  answer_file.parse(park, text)
+}
 
-    fail cli.invalid("pony", "--memory needs a size, such as 500M or 2G")
+fn parse_memory(text: Str) -> Size {
+  if settings.SizeBase.binary.parse_size(text) is some(bytes) and Size.of(bytes) is some(size) {
+    return size
   }
 
+  fail cli.invalid("pony", "--memory needs a size, such as 500M or 2G")
+}
+
+fn memory_limit(option: Text?) -> Size {
+  if option is some(text) { return parse_memory(text) }
   :ok(memory) = Machine.memory()
     else fail cli.invalid("pony", "can't tell how much memory is free, so give --memory")
   memory.available / 4 * 3

@@ -247,3 +247,177 @@ test "the model can follow a printed plan, and agrees with its shading" (seed: u
     expect sections[0].starts_with("Fewest rangers: {rangers.size}\nTurns: {sections.size - 2}")
   })
 }
+
+fn check_answer(map: Str, answer: Str) -> CommandResult {
+  write_file("map.txt", map)
+  run_command("map.txt --check -", input: answer)
+}
+
+const campground = "speed 2\ntrail Gate, Old Oak, Pond, Meadow, Gate\ntrail Pond, Ridge, Tower\nlookout Tower: Meadow\nlookout Tower: Pond\n"
+const fork = "speed 4\ntrail Gate, Fork, Pond, Marsh\ntrail Fork, Ridge, Cave\ntrail Gate, Tower\nlookout Tower: Fork\n"
+
+test "a right answer is printed in the map's spelling, up to the catch" with scenarios {
+  map = "speed 1\ntrail Miller's Pond, Gate, Old Oak, Ridge, Miller's Pond\n"
+  answer =
+    "# 1st try\nRanger miller’s pond  # keeps watch\n\nranger GATE, old  oak, Ridge, Old Oak\n"
+  expected = """
+    Answer: catches the pony
+    Rangers: 2
+    Turns: 2
+
+    Start
+      Ranger 1 starts at Miller's Pond
+      Ranger 2 starts at Gate
+      Shaded: Old Oak, Ridge
+
+    Turn 1
+      Ranger 1 stays at Miller's Pond
+      Ranger 2 walks from Gate to Old Oak
+      Shaded: Ridge
+
+    Turn 2
+      Ranger 1 stays at Miller's Pond
+      Ranger 2 walks from Old Oak to Ridge
+      Nothing is shaded. The pony is caught.
+
+    """
+  with_tool(() => {
+    write_file("answer.txt", answer)
+    expect run_command("- --check answer.txt", input: map) == CommandResult { stdout: expected }
+  })
+}
+
+test "a ranger whose line has ended keeps watch" with scenarios {
+  expected = """
+    Answer: catches the pony
+    Rangers: 2
+    Turns: 6
+
+    Start
+      Ranger 1 starts at Tower
+      Ranger 2 starts at Marsh
+      Shaded: Gate, Pond, Ridge, Cave
+
+    Turn 1
+      Ranger 1 stays at Tower
+      Ranger 2 walks from Marsh to Pond
+      Shaded: Gate, Ridge, Cave
+
+    Turn 2
+      Ranger 1 stays at Tower
+      Ranger 2 walks from Pond to Fork
+      Shaded: Gate, Ridge, Cave
+
+    Turn 3
+      Ranger 1 stays at Tower
+      Ranger 2 walks from Fork to Gate
+      Shaded: Ridge, Cave
+
+    Turn 4
+      Ranger 1 stays at Tower
+      Ranger 2 walks from Gate to Fork
+      Shaded: Ridge, Cave
+
+    Turn 5
+      Ranger 1 stays at Tower
+      Ranger 2 walks from Fork to Ridge
+      Shaded: Cave
+
+    Turn 6
+      Ranger 1 stays at Tower
+      Ranger 2 walks from Ridge to Cave
+      Nothing is shaded. The pony is caught.
+
+    """
+  with_tool(() => {
+    expect check_answer(fork, "ranger Tower\nranger Marsh, Pond, Fork, Gate, Fork, Ridge, Cave\n")
+      == CommandResult { stdout: expected }
+  })
+}
+
+test "an answer is marked on a map that's too hard to solve, whatever the memory" with scenarios {
+  rows = "ABCDEFGH".char_list().map(letter => List.filled_by(8, i => "{letter}{i + 1}"))
+  columns = List.filled_by(8, i => rows.map(row => row[i]))
+  map = "speed 99\n" + (rows + columns).map(line => "trail {line.join(", ")}\n").join("")
+  answer = rows.map(row => "ranger {row.join(", ")}\n").join("")
+  var expected = "Answer: catches the pony\nRangers: 8\nTurns: 7\n"
+  for turn in 0..8 {
+    expected.add(if turn == 0 { "\nStart\n" } else { "\nTurn {turn}\n" })
+    for i, row in rows {
+      verb = if turn == 0 { "starts at" } else { "walks from {row[turn - 1]} to" }
+      expected.add("  Ranger {i + 1} {verb} {row[turn]}\n")
+    }
+
+    if turn < 7 {
+      expected.add("  Shaded: {rows.map(row => row[turn + 1..].join(", ")).join(", ")}\n")
+    }
+  }
+
+  expected.add("  Nothing is shaded. The pony is caught.\n")
+  with_tool(() => {
+    write_file("map.txt", map)
+    for size in ["1M", "0"] {
+      expect run_command("map.txt --check - --memory {size}", input: answer)
+        == CommandResult { stdout: expected }
+    }
+  })
+}
+
+test "a mistake in an answer is explained, even if it comes after the catch" with scenarios {
+  with_tool(() => {
+    expect check_answer("speed 1\ntrail Gate, Pond, Ridge\n", "ranger Gate, Pond, Ridge, Gate\n")
+      == CommandResult {
+        exit_code: 1,
+        stderr: "pony: in the answer, line 1: ranger 1 can't walk from \"Ridge\" to \"Gate\" in turn 3, since no trail joins them\n",
+      }
+
+    for (answer, message) in [
+      ("ranger Gate, Old Oka\n", `in the answer, line 1: "Old Oka" isn't on the map`),
+      ("\nranger the  \"Rock\"", `in the answer, line 2: "the  "Rock"" isn't on the map`),
+      ("trail Gate, Meadow", "in the answer, line 1: expected a line that begins with ranger"),
+      (
+        "ranger Gate#",
+        "in the answer, line 1: a clearing's name can't hold a #, and a comment needs a space on each side of its #",
+      ),
+      ("", "the answer needs a ranger, as in: ranger Gate, Pond"),
+    ] {
+      expect check_answer(campground, answer)
+        == CommandResult { exit_code: 1, stderr: "pony: {message}\n" }
+    }
+  })
+}
+
+test "the command line is checked first, then the map, then the answer's file" with scenarios {
+  with_tool(() => {
+    for arguments in ["- --check -", "- --check", "- --check x --memory lots"] {
+      expect run_command(arguments, input: "speed 1")
+        is CommandResult { exit_code: 2, stdout: "", .. }
+    }
+
+    expect run_command("- --check x", input: "speed 1")
+      == CommandResult { exit_code: 1, stderr: "pony: the map has no trails\n" }
+    expect run_command("ring --check x")
+      == CommandResult { exit_code: 2, stderr: "pony: \"x\": no such file or folder\n" }
+    write_file("binary", [u8(0xff)])
+    expect run_command("ring --check binary")
+      == CommandResult { exit_code: 1, stderr: "pony: the answer isn't UTF-8 text\n" }
+  })
+}
+
+test "a printed plan passes as an answer, with the same sections" (seed: u32) with scenarios {
+  var rng = random.new(seed)
+  map = World.random(edit rng, 9).map_text()
+  with_tool(() => {
+    sheet = run_command("-", input: map).stdout
+    var rangers = Map<Text, List<Int>>()
+    for line in sheet.lines() {
+      if line.words().list() is ["Ranger", number, ..] {
+        rangers.get_or_insert(number, []).push(read_move(line).1)
+      }
+    }
+
+    expected = sheet.replace("Fewest rangers", "Answer: catches the pony\nRangers")
+    expect check_answer(map, model.answer_text(rangers.values()))
+      == CommandResult { stdout: expected }
+  })
+}

@@ -78,7 +78,7 @@ pub fn Plan.ranger_count(self) -> Int { @turns[0].moves.size }
 // The start doesn't count as a turn.
 pub fn Plan.turn_count(self) -> Int { @turns.size - 1 }
 
-fn play(park: Park, previous: Turn, moves: [Move]) -> Turn? {
+pub fn play(park: Park, previous: Turn, moves: [Move]) -> Turn? {
   claim (result is not none) == can_walk(park, previous.moves, moves)
   claim if result is some(turn) { turn.moves == moves and follows(park, previous, turn) }
 

@@ -1,4 +1,5 @@
-// Writes a plan out for the puzzle sheet.
+// Writes out a plan for the puzzle sheet, or the marking of an answer.
+import ./marking { Marking }
 import ./park { Clearings, Park, has, max_clearings }
 import ./plan { Plan, Turn }
 import ./rules { Move }
@@ -6,12 +7,22 @@ import ./rules { Move }
 pub fn describe(plan: Plan) -> Text {
   claim result
     == "Fewest rangers: {plan.turns[0].moves.size}\nTurns: {plan.turns.size - 1}\n".bytes
-      + range_list(0, plan.turns.size).flat_map(t => section(plan.park, t, plan.turns[t]))
+      + sections(plan.park, plan.turns)
 
-  var text = "Fewest rangers: {plan.ranger_count()}\nTurns: {plan.turn_count()}\n"
-  for number, turn in plan.turns { text.add(describe_turn(plan.park, number, turn)) }
+  "Fewest rangers: {plan.ranger_count()}\nTurns: {plan.turn_count()}\n"
+    + describe_turns(plan.park, plan.turns)
+}
 
+pub fn describe_marking(marking: Marking) -> Text {
+  verdict = if marking.is_caught() { "catches the pony" } else { "lets the pony escape" }
+  var text = "Answer: {verdict}\n"
+  text.add("Rangers: {marking.turns[0].moves.size}\nTurns: {marking.turns.size - 1}\n")
+  text.add(describe_turns(marking.park, marking.turns))
   text
+}
+
+spec fn sections(park: Park, turns: [Turn]) -> [u8] {
+  range_list(0, turns.size).flat_map(t => section(park, t, turns[t]))
 }
 
 // Each turn has a line for each ranger, and then that turn's own shading.
@@ -46,6 +57,15 @@ spec fn shaded_names(park: Park, shaded: Clearings, end: Int) -> [[u8]] {
 
 spec fn name_of(park: Park, clearing: Int) -> [u8] {
   if 0 <= clearing < park.names.size { park.names[clearing].bytes } else { [] }
+}
+
+fn describe_turns(park: Park, turns: [Turn]) -> Text {
+  claim result == sections(park, turns)
+
+  var text = ""
+  for number, turn in turns { text.add(describe_turn(park, number, turn)) }
+
+  text
 }
 
 fn describe_turn(park: Park, number: Int, turn: Turn) -> Text {
