@@ -421,3 +421,146 @@ test "a printed plan passes as an answer, with the same sections" (seed: u32) wi
       == CommandResult { stdout: expected }
   })
 }
+
+test "a wrong answer is printed with the pony's escape" with scenarios {
+  answer = "ranger Gate, Gate, Gate, Old Oak\nranger Meadow, Pond, Ridge, Tower\n"
+  expected = """
+    Answer: lets the pony escape
+    Rangers: 2
+    Turns: 3
+
+    Start
+      Ranger 1 starts at Gate
+      Ranger 2 starts at Meadow
+      Shaded: Old Oak, Pond, Ridge, Tower
+
+    Turn 1
+      Ranger 1 stays at Gate
+      Ranger 2 walks from Meadow to Pond
+      Shaded: Old Oak, Ridge, Tower
+
+    Turn 2
+      Ranger 1 stays at Gate
+      Ranger 2 walks from Pond to Ridge
+      Shaded: Old Oak, Pond, Meadow, Tower
+
+    Turn 3
+      Ranger 1 walks from Gate to Old Oak
+      Ranger 2 walks from Ridge to Tower
+      Shaded: Gate, Ridge
+
+    Escape
+      The pony starts at Old Oak
+      Turn 1: it stays at Old Oak
+      Turn 2: it stays at Old Oak
+      Turn 3: it runs from Old Oak to Pond to Ridge
+
+    """
+  with_tool(() => {
+    expect check_answer(campground, answer) == CommandResult { exit_code: 4, stdout: expected }
+  })
+}
+
+test "the escape is the one with the fewest trails, wherever it starts" with scenarios {
+  answer = "ranger Gate, Pond, Ridge, Meadow, Gate, Pond\n"
+  expected = """
+    Answer: lets the pony escape
+    Rangers: 1
+    Turns: 5
+
+    Start
+      Ranger 1 starts at Gate
+      Shaded: Pond, Ridge, Meadow
+
+    Turn 1
+      Ranger 1 walks from Gate to Pond
+      Shaded: Gate, Ridge, Meadow
+
+    Turn 2
+      Ranger 1 walks from Pond to Ridge
+      Shaded: Gate, Pond, Meadow
+
+    Turn 3
+      Ranger 1 walks from Ridge to Meadow
+      Shaded: Gate, Pond, Ridge
+
+    Turn 4
+      Ranger 1 walks from Meadow to Gate
+      Shaded: Pond, Ridge, Meadow
+
+    Turn 5
+      Ranger 1 walks from Gate to Pond
+      Shaded: Gate, Ridge, Meadow
+
+    Escape
+      The pony starts at Meadow
+      Turn 1: it stays at Meadow
+      Turn 2: it stays at Meadow
+      Turn 3: it runs from Meadow to Gate
+      Turn 4: it runs from Gate to Pond
+      Turn 5: it runs from Pond to Ridge
+
+    """
+  with_tool(() => {
+    expect check_answer("speed 1\ntrail Gate, Pond, Ridge, Meadow, Gate\n", answer)
+      == CommandResult { exit_code: 4, stdout: expected }
+  })
+}
+
+test "the pony gets past while a lookout is away, as late as it can" with scenarios {
+  answer =
+    "ranger Tower, Tower, Tower, Gate, Tower\nranger Marsh, Pond, Fork, Gate, Fork, Ridge, Cave\n"
+  expected = """
+    Answer: lets the pony escape
+    Rangers: 2
+    Turns: 6
+
+    Start
+      Ranger 1 starts at Tower
+      Ranger 2 starts at Marsh
+      Shaded: Gate, Pond, Ridge, Cave
+
+    Turn 1
+      Ranger 1 stays at Tower
+      Ranger 2 walks from Marsh to Pond
+      Shaded: Gate, Ridge, Cave
+
+    Turn 2
+      Ranger 1 stays at Tower
+      Ranger 2 walks from Pond to Fork
+      Shaded: Gate, Ridge, Cave
+
+    Turn 3
+      Ranger 1 walks from Tower to Gate
+      Ranger 2 walks from Fork to Gate
+      Shaded: Fork, Pond, Marsh, Ridge, Cave
+
+    Turn 4
+      Ranger 1 walks from Gate to Tower
+      Ranger 2 walks from Gate to Fork
+      Shaded: Pond, Marsh, Ridge, Cave
+
+    Turn 5
+      Ranger 1 stays at Tower
+      Ranger 2 walks from Fork to Ridge
+      Shaded: Pond, Marsh, Cave
+
+    Turn 6
+      Ranger 1 stays at Tower
+      Ranger 2 walks from Ridge to Cave
+      Shaded: Pond, Marsh
+
+    Escape
+      The pony starts at Ridge
+      Turn 1: it stays at Ridge
+      Turn 2: it stays at Ridge
+      Turn 3: it stays at Ridge
+      Turn 4: it runs from Ridge to Fork to Pond
+      Turn 5: it stays at Pond
+      Turn 6: it stays at Pond
+
+    """
+  with_tool(() => {
+    expect check_answer(fork, answer) == CommandResult { exit_code: 4, stdout: expected }
+  })
+}

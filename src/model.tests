@@ -85,18 +85,21 @@ pub fn World.hiding_places(self, rangers: [Int]) -> List<Int> {
   List.filled_by(@size, c => c).filter(c => not rangers.any(ranger => @sees(ranger, c)))
 }
 
+// Whether the rangers' moves catch a pony as it runs one trail.
+fn World.is_caught(self, moves: [(Int, Int)], here: Int, there: Int) -> Bool {
+  moves.any(((from, to)) => {
+    if from == to { return @sees(from, there) }
+    (from, to) == (here, there) or (from, to) == (there, here)
+  })
+}
+
 // Follows every pony through a turn in which each ranger goes from one clearing to another.
 pub fn World.survivors(self, ponies: [Int], moves: [(Int, Int)]) -> List<Int> {
   var places = Set.of(ponies)
   for _ in 0..min(@speed, @size) {
     for here in places.keys() {
       for there in @choices(here) {
-        is_caught = moves.any(((from, to)) => {
-          if from == to { return @sees(from, there) }
-          (from, to) == (here, there) or (from, to) == (there, here)
-        })
-
-        if not is_caught { places.add(there) }
+        if not @is_caught(moves, here, there) { places.add(there) }
       }
     }
   }
@@ -164,4 +167,50 @@ pub fn World.random_answer(
 
 pub fn answer_text(rangers: [List<Int>]) -> Text {
   rangers.map(stops => "ranger {stops.map(stop => "{stop}").join(", ")}\n").join("")
+}
+
+// The pony's start, and then its run in each turn.
+pub type Route = List<List<Int>>
+
+// The route to print is the one for which this is least.
+pub fn preference(route: Route) -> (Int, List<(Int, List<Int>)>) {
+  (route.sum(run => run.size - 1), route.map(run => (Int(run.size), copy run)))
+}
+
+// Every way to go on with a run, or to stop, that isn't caught on the way and doesn't cross itself.
+fn World.runs(self, moves: [(Int, Int)], run: List<Int>) -> List<List<Int>> {
+  var found: List<List<Int>> = [run]
+  here = run[run.size - 1]
+  for there in @choices(here) {
+    if run.size <= @speed and not run.has(there) and not @is_caught(moves, here, there) {
+      found.append(@runs(moves, run + [there]))
+    }
+  }
+
+  found
+}
+
+// For each turn up to any catch, the best route to each clearing in which the pony could be free.
+pub fn World.best_routes(self, rangers: [List<Int>]) -> List<Map<Int, Route>> {
+  var starts = Map<Int, Route>()
+  for start in @hiding_places(rangers.map(stops => stops[0])) { starts[start] = [[start]] }
+  var turns: List<Map<Int, Route>> = [starts], places = rangers.map(stops => stops[0])
+  while rangers.any(stops => stops.size > turns.size) and not turns[turns.size - 1].is_empty() {
+    moves =
+      List.filled_by(rangers.size, i => (places[i], rangers[i].get(turns.size) else places[i]))
+    places = moves.map(move => move.1)
+    hidden = @hiding_places(places)
+    var best = Map<Int, Route>()
+    for here, route in turns[turns.size - 1] {
+      for run in @runs(moves, [here]) {
+        (end, longer) = (run[run.size - 1], route + [run])
+        is_beaten = best.get(end) is some(other) and preference(other) < preference(longer)
+        if hidden.has(end) and not is_beaten { best[end] = longer }
+      }
+    }
+
+    turns.push(best)
+  }
+
+  turns
 }

@@ -5,7 +5,7 @@ import ./plan { Plan, Turn, is_played, is_too_few }
 import ./rules { Move, can_reach, can_run, is_seen }
 
 // A run lists the clearings that the pony is in during one turn, beginning with where it was.
-spec fn is_safe_run(park: Park, moves: [Move], run: [Clearing], max_trails: Int) -> Bool {
+pub spec fn is_safe_run(park: Park, moves: [Move], run: [Clearing], max_trails: Int) -> Bool {
   1 <= run.size <= max_trails + 1
     and every i in 1..run.size { can_run(park, moves, run[i - 1], run[i]) }
 }
@@ -16,7 +16,7 @@ spec fn end_of(run: [Clearing]) -> Int {
 
 // A pony that makes these runs, one for each turn so far, hasn't been caught. The first run is just
 // the clearing that it starts in.
-spec fn is_free(park: Park, turns: [Turn], runs: [List<Clearing>]) -> Bool {
+pub spec fn is_free(park: Park, turns: [Turn], runs: [List<Clearing>]) -> Bool {
   decreases runs.size
 
   t = runs.size - 1

@@ -1,4 +1,5 @@
 // Writes out a plan for the puzzle sheet, or the marking of an answer.
+import ./escape { Run }
 import ./marking { Marking }
 import ./park { Clearings, Park, has, max_clearings }
 import ./plan { Plan, Turn }
@@ -18,6 +19,7 @@ pub fn describe_marking(marking: Marking) -> Text {
   var text = "Answer: {verdict}\n"
   text.add("Rangers: {marking.turns[0].moves.size}\nTurns: {marking.turns.size - 1}\n")
   text.add(describe_turns(marking.park, marking.turns))
+  if marking.escape is some(runs) { text.add(describe_escape(marking.park, runs)) }
   text
 }
 
@@ -100,4 +102,18 @@ fn describe_shading(park: Park, shaded: Clearings) -> Text {
   }
 
   "Shaded: {names.join(", ")}"
+}
+
+fn describe_escape(park: Park, runs: [Run]) -> Text {
+  var text = "\nEscape\n"
+  for number, run in runs { text.add("  {describe_run(park, number, run)}\n") }
+
+  text
+}
+
+fn describe_run(park: Park, number: Int, run: Run) -> Text {
+  way = run.map(clearing => park.names[clearing]).join(" to ")
+  if number == 0 { return "The pony starts at {way}" }
+  if run.size == 1 { return "Turn {number}: it stays at {way}" }
+  "Turn {number}: it runs from {way}"
 }

@@ -108,7 +108,7 @@ fn one_trail_further(park: Park, moves: [Move], reached: Clearings) -> Clearings
   further
 }
 
-fn safe_exits(park: Park, moves: [Move], from: Clearing) -> Clearings {
+pub fn safe_exits(park: Park, moves: [Move], from: Clearing) -> Clearings {
   claim every to in 0..max_clearings { has_bit(result, to) == can_run(park, moves, from, to) }
 
   var exits = park.trails[from]
