@@ -1,7 +1,7 @@
 // Writes out a plan for the puzzle sheet, or the marking of an answer.
 import ./escape { Run }
 import ./marking { Marking }
-import ./park { Clearings, Park, has, max_clearings }
+import ./park { Clearing, Clearings, Park, has, max_clearings }
 import ./plan { Plan, Turn }
 import ./rules { Move }
 
@@ -15,6 +15,14 @@ pub fn describe(plan: Plan) -> Text {
 }
 
 pub fn describe_marking(marking: Marking) -> Text {
+  spec played = "Rangers: {marking.turns[0].moves.size}\nTurns: {marking.turns.size - 1}\n".bytes
+    + sections(marking.park, marking.turns)
+  claim result == match marking.escape {
+    none => "Answer: catches the pony\n".bytes + played
+    some(runs) =>
+      "Answer: lets the pony escape\n".bytes + played + escape_section(marking.park, runs)
+  }
+
   verdict = if marking.is_caught() { "catches the pony" } else { "lets the pony escape" }
   var text = "Answer: {verdict}\n"
   text.add("Rangers: {marking.turns[0].moves.size}\nTurns: {marking.turns.size - 1}\n")
@@ -55,6 +63,22 @@ spec fn shading_words(park: Park, shaded: Clearings) -> [u8] {
 
 spec fn shaded_names(park: Park, shaded: Clearings, end: Int) -> [[u8]] {
   range_list(0, end).filter(c => has_bit(shaded, c)).map(c => name_of(park, c))
+}
+
+spec fn escape_section(park: Park, runs: [Run]) -> [u8] {
+  "\nEscape\n".bytes
+    + range_list(0, runs.size).flat_map(t => "  ".bytes + run_words(park, t, runs[t]) + ['\n'])
+}
+
+// A run names every clearing on its way.
+spec fn run_words(park: Park, number: Int, run: [Clearing]) -> [u8] {
+  way = run.map(c => name_of(park, c)).join(" to ")
+  if number == 0 { return "The pony starts at ".bytes + way }
+  if run.size == 1 {
+    "Turn {number}: it stays at ".bytes + way
+  } else {
+    "Turn {number}: it runs from ".bytes + way
+  }
 }
 
 spec fn name_of(park: Park, clearing: Int) -> [u8] {
@@ -105,6 +129,8 @@ fn describe_shading(park: Park, shaded: Clearings) -> Text {
 }
 
 fn describe_escape(park: Park, runs: [Run]) -> Text {
+  claim result == escape_section(park, runs)
+
   var text = "\nEscape\n"
   for number, run in runs { text.add("  {describe_run(park, number, run)}\n") }
 
@@ -112,6 +138,8 @@ fn describe_escape(park: Park, runs: [Run]) -> Text {
 }
 
 fn describe_run(park: Park, number: Int, run: Run) -> Text {
+  claim result == run_words(park, number, run)
+
   way = run.map(clearing => park.names[clearing]).join(" to ")
   if number == 0 { return "The pony starts at {way}" }
   if run.size == 1 { return "Turn {number}: it stays at {way}" }
