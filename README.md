@@ -2,7 +2,7 @@
 
 A pony moves unseen between a park's clearings. Given the trails, the lookouts' sight lines and the
 pony's speed, this command prints the fewest rangers that are sure to catch it, their moves, and the
-clearings to shade on a puzzle sheet after each turn.
+clearings to shade on a puzzle sheet after each turn. It also marks campers' answers.
 
     stet build
     tmp/main maps/campground.txt
@@ -56,6 +56,49 @@ The pony is caught if it:
 - ends the turn in a ranger's clearing, or in sight of one
 - runs through the clearing, or the sight, of a ranger who stays for the whole turn
 
+## Marking an answer
+Most maps have many right answers. This plays a camper's out by the game's rules:
+
+    tmp/main maps/campground.txt --check answer.txt
+
+```text
+ranger Gate, Gate, Gate, Old Oak
+ranger Meadow, Pond, Ridge, Tower
+```
+
+Each line is one ranger: where they start, then where they are after each turn. Repeat a name to stay.
+A ranger whose line is shorter than the longest stays at their last clearing, and keeps watch. The
+keyword, names and comments are read as on a trail line. Either file may be `-`, but not both.
+
+```text
+Answer: lets the pony escape
+Rangers: 2
+Turns: 3
+
+Start
+...
+
+Escape
+  The pony starts at Old Oak
+  Turn 1: it stays at Old Oak
+  Turn 2: it stays at Old Oak
+  Turn 3: it runs from Old Oak to Pond to Ridge
+```
+
+The start and the turns are printed as in a plan. If nothing is shaded at some point, the first line is
+`Answer: catches the pony`, and later turns are neither printed nor counted.
+
+Otherwise the escape is the route that runs the fewest trails in all. A tie goes to the start that comes
+first in the order of the Shaded lines. Then, turn by turn, it goes to the shorter run, and then to the
+run whose clearings come first in that order.
+
+An answer is refused if it has no ranger, a badly written line, a name that isn't on the map or a walk
+along no trail, even after the pony is caught. A map's mistake is reported first, else the answer's first.
+
+Marking doesn't look for the fewest rangers, so it works on maps that are too hard to solve, and the
+size in `--memory` makes no difference. Ten rangers and 1,000 turns on 64 clearings took under a tenth
+of a second.
+
 ## Time and memory
 A state is the rangers' positions and a mask of where the pony could be. The search discards a state
 whose mask contains that of an earlier one with the same positions. It runs on every core, and takes
@@ -82,15 +125,17 @@ The search's tables may use three quarters of the free memory, or the size in `-
 
 | Exit code | Meaning |
 |-|-|
-| 0 | A plan was printed. |
-| 1 | The map has a mistake. |
-| 2 | The command line is wrong, or the map can't be read. |
+| 0 | A plan was printed, or the answer catches the pony. |
+| 1 | The map or the answer has a mistake. |
+| 2 | The command line is wrong, or the map or the answer can't be read. |
 | 3 | Memory ran out. The message names the team that was being tried, which may well be enough. |
-| 101 | The plan couldn't be written, as on a full disk, or the program panicked. |
+| 4 | The answer lets the pony escape. |
+| 101 | The output couldn't be written, as on a full disk, or the program panicked. |
 | 102 | The system refused memory before the limit was reached, and nothing is concluded. |
 
 ## What's proved
-These hold for every map once it's been read, under the game's rules as src/rules.stet states them.
+These hold for every map and answer once they've been read, under the game's rules as src/rules.stet
+states them.
 - **A plan catches the pony whatever route it takes,** and rangers only stay or walk one trail. This
   is checked on every plan before it's printed, and it's that check which is proved.
 - **The shading is exact.** Every route that's still uncaught ends in a shaded clearing, and every
@@ -102,15 +147,22 @@ These hold for every map once it's been read, under the game's rules as src/rule
 - **Running out of memory rules no team out.** If a team's search goes over the memory limit, the
   program exits with 3 and prints nothing to standard output. Every smaller team really is too few.
 - **What's printed is the plan that was checked:** its number of rangers, their moves, and each
-  turn's own shading, by name (src/report.stet). Apart from `--help`, nothing else is printed to
-  standard output, and nothing else exits with 0.
+  turn's own shading, by name (src/report.stet).
+- **An answer is said to catch the pony exactly when no route leaves it free.** Its rangers move as
+  their lines say, until the first turn with nothing shaded or the end of the longest line, and its
+  shading is exact, like a plan's (src/marking.stet).
+- **The pony can really run a printed escape,** at its speed and uncaught in every turn. This is checked
+  on every escape before it's printed, and it's that check which is proved (src/escape.stet).
+- **What's printed for an answer is that verdict, with its turns and its escape,** and the exit code
+  agrees. Apart from plans, markings and `--help`, nothing is printed to standard output or exits with 0.
 
 To follow the proof about smaller teams, start at src/rank.stet. Its lemmas are in src/proofs/.
 
 ## What's checked as it runs
 The program stops with a panic, and gives no answer, if one of these fails. The checks are proved to
 be enough, but it's only tested that they always pass.
-- The plan that the search proposes is played out by the rules.
+- The plan that the search proposes is played out by the rules, and so is the escape from an answer.
+- An answer that's been read starts its rangers on the map, and keeps them to its trails.
 - Each part of the map that's used to rule a team out is no harder than the whole, and each mirror
   image really is one (src/mapping.stet).
 - The map's trails go both ways, and only join its clearings.
@@ -123,6 +175,10 @@ The proofs are about runs that finish. They say nothing about these:
   to agree with the numbers from before it was tuned, and its plans are played out again.
 - That the plan is the shortest, where that's quick to find, and is the same on any number of cores.
 - Reading the map, which includes comparing its names and checking them against its list.
+- Reading an answer, and which of its mistakes is reported. Printed plans for random maps are written
+  out as answers, and have to pass.
+- That marking ends promptly and without a panic, and that the escape has the fewest trails and wins
+  its ties. It's compared with a model that tries every run, on small random maps.
 - Reading the command line, and what the messages say, including the size of the team that memory
   ran out for.
 - That the tables count their memory correctly, so that the search keeps to its limit and doesn't

@@ -19,10 +19,9 @@ const exit_escaped = 4
 data Options {
   // a file of clearings, trail, lookout and speed lines, or - for standard input
   map: cli.FileOrDash,
-  // mark a camper's answer instead: play it out, and exit with 0 if it catches the pony, or show
-  // how the pony escapes and exit with 4. ANSWER is a file, or - for standard input, with a line
-  // for each ranger, such as "ranger Gate, Gate, Pond": where they start, then where they are after
-  // each turn
+  // mark a camper's answer instead, and exit with 0 if it catches the pony, or show how the pony
+  // escapes and exit with 4. Each line is one ranger's start, then their place after each turn, as
+  // in "ranger Gate, Gate, Pond". ANSWER is a file
   check: cli.FileOrDash?,
   // the most that the search may use, such as 500M. The default is 3/4 of what's free
   memory: Text?,

@@ -564,3 +564,10 @@ test "the pony gets past while a lookout is away, as late as it can" with scenar
     expect check_answer(fork, answer) == CommandResult { exit_code: 4, stdout: expected }
   })
 }
+
+test "the help describes marking" with scenarios {
+  with_tool(() => {
+    help = run_command("--help").stdout
+    expect help.contains("--check ANSWER") and help.contains("ranger Gate, Gate, Pond")
+  })
+}
