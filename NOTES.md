@@ -1,7 +1,10 @@
 # Notes
 
 ## Open questions
-None.
+- What should `--star` do if memory runs out? The ticket has only a "yes" and a "no" line, and says "yes"
+  if no smaller team is found. After an unfinished search, that would break rule 5. So the marking is
+  printed with `Gold star: unknown, memory ran out`, and the program exits with 3 and solving's message.
+  The answer is still right, so the owner may prefer 0.
 
 ## Rules that must always hold
 1. A printed plan catches the pony however it moves. Meeting a ranger along a trail catches it.
@@ -16,6 +19,10 @@ None.
 9. An answer is said to catch the pony exactly when no route leaves it free, and its shading is exact.
    So every plan that the program prints passes, written as an answer.
 10. A printed escape is one that the pony can really run, at its speed, without being caught in any turn.
+11. The star's line is all that `--star` adds to a marking. The verdict, the moves, the shading and any
+    escape are the same.
+12. A gold star is only given if no smaller team can be sure of catching the pony. The number on a "no"
+    line is the one that solving the same map prints as "Fewest rangers".
 
 ## Other rules
 - Everyone moves at once. Each ranger walks one trail or stays, and the pony runs as many trails as
@@ -49,8 +56,10 @@ None.
   shortened, the longer plan is printed.
 - A map gets the same plan on any number of cores.
 - With `--check`, the command line is checked first, then the map, and only then is the answer opened.
-  A `--memory` that isn't a size is still refused, though no size makes a difference.
+  A `--memory` that isn't a size is refused even if there's no search for it to limit.
 - An answer's mistakes are found line by line, and from left to right, whatever their kind. A `#` that's
   refused is reported in place of any mistake in the name just before it, which it may be part of.
 - An answer that isn't UTF-8 is refused as a whole, with exit code 1, as a map is.
 - An answer can have any number of rangers and turns. It needn't use the fewest of either to pass.
+- `--star` only searches for teams that are smaller than the answer's. So a lone ranger who catches the
+  pony gets the star with any `--memory`, and a star may be given on a map that can't be solved in as little.
