@@ -23,14 +23,24 @@ pub fn solve(park: Park, memory_bytes: Size) -> Answer {
   claim (result is :undecided(_)) == (find_plan failed OutOfMemory)
   claim if result is :undecided(count) { find_plan(park, count, _) failed OutOfMemory }
 
-  for count in 1..=park.names.size {
+  answer = solve_up_to(park, park.names.size, memory_bytes)
+    else panic("a ranger in every clearing catches the pony at the start")
+  :fewest(plan) = answer else return answer
+  :fewest(shorten(plan, memory_bytes, shortening_effort(park.speed)))
+}
+
+// Tries each team of up to `max_rangers`, smallest first, and returns none if they're all too few.
+// A plan is returned as it was found, so it may be longer than it needs to be.
+pub fn solve_up_to(park: Park, max_rangers: Size, memory_bytes: Size) -> Answer? {
+  require park.names.size > 0
+
+  // A ranger in every clearing is enough, so the loop never gets past that many.
+  for count in 1..=max_rangers {
     found = find_plan(park, count, memory_bytes) catch OutOfMemory {} { return :undecided(count) }
-    if found is some(plan) {
-      return :fewest(shorten(plan, memory_bytes, shortening_effort(park.speed)))
-    }
+    if found is some(plan) { return :fewest(plan) }
   }
 
-  panic("a ranger in every clearing catches the pony at the start")
+  none
 }
 
 spec fn fewest_possible(answer: Answer) -> Int {

@@ -41,3 +41,12 @@ test "however little memory there is, the answer never asks for too many rangers
 
   expect undecided_counts == Set.of([1, 2, 3]) and fewest_counts == Set.of([3])
 }
+
+test "a team that's over the limit isn't tried" {
+  park = map_file.parse("speed 1\ntrail A, B, C, D, E, A")
+  expect solve_up_to(park, 0, memory_bytes: 0) is none
+  expect solve_up_to(park, 1, memory_bytes: 0) is some(:undecided(1))
+  expect solve_up_to(park, 1, 1 << 28) is none
+  expect solve_up_to(park, each(2, 3, 100), 1 << 28) is some(:fewest(plan))
+    and plan.ranger_count() == 2
+}
