@@ -42,6 +42,8 @@ pub fn mark(park: Park, answer: Answer) -> Marking {
 
 pub fn Marking.is_caught(self) -> Bool { @escape is none }
 
+pub fn Marking.ranger_count(self) -> Int { @turns[0].moves.size }
+
 // Each ranger ends turn t where their line says, or at its last clearing if it's too short to say.
 spec fn is_as_written(answer: Answer, t: Int, turn: Turn) -> Bool {
   turn.moves.size == answer.rangers.size and every ranger, stops in answer.rangers {
