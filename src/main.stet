@@ -9,6 +9,7 @@ import ./marking
 import ./park { Park }
 import ./report
 import ./solver
+import ./star { Star }
 
 const exit_mistake = 1
 const exit_cannot_start = 2
@@ -23,9 +24,12 @@ data Options {
   // escapes and exit with 4. Each line is one ranger's start, then their place after each turn, as
   // in "ranger Gate, Gate, Pond". ANSWER is a file
   check: cli.FileOrDash?,
+  // with --check, say whether a right answer earns a gold star for the smallest team, or else how
+  // few rangers are enough. If memory runs out first, the star is unknown and the exit code is 3
+  star: Bool,
   // the most that the search may use, such as 500M. The default is 3/4 of what's free
   memory: Text?,
-}
+} where not star or check is not none, "--star needs an answer to mark, so give --check ANSWER"
 
 Options is cli.Cli {
   map as "MAP", check as "--check ANSWER", memory as "--memory SIZE"
@@ -50,10 +54,11 @@ fn main() -> u8 {
 
   // The message names the team whose search ran out.
   claim before report_undecided(named) {
-    any solver.solve(_, _) returned :undecided(count) { count == named }
+    (any solver.solve(_, _) returned :undecided(count) { count == named })
+      or any star.judge(_, _) returned :undecided(count) { count == named }
   }
 
-  // The answer that was read is the one that's marked, on the map that was read, with no search.
+  // The answer that was read is the one that's marked, on the map that was read.
   claim before marking.mark(park, answer) {
     (any map_file.parse(_) returned read { read == park })
       and any answer_file.parse(on, _) returned read { on == park and read == answer }
@@ -61,10 +66,16 @@ fn main() -> u8 {
 
   claim if marking.mark called { solver.solve never called }
 
-  // The marking is all that's printed, and the exit code agrees with it.
-  claim every marking.mark(_, _) returned marked {
+  // Unless a star needs a search, the marking is all that's printed, and the exit code agrees.
+  claim star.judge called or memory_limit failed _ or every marking.mark(_, _) returned marked {
     result == (if marked.is_caught() { 0 } else { 4 })
-      and io.printed() == report.describe_marking(marked).trim_end().bytes + ['\n']
+      and io.printed() == report.describe_marking(marked, none).trim_end().bytes + ['\n']
+  }
+
+  // A star's line is printed in the marking that was judged. Missing the star still exits with 0.
+  claim every star.judge(marked, _) returned judged {
+    result == (if judged is :undecided(_) { 3 } else { 0 })
+      and io.printed() == report.describe_marking(marked, judged).trim_end().bytes + ['\n']
   }
 
   // Apart from --help, there's no other way to print anything or to exit with 0.
@@ -96,11 +107,18 @@ fn print_marking(options: Options, file: cli.FileOrDash) -> u8 {
     fail cli.invalid("pony", "the map and the answer can't both come from standard input")
   }
 
-  // Marking has no use for the size, but a wrong command line is still refused.
+  // A wrong command line is refused first, whether or not there turns out to be a search.
   if options.memory is some(text) { _ = parse_memory(text) }
   park = read_park(options.map)
   marked = marking.mark(park, read_answer(park, file))
-  Console.print(report.describe_marking(marked).trim_end())
+  judged: Star? = if options.star and marked.is_caught() {
+    star.judge(marked, memory_limit(options.memory))
+  } else {
+    none
+  }
+
+  Console.print(report.describe_marking(marked, judged).trim_end())
+  if judged is some(:undecided(count)) { return report_undecided(count) }
   if marked.is_caught() { 0 } else { exit_escaped }
 }
 

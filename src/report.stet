@@ -4,6 +4,7 @@ import ./marking { Marking }
 import ./park { Clearing, Clearings, Park, has, max_clearings }
 import ./plan { Plan, Turn }
 import ./rules { Move }
+import ./star { Star }
 
 pub fn describe(plan: Plan) -> Text {
   claim result
@@ -14,8 +15,9 @@ pub fn describe(plan: Plan) -> Text {
     + describe_turns(plan.park, plan.turns)
 }
 
-pub fn describe_marking(marking: Marking) -> Text {
+pub fn describe_marking(marking: Marking, star: Star?) -> Text {
   spec played = "Rangers: {marking.turns[0].moves.size}\nTurns: {marking.turns.size - 1}\n".bytes
+    + star_line(star)
     + sections(marking.park, marking.turns)
   claim result == match marking.escape {
     none => "Answer: catches the pony\n".bytes + played
@@ -25,10 +27,21 @@ pub fn describe_marking(marking: Marking) -> Text {
 
   verdict = if marking.is_caught() { "catches the pony" } else { "lets the pony escape" }
   var text = "Answer: {verdict}\n"
-  text.add("Rangers: {marking.turns[0].moves.size}\nTurns: {marking.turns.size - 1}\n")
+  text.add("Rangers: {marking.ranger_count()}\nTurns: {marking.turns.size - 1}\n")
+  if star is some(judged) { text.add("Gold star: {describe_star(judged)}\n") }
   text.add(describe_turns(marking.park, marking.turns))
   if marking.escape is some(runs) { text.add(describe_escape(marking.park, runs)) }
   text
+}
+
+spec fn star_line(star: Star?) -> [u8] {
+  match star {
+    none => []
+    some(:earned) => "Gold star: yes, no smaller team can do it\n".bytes
+    some(:missed(1)) => "Gold star: no, 1 ranger is enough\n".bytes
+    some(:missed(fewest)) => "Gold star: no, {fewest} rangers are enough\n".bytes
+    some(:undecided(_)) => "Gold star: unknown, memory ran out\n".bytes
+  }
 }
 
 spec fn sections(park: Park, turns: [Turn]) -> [u8] {
@@ -83,6 +96,15 @@ spec fn run_words(park: Park, number: Int, run: [Clearing]) -> [u8] {
 
 spec fn name_of(park: Park, clearing: Int) -> [u8] {
   if 0 <= clearing < park.names.size { park.names[clearing].bytes } else { [] }
+}
+
+fn describe_star(star: Star) -> Text {
+  match star {
+    :earned => "yes, no smaller team can do it"
+    :missed(1) => "no, 1 ranger is enough"
+    :missed(fewest) => "no, {fewest} rangers are enough"
+    :undecided(_) => "unknown, memory ran out"
+  }
 }
 
 fn describe_turns(park: Park, turns: [Turn]) -> Text {
