@@ -64,7 +64,22 @@ fn main() -> u8 {
       and any answer_file.parse(on, _) returned read { on == park and read == answer }
   }
 
+  // Marking only searches to judge a star.
   claim if marking.mark called { solver.solve never called }
+  claim solver.solve_up_to never called or solver.solve called or star.judge called
+
+  // A star is only judged if it's asked for, and for the answer that was marked, if that's right.
+  claim before star.judge(judged, limit) {
+    (any cli.read<Options>(_) returned given { given.star })
+      and (any marking.mark(_, _) returned marked { marked == judged and marked.is_caught() })
+      and any memory_limit(_) returned bytes { bytes == limit }
+  }
+
+  // Every such answer is judged, unless there's no telling how much memory the search may use.
+  claim star.judge called
+    or memory_limit failed _
+    or (every cli.read<Options>(_) returned given { not given.star })
+    or every marking.mark(_, _) returned marked { not marked.is_caught() }
 
   // Unless a star needs a search, the marking is all that's printed, and the exit code agrees.
   claim star.judge called or memory_limit failed _ or every marking.mark(_, _) returned marked {

@@ -30,6 +30,27 @@ pub spec fn is_too_few(park: Park, ranger_count: Int) -> Bool {
 
 pub spec data Attempt { turns: List<Turn> }
 
+// This many rangers can catch the pony, and no fewer can.
+pub spec fn is_fewest(park: Park, ranger_count: Int) -> Bool {
+  ranger_count >= 1
+    and not is_too_few(park, ranger_count)
+    and every smaller in 1..ranger_count { is_too_few(park, smaller) }
+}
+
+// So a gold star's number can't differ from the one that solving prints.
+pub proof fn fewest_is_unique(park: Park, a: Int, b: Int) {
+  require is_fewest(park, a), is_fewest(park, b)
+  claim a == b
+}
+
+pub proof fn catching_team_is_enough(park: Park, turns: [Turn]) {
+  require is_played(park, turns), turns[turns.size - 1].shaded == 0
+  claim not is_too_few(park, turns[0].moves.size)
+
+  spec attempt = Attempt { turns }
+  prove is_played(park, attempt.turns)
+}
+
 // At the start, the pony could be anywhere that's out of sight.
 pub spec fn is_start(park: Park, start: Turn) -> Bool {
   (every move in start.moves { move.from == move.to and move.to < park.names.size })

@@ -2,7 +2,7 @@
 import ./effort { shortening_effort }
 import ./memory { OutOfMemory }
 import ./park { Park }
-import ./plan { Plan, is_too_few }
+import ./plan { Plan, catching_team_is_enough, is_fewest, is_too_few }
 import ./search { find_plan, shorten }
 
 // `undecided` has the number of rangers whose search ran out of memory. Any fewer are too few.
@@ -11,7 +11,7 @@ pub type Answer = fewest(Plan) | undecided(ranger_count: Int)
 pub fn solve(park: Park, memory_bytes: Size) -> Answer {
   require park.names.size > 0
 
-  claim if result is :fewest(plan) { plan.park == park }
+  claim if result is :fewest(plan) { plan.park == park and is_fewest(park, plan.ranger_count()) }
 
   // No smaller team can be sure of catching the pony, whether or not memory ran out.
   claim every smaller in 1..fewest_possible(result) { is_too_few(park, smaller) }
@@ -34,10 +34,25 @@ pub fn solve(park: Park, memory_bytes: Size) -> Answer {
 pub fn solve_up_to(park: Park, max_rangers: Size, memory_bytes: Size) -> Answer? {
   require park.names.size > 0
 
+  claim match result {
+    none => every count in 1..=max_rangers { is_too_few(park, count) }
+    some(answer) => 1 <= fewest_possible(answer) <= max_rangers
+      and every smaller in 1..fewest_possible(answer) { is_too_few(park, smaller) }
+  }
+
+  claim if result is some(:fewest(plan)) {
+    plan.park == park and is_fewest(park, plan.ranger_count())
+  }
+
+  claim (result is some(:undecided(_))) == (find_plan failed OutOfMemory)
+
   // A ranger in every clearing is enough, so the loop never gets past that many.
   for count in 1..=max_rangers {
     found = find_plan(park, count, memory_bytes) catch OutOfMemory {} { return :undecided(count) }
-    if found is some(plan) { return :fewest(plan) }
+    if found is some(plan) {
+      proof catching_team_is_enough(park, plan.turns)
+      return :fewest(plan)
+    }
   }
 
   none
