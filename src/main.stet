@@ -5,11 +5,11 @@ import unix { Machine }
 import ./answer { Answer }
 import ./answer_file
 import ./map_file
-import ./marking
+import ./marking { Marking }
 import ./park { Park }
 import ./report
 import ./solver
-import ./star { Star }
+import ./star
 
 const exit_mistake = 1
 const exit_cannot_start = 2
@@ -126,15 +126,23 @@ fn print_marking(options: Options, file: cli.FileOrDash) -> u8 {
   if options.memory is some(text) { _ = parse_memory(text) }
   park = read_park(options.map)
   marked = marking.mark(park, read_answer(park, file))
-  judged: Star? = if options.star and marked.is_caught() {
-    star.judge(marked, memory_limit(options.memory))
-  } else {
-    none
+  if options.star and marked.is_caught() {
+    return print_with_star(marked, memory_limit(options.memory))
   }
 
-  Console.print(report.describe_marking(marked, judged).trim_end())
-  if judged is some(:undecided(count)) { return report_undecided(count) }
+  Console.print(report.describe_marking(marked, none).trim_end())
   if marked.is_caught() { 0 } else { exit_escaped }
+}
+
+fn print_with_star(marked: Marking, memory_bytes: Size) -> u8 {
+  claim every star.judge(given, _) returned judged {
+    result == (if judged is :undecided(_) { 3 } else { 0 })
+      and io.printed() == report.describe_marking(given, judged).trim_end().bytes + ['\n']
+  }
+
+  judged = star.judge(marked, memory_bytes)
+  Console.print(report.describe_marking(marked, judged).trim_end())
+  if judged is :undecided(count) { report_undecided(count) } else { 0 }
 }
 
 fn print_plan(options: Options) -> u8 {
@@ -149,6 +157,8 @@ fn print_plan(options: Options) -> u8 {
 }
 
 fn report_undecided(count: Int) -> u8 {
+  claim result == 3 and io.printed() == []
+
   io.report(
     exit_undecided,
     "pony: memory ran out, so it's unknown whether a team of {count} is enough. No smaller team is. Try a larger --memory.",

@@ -46,9 +46,6 @@ pub proof fn fewest_is_unique(park: Park, a: Int, b: Int) {
 pub proof fn catching_team_is_enough(park: Park, turns: [Turn]) {
   require is_played(park, turns), turns[turns.size - 1].shaded == 0
   claim not is_too_few(park, turns[0].moves.size)
-
-  spec attempt = Attempt { turns }
-  prove is_played(park, attempt.turns)
 }
 
 // At the start, the pony could be anywhere that's out of sight.

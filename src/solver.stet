@@ -2,7 +2,7 @@
 import ./effort { shortening_effort }
 import ./memory { OutOfMemory }
 import ./park { Park }
-import ./plan { Plan, catching_team_is_enough, is_fewest, is_too_few }
+import ./plan { Plan, is_fewest, is_too_few }
 import ./search { find_plan, shorten }
 
 // `undecided` has the number of rangers whose search ran out of memory. Any fewer are too few.
@@ -25,8 +25,10 @@ pub fn solve(park: Park, memory_bytes: Size) -> Answer {
 
   answer = solve_up_to(park, park.names.size, memory_bytes)
     else panic("a ranger in every clearing catches the pony at the start")
-  :fewest(plan) = answer else return answer
-  :fewest(shorten(plan, memory_bytes, shortening_effort(park.speed)))
+  match answer {
+    :fewest(plan) => :fewest(shorten(plan, memory_bytes, shortening_effort(park.speed)))
+    :undecided(count) => :undecided(count)
+  }
 }
 
 // Tries each team of up to `max_rangers`, smallest first, and returns none if they're all too few.
@@ -49,10 +51,7 @@ pub fn solve_up_to(park: Park, max_rangers: Size, memory_bytes: Size) -> Answer?
   // A ranger in every clearing is enough, so the loop never gets past that many.
   for count in 1..=max_rangers {
     found = find_plan(park, count, memory_bytes) catch OutOfMemory {} { return :undecided(count) }
-    if found is some(plan) {
-      proof catching_team_is_enough(park, plan.turns)
-      return :fewest(plan)
-    }
+    if found is some(plan) { return :fewest(plan) }
   }
 
   none
