@@ -95,9 +95,29 @@ run whose clearings come first in that order.
 An answer is refused if it has no ranger, a badly written line, a name that isn't on the map or a walk
 along no trail, even after the pony is caught. A map's mistake is reported first, else the answer's first.
 
-Marking doesn't look for the fewest rangers, so it works on maps that are too hard to solve, and the
-size in `--memory` makes no difference. Ten rangers and 1,000 turns on 64 clearings took under a tenth
-of a second.
+Without `--star`, marking doesn't look for the fewest rangers, so it works on maps that are too hard to
+solve, and the size in `--memory` makes no difference. Ten rangers and 1,000 turns on 64 clearings took
+under a tenth of a second.
+
+## Gold stars
+A right answer earns a gold star if no smaller team is sure to catch the pony. To find out, add `--star`:
+
+    tmp/main maps/campground.txt --check answer.txt --star
+
+That adds one of these lines straight after `Turns:`, and the rest of the marking is the same.
+
+| Line | Meaning |
+|-|-|
+| `Gold star: yes, no smaller team can do it` | The answer has the fewest rangers. |
+| `Gold star: no, 2 rangers are enough` | Solving the map gives this number. The answer is still right, and exits with 0. |
+| `Gold star: unknown, memory ran out` | The answer is right, but the search didn't finish. It exits with 3, so try a larger `--memory`. |
+
+Every ranger line counts, even if that ranger never moves, and the number of turns doesn't matter. The
+smaller team may start anywhere. Its moves aren't printed, since campers may want another try.
+
+The search is the one that solves a map, and keeps to `--memory` in the same way. It only tries teams
+that are smaller than the answer's and doesn't shorten a plan, so it does no more work than solving.
+An answer that lets the pony escape, or that's refused, gets no line and no search.
 
 ## Time and memory
 A state is the rangers' positions and a mask of where the pony could be. The search discards a state
@@ -128,7 +148,7 @@ The search's tables may use three quarters of the free memory, or the size in `-
 | 0 | A plan was printed, or the answer catches the pony. |
 | 1 | The map or the answer has a mistake. |
 | 2 | The command line is wrong, or the map or the answer can't be read. |
-| 3 | Memory ran out. The message names the team that was being tried, which may well be enough. |
+| 3 | Memory ran out. The message names the team that was being tried, which may well be enough. With `--star`, the right answer is still marked. |
 | 4 | The answer lets the pony escape. |
 | 101 | The output couldn't be written, as on a full disk, or the program panicked. |
 | 102 | The system refused memory before the limit was reached, and nothing is concluded. |
@@ -145,7 +165,8 @@ states them.
   proved of the search as it runs, with its tables, its threads and each of the shortcuts above. So
   a search that gave up early can't pass for one that found no plan.
 - **Running out of memory rules no team out.** If a team's search goes over the memory limit, the
-  program exits with 3 and prints nothing to standard output. Every smaller team really is too few.
+  program exits with 3. Solving then prints nothing to standard output, and `--star` prints the marking
+  with its star unknown. Every smaller team really is too few.
 - **What's printed is the plan that was checked:** its number of rangers, their moves, and each
   turn's own shading, by name (src/report.stet).
 - **An answer is said to catch the pony exactly when no route leaves it free.** Its rangers move as
@@ -153,8 +174,14 @@ states them.
   shading is exact, like a plan's (src/marking.stet).
 - **The pony can really run a printed escape,** at its speed and uncaught in every turn. This is checked
   on every escape before it's printed, and it's that check which is proved (src/escape.stet).
-- **What's printed for an answer is that verdict, with its turns and its escape,** and the exit code
-  agrees. Apart from plans, markings and `--help`, nothing is printed to standard output or exits with 0.
+- **A gold star only goes to the smallest team.** A "no" line's number is below the answer's, and is
+  the fewest that can catch the pony, as the number that solving prints is. The star is only unknown if
+  memory ran out (src/star.stet).
+- **A star is only looked for with `--star`, and for an answer that catches the pony.** Every such
+  answer gets its line, unless the memory limit can't be worked out, which is refused as in solving.
+- **What's printed for an answer is that verdict, with its turns, its escape and any star's line,** and
+  the exit code agrees. Apart from plans, markings and `--help`, nothing is printed to standard output
+  or exits with 0.
 
 To follow the proof about smaller teams, start at src/rank.stet. Its lemmas are in src/proofs/.
 
@@ -179,6 +206,8 @@ The proofs are about runs that finish. They say nothing about these:
   out as answers, and have to pass.
 - That marking ends promptly and without a panic, and that the escape has the fewest trails and wins
   its ties. It's compared with a model that tries every run, on small random maps.
+- That looking for a star ends, and without a panic. Stars are compared with a plain search on small
+  random maps, and with solving on ten campgrounds. Its time was only compared with solving's by hand.
 - Reading the command line, and what the messages say, including the size of the team that memory
   ran out for.
 - That the tables count their memory correctly, so that the search keeps to its limit and doesn't
