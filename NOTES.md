@@ -62,4 +62,5 @@
 - An answer that isn't UTF-8 is refused as a whole, with exit code 1, as a map is.
 - An answer can have any number of rangers and turns. It needn't use the fewest of either to pass.
 - `--star` only searches for teams that are smaller than the answer's. So a lone ranger who catches the
-  pony gets the star with any `--memory`, and a star may be given on a map that can't be solved in as little.
+  pony gets the star with any `--memory`, and a larger team may get it with too little memory to solve
+  the map.
