@@ -155,7 +155,8 @@ The search's tables may use three quarters of the free memory, or the size in `-
 
 ## What's proved
 These hold for every map and answer once they've been read, under the game's rules as src/rules.stet
-states them.
+states them. They take it that standard output can be written. If it can't, a marking that exits with
+3 or 4 is lost without a warning (REVIEWS.md).
 - **A plan catches the pony whatever route it takes,** and rangers only stay or walk one trail. This
   is checked on every plan before it's printed, and it's that check which is proved.
 - **The shading is exact.** Every route that's still uncaught ends in a shaded clearing, and every
@@ -164,9 +165,9 @@ states them.
   they search, some route leaves it free (`solve` in src/solver.stet, and src/pony.stet). This is
   proved of the search as it runs, with its tables, its threads and each of the shortcuts above. So
   a search that gave up early can't pass for one that found no plan.
-- **Running out of memory rules no team out.** If a team's search goes over the memory limit, the
-  program exits with 3. Solving then prints nothing to standard output, and `--star` prints the marking
-  with its star unknown. Every smaller team really is too few.
+- **Running out of memory rules no team out.** If the search for a team runs out, the program exits
+  with 3, and every team smaller than that one really is too few. Solving then prints nothing to standard
+  output, and `--star` prints the marking with its star unknown. Keeping to `--memory` is only tested.
 - **What's printed is the plan that was checked:** its number of rangers, their moves, and each
   turn's own shading, by name (src/report.stet).
 - **An answer is said to catch the pony exactly when no route leaves it free.** Its rangers move as
@@ -174,14 +175,14 @@ states them.
   shading is exact, like a plan's (src/marking.stet).
 - **The pony can really run a printed escape,** at its speed and uncaught in every turn. This is checked
   on every escape before it's printed, and it's that check which is proved (src/escape.stet).
-- **A gold star only goes to the smallest team.** A "no" line's number is below the answer's, and is
-  the fewest that can catch the pony, as the number that solving prints is. The star is only unknown if
-  memory ran out (src/star.stet).
+- **A gold star only goes to the smallest team.** A "no" line gives the fewest rangers that can catch
+  the pony, which is fewer than the answer has and the same as solving prints. The star is only unknown
+  if memory ran out (src/star.stet).
 - **A star is only looked for with `--star`, and for an answer that catches the pony.** Every such
-  answer gets its line, unless the memory limit can't be worked out, which is refused as in solving.
-- **What's printed for an answer is that verdict, with its turns, its escape and any star's line,** and
-  the exit code agrees. Apart from plans, markings and `--help`, nothing is printed to standard output
-  or exits with 0.
+  answer gets its line, provided that there's a memory limit: either `--memory` gives one, or the
+  machine can tell how much is free. What happens without one is neither proved nor tested.
+- **What's printed for an answer is its verdict, its turns, and any escape or star's line,** and the
+  exit code agrees. Only solving, marking and `--help` print to standard output or exit with 0.
 
 To follow the proof about smaller teams, start at src/rank.stet. Its lemmas are in src/proofs/.
 
