@@ -49,3 +49,53 @@ These are known limits, or could be what's wanted, but each can hurt a user.
 - Names with accents, odd spaces, signs and keywords in them, and odd comments and line breaks. Files
   that were doubled, swapped, empty, linked or piped, a plan piped back in, and wrong command lines.
 - Not tried: exit code 102, and a machine that can't report its free memory.
+
+## 2027-01-09, second review, at b800d45
+No new bug was found. The code hasn't changed since the review above, and its bug is still there. A
+closed standard output (`>&-`) loses a wrong answer's marking in the same way.
+
+### For the owner to decide
+- **An ordinary campground in one piece can take minutes, with no sign of progress.** Campground 32507
+  has 54 clearings, 75 trails and speed 1, and took 260 seconds on four cores, for five rangers:
+
+      (cd bench && python3 -Bc 'import season; print(season.campground(32507))') | tmp/main -
+
+  Nearly all of that goes on ruling out four, so `--star` took 249 seconds for a right answer with five.
+  At speed 2, the same map takes one second. Campground 30937 took 76 seconds for five, and 20261 took
+  263 for six. Of campgrounds 20000 to 21199, four took over 20 seconds. README.md says that
+  2 of 230 weren't finished in 20 seconds, but not how long they can take. It isn't counted as a bug,
+  since nothing shows that four can be ruled out in seconds.
+- **A comma in a name makes two clearings, even with quotation marks and a list.** This path of three
+  needs 1 ranger. It's read as a loop through a clearing called `North"`, and gets 2:
+
+      speed 1
+      clearings "Pond, North", Gate, "Ridge, North"
+      trail "Pond, North", Gate, "Ridge, North"
+
+  NOTES.md says that a name can't hold a comma, but README.md doesn't, and nothing is refused.
+- **With `--star`, exit code 102 loses the marking too.** The default memory takes no account of
+  `ulimit -v`. Under `ulimit -v 300000`, a right answer with five rangers for campground 20040 printed
+  only the runtime's error. With `--memory 100M`, it was marked and its star was unknown.
+- **A line that looks right can be refused, with a message that doesn't help.** A no-break space straight
+  after `trail`, or a byte order mark where two files were joined, gives "expected a line that begins
+  with clearings, trail, lookout or speed". A left-to-right mark in a name is refused as a control
+  character, though NOTES.md says that invisible characters make no difference to a name.
+- **README.md promises a little too much of the shortest plan,** on maps that no park is likely to have.
+  With 56 clearings, 1,528 trails and speed 0, looking for it took over a second, and not "a few tenths".
+  With 8 clearings and 26 trails, six rangers got one turn or two, by the order of the map's lines.
+
+### What was tried
+- About 10,000 maps of up to 64 clearings, in shapes other than a season's campgrounds: hubs
+  with campsites, spiders, petals, grids with a still pony, fast ponies, dozens of lookouts, dense maps
+  and small islands. Most of their plans were played out by a model written for this review, and every
+  move and shading agreed. About 40, mostly islands, were stopped after five seconds. None panicked.
+- For about 970 of those, the plan was run backwards with a spare ranger, and marked with `--star`. Each
+  passed, and its "no" line had solving's number. On 400, shuffling the lines didn't change it.
+- 4,200 new campgrounds, for time and panics, of which 40 were stopped early and not run again. Memory
+  limits from 5M to 150M on four hard maps, which finished or exited with 3, within the limit or 14 MB.
+- What the last review left out. Exit code 102 prints nothing to standard output. If the free memory
+  can't be read (`ulimit -n 3`), solving exits with 2 and asks for `--memory`.
+- Closed standard streams, a small stack, odd file names and sizes, UTF-16, and names that begin with
+  `Trail` or `Ranger`.
+- Not tried: a container's memory limit, several large searches that compete for the machine's memory,
+  and the answer for a map that needs ten rangers or more, since none was solved in 15 seconds.
