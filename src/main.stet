@@ -36,6 +36,10 @@ Options is cli.Cli {
 }
 
 fn main() -> u8 {
+  // No exit code vouches for output that wasn't written. The only other endings are 101, and 141
+  // for a reader that stopped early.
+  claim result is 101 | 141 or after Console.print(_) returned _ { Stdout.flush returned :done }
+
   // The map that was read is the one that's solved, and it's solved once.
   claim before solver.solve(solved, _) {
     any map_file.parse(_) returned read { read == solved }
