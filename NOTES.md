@@ -1,11 +1,5 @@
 # Notes
 
-## Open questions
-- What should `--star` do if memory runs out? The ticket has only a "yes" and a "no" line, and says "yes"
-  if no smaller team is found. After an unfinished search, that would break rule 5. So the marking is
-  printed with `Gold star: unknown, memory ran out`, and the program exits with 3 and solving's message.
-  The answer is still right, so the owner may prefer 0.
-
 ## Rules that must always hold
 1. A printed plan catches the pony however it moves. Meeting a ranger along a trail catches it.
 2. Each turn's shaded clearings are exactly those that the pony could still occupy.
@@ -23,6 +17,8 @@
     escape are the same.
 12. A gold star is only given if no smaller team can be sure of catching the pony. The number on a "no"
     line is the one that solving the same map prints as "Fewest rangers".
+13. Exit code 0 or 4, or 3 with `--star`, means that the whole output was written, unless its reader
+    stopped early.
 
 ## Other rules
 - Everyone moves at once. Each ranger walks one trail or stays, and the pony runs as many trails as
@@ -64,3 +60,5 @@
 - `--star` only searches for teams that are smaller than the answer's. So a lone ranger who catches the
   pony gets the star with any `--memory`, and a larger team may get it with too little memory to solve
   the map.
+- An unknown star exits with 3, though the answer is right, so that a script can tell that it needs
+  another run. If its marking is lost too, both are reported, and the exit code is 101.

@@ -150,13 +150,15 @@ The search's tables may use three quarters of the free memory, or the size in `-
 | 2 | The command line is wrong, or the map or the answer can't be read. |
 | 3 | Memory ran out. The message names the team that was being tried, which may well be enough. With `--star`, the right answer is still marked. |
 | 4 | The answer lets the pony escape. |
-| 101 | The output couldn't be written, as on a full disk, or the program panicked. |
+| 101 | The output couldn't be written in full, as on a full disk, whatever the verdict. Or the program panicked. |
 | 102 | The system refused memory before the limit was reached, and nothing is concluded. |
+| 141 | The output's reader, such as `head`, stopped early. There's no message. |
 
 ## What's proved
 These hold for every map and answer once they've been read, under the game's rules as src/rules.stet
-states them. They take it that standard output can be written. If it can't, a marking that exits with
-3 or 4 is lost without a warning (REVIEWS.md).
+states them. The first is about output that can't be written, and the rest take it that it can.
+- **Exit code 0, 3 or 4 means that all that was printed has been written,** as far as the system
+  reports. Otherwise the code is 101, or 141 if the reader stopped. The message is only tested.
 - **A plan catches the pony whatever route it takes,** and rangers only stay or walk one trail. This
   is checked on every plan before it's printed, and it's that check which is proved.
 - **The shading is exact.** Every route that's still uncaught ends in a shaded clearing, and every

@@ -15,6 +15,8 @@ const exit_mistake = 1
 const exit_cannot_start = 2
 const exit_undecided = 3
 const exit_escaped = 4
+const exit_output_lost = 101
+const exit_reader_stopped = 141  // This is what a shell shows for SIGPIPE.
 
 // Prints the fewest rangers that are sure to catch the pony on a trail map, and their moves.
 data Options {
@@ -40,6 +42,29 @@ fn main() -> u8 {
   // for a reader that stopped early.
   claim result is 101 | 141 or after Console.print(_) returned _ { Stdout.flush returned :done }
 
+  // The command's own exit code stands just if its output was written.
+  claim run.calls.size == 1
+  claim any run() returned code {
+    if Stdout.flush returned :done {
+      result == code
+    } else {
+      result == (if Stdout.flush returned :failed(:closed) { 141 } else { 101 })
+    }
+  }
+
+  claim never uses Stdout except [run, Stdout.flush]
+
+  code = run()
+
+  // Stet's runtime only reports lost output if the exit code would have been 0.
+  match Stdout.flush() {
+    :done => code
+    :failed(:closed) => exit_reader_stopped
+    :failed(_) => io.report(exit_output_lost, "The program couldn't write its standard output.")
+  }
+}
+
+fn run() -> u8 {
   // The map that was read is the one that's solved, and it's solved once.
   claim before solver.solve(solved, _) {
     any map_file.parse(_) returned read { read == solved }
