@@ -838,3 +838,40 @@ test "the help describes the star" with scenarios {
     expect help.contains("--star") and help.contains("gold star")
   })
 }
+
+const comma_message = "a clearing's name can't hold a comma, even in quotation marks. A name here opens a quotation mark and doesn't close it"
+
+test "a quoted name with a comma is refused, in a map or an answer" with scenarios {
+  names = `"Pond, North", Gate, "Ridge, North"`
+  with_tool(() => {
+    expect_refusal("speed 1\nclearings {names}\ntrail {names}\n", "line 2: {comma_message}")
+    expect check_answer("speed 1\ntrail Gate, Pond North, Ridge\n", "ranger Gate, “Pond, North”\n")
+      == CommandResult { exit_code: 1, stderr: "pony: in the answer, line 1: {comma_message}\n" }
+  })
+}
+
+test "other names can have quotation marks" with scenarios {
+  map = "speed 1\ntrail \"The Rock\", 6\" Pipe, Gate\n"
+  expected = """
+    Answer: catches the pony
+    Rangers: 1
+    Turns: 2
+
+    Start
+      Ranger 1 starts at "The Rock"
+      Shaded: 6" Pipe, Gate
+
+    Turn 1
+      Ranger 1 walks from "The Rock" to 6" Pipe
+      Shaded: Gate
+
+    Turn 2
+      Ranger 1 walks from 6" Pipe to Gate
+      Nothing is shaded. The pony is caught.
+
+    """
+  with_tool(() => {
+    expect check_answer(map, "ranger “The Rock”, 6” Pipe, Gate\n")
+      == CommandResult { stdout: expected }
+  })
+}
