@@ -209,6 +209,33 @@ test "no kind of apostrophe, quotation mark or dash changes the map that's read"
   expect park.names == first_typed.values()
 }
 
+test "a quoted name is read in full, or refused on its line if it has a comma" (seed: u32) {
+  var rng = random.new(seed)
+  world = World.random(edit rng, 6)
+  spaces = allowed_with("White_Space")
+  invisibles = allowed_with("Default_Ignorable_Code_Point").filter(c => c < '\u{e0000}')
+  quoted = each(`"Pond"`, `"Pond" North`, `"Pond, North"`, `",Pond"`, `"Pond,"`, `"A, B, C" Pond`)
+  var names = site_names(world.size)
+  names[rng.below(world.size)] = retype(edit rng, swap_signs(edit rng, quoted), spaces, invisibles)
+  var lines = world.map_lines(i => names[i])
+  if each(false, true) { lines = with_list(edit rng, lines, names) }
+  if not quoted.has(',') {
+    expect_world(parse(lines.join("\n")), world)
+    return
+  }
+
+  // Each kind of line has to refuse it by itself.
+  for index, line in lines {
+    if line.has('P') {
+      message = refusal(lines[..index].map(_ => "") + [line]) else "accepted"
+      expect message.starts_with("line {index + 1}: a clearing's name can't")
+      expect message.contains("hold a comma")
+    }
+  }
+
+  expect refusal(lines) is some(message) and message.contains("hold a comma")
+}
+
 test "a comment is refused just if it begins with a digit and follows a name" (seed: u32) {
   var rng = random.new(seed)
   world = World.random(edit rng, 6)
