@@ -34,6 +34,7 @@
   their words, in invisible characters, or in the signs of rule 8. Only those nine signs are merged, so
   a non-breaking hyphen, a minus sign, `--`, `´`, `ʼ` or `„` makes a different name.
 - A name can't be blank, or hold a comma, a colon, a `#` or a control character.
+- Spaces and invisible characters before a quotation mark don't stop it from beginning a name.
 - On a trail, lookout, clearings or ranger line, a comment is refused if a digit from 0 to 9 comes first
   after its first `#` and any spaces or invisible characters. So `## 2 miles` is a comment. A comment on
   a speed line, or on a line of its own, can begin with anything.

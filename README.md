@@ -43,6 +43,11 @@ Word processors and phones swap some signs unasked. So when names are compared, 
 as one sign. So do `"`, `“` and `”`, and so do `-`, `–` and `—`. A name is printed as a trail first
 spelled it.
 
+Commas always separate names, so a name can't hold one, even in quotation marks. A name that begins
+with `"`, `“` or `”` and has no second one is refused, which catches `"Pond, North"`. `"The Rock"` and
+`6" Pipe` are fine. Other commas still split a name unnoticed, even with a list: `Pond, North`,
+`'Pond, North'` and `The "Pond, North"` are each two clearings.
+
 A comment at the end of a line needs a space on each side of its `#`. A name such as `Site #4` is
 refused, so write `Site 4`. `Site # 4` is refused too, since a comment on a trail, lookout or clearings
 line can't begin with a digit. Begin it with a word, as in `# about 2 miles`. This only catches numbers:

@@ -11,6 +11,7 @@ import ./park { Clearing, Clearings, Park, Speed, max_clearings, only }
 pub table Problem    | message: LogLine {
   unknown_keyword    | "expected a line that begins with clearings, trail, lookout or speed"
   bad_name           | "a clearing's name can't be empty, or hold a comma, a colon or a control character"
+  unclosed_quote     | "a clearing's name can't hold a comma, even in quotation marks. A name here opens a quotation mark and doesn't close it"
   stray_hash         | "a clearing's name can't hold a #, and a comment needs a space on each side of its #"
   numbered_comment   | "a # before a number could be part of a name or begin a comment. Write a name without the #, as in \"Site 1\", and begin a comment with a word, as in \"# about 2 miles\""
   short_trail        | "a trail needs two or more clearings, as in: trail Gate, Pond"
@@ -199,7 +200,11 @@ fn Draft.checked_name(self, text: Str, line_number: Int) -> Text {
 
 pub fn parse_name(text: Str) -> Str {
   name = unicode.trim(text)
-  if key_of(name).is_empty() { fail Problem.bad_name }
+  key = key_of(name)
+  if key.is_empty() { fail Problem.bad_name }
+
+  // This is what's left of a name such as "Pond, North" once its line is split at the commas.
+  if key.starts_with("\"") and key.count("\"") == 1 { fail Problem.unclosed_quote }
   for c in name.chars {
     if c is ',' | ':' or c.is_unsafe_to_print() { fail Problem.bad_name }
   }

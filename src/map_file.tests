@@ -34,11 +34,13 @@ test "whatever sign a name has, it's read in full or the map is refused" (seed: 
       "{sign} 1",
     ] {
       names = List.filled_by(world.size, i => if i == odd { name } else { "Site {i}" })
+      opens_quote = name.starts_with("\"")
       park = parse(world.map_lines(i => names[i]).join("\n")) catch _ {
-        expect sign is '#' | ':'
+        expect sign is '#' | ':' or opens_quote
         continue
       }
 
+      expect not opens_quote
       expect park.names == names
       expect_world(park, world)
     }
