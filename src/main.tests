@@ -875,3 +875,25 @@ test "other names can have quotation marks" with scenarios {
       == CommandResult { stdout: expected }
   })
 }
+
+fn given_twice(option: Str) -> CommandResult {
+  CommandResult { exit_code: 2, stderr: "pony: {option} was given twice (see --help)\n" }
+}
+
+test "a second --check is refused, and doesn't replace the first" with scenarios {
+  with_tool(() => {
+    write_file("map.txt", three_in_line)
+    write_file("a.txt", "ranger Gate\n")
+    write_file("b.txt", "ranger Gate, Pond, Ridge\n")
+    expect run_command("map.txt --check a.txt --check b.txt") == given_twice("--check")
+  })
+}
+
+test "the help only offers - for input" with scenarios {
+  with_tool(() => {
+    help = run_command(each("--help", "-h"))
+    expect help is CommandResult { exit_code: 0, stderr: "", .. }
+    expect help.stdout.contains("ANSWER is a file, or - for standard input\n")
+    expect not help.stdout.contains("output")
+  })
+}
