@@ -897,3 +897,33 @@ test "the help only offers - for input" with scenarios {
     expect not help.stdout.contains("output")
   })
 }
+
+test "each option in the help is refused if it's given twice, however it's written" with scenarios {
+  with_tool(() => {
+    write_file("0", "ranger Gate\n")  // This name is a size too, so it suits either option.
+    help = run_command("--help").stdout
+    options = help.lines().filter(line => line.starts_with("  -"))
+    expect options.size == 4
+    for line in options {
+      words = line.trim().cut_text("  ").0.replace(",", "").words().map(word => copy word)
+      names = words.filter(word => word.starts_with("-"))
+      name = names[names.size - 1]
+      forms: List<Text> = if words == names { names } else { ["{name} 0", "{name}=0"] }
+      others = if name == "--check" { "ring" } else { "ring --check 0" }
+      for first in forms {
+        expect run_command("{first} {others}").exit_code != 2
+        for second in forms {
+          expect run_command("{first} {others} {second}") == given_twice(name)
+          expect run_command("{others} {first} {second}") == given_twice(name)
+        }
+      }
+    }
+  })
+}
+
+test "after --, a map's name isn't taken for a second option" with scenarios {
+  with_tool(() => {
+    write_file("--check", three_in_line)
+    expect run_command("--check - -- --check", input: "ranger Gate, Pond, Ridge").exit_code == 0
+  })
+}
