@@ -52,6 +52,8 @@
 - When memory runs out, larger teams aren't tried. If it only runs out while a plan is being
   shortened, the longer plan is printed.
 - A map gets the same plan on any number of cores.
+- Giving any option twice is refused before anything else, even with the same value. That includes
+  `--star`, and `--help` or `-h`.
 - With `--check`, the command line is checked first, then the map, and only then is the answer opened.
   A `--memory` that isn't a size is refused even if there's no search for it to limit.
 - An answer's mistakes are found line by line, and from left to right, whatever their kind. A `#` that's

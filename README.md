@@ -152,7 +152,7 @@ The search's tables may use three quarters of the free memory, or the size in `-
 |-|-|
 | 0 | A plan was printed, or the answer catches the pony. |
 | 1 | The map or the answer has a mistake. |
-| 2 | The command line is wrong, or the map or the answer can't be read. |
+| 2 | The command line is wrong, as when an option is given twice, or the map or the answer can't be read. |
 | 3 | Memory ran out. The message names the team that was being tried, which may well be enough. With `--star`, the right answer is still marked. |
 | 4 | The answer lets the pony escape. |
 | 101 | The output couldn't be written in full, as on a full disk, whatever the verdict. Or the program panicked. |

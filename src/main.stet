@@ -1,6 +1,7 @@
 import cli
 import io
 import settings
+import system
 import unix { Machine }
 import ./answer { Answer }
 import ./answer_file
@@ -18,20 +19,22 @@ const exit_escaped = 4
 const exit_output_lost = 101
 const exit_reader_stopped = 141  // This is what a shell shows for SIGPIPE.
 
-// Prints the fewest rangers that are sure to catch the pony on a trail map, and their moves.
-data Options {
-  // a file of clearings, trail, lookout and speed lines, or - for standard input
-  map: cli.FileOrDash,
-  // mark a camper's answer instead, and exit with 0 if it catches the pony, or show how the pony
-  // escapes and exit with 4. Each line is one ranger's start, then their place after each turn, as
-  // in "ranger Gate, Gate, Pond". ANSWER is a file
-  check: cli.FileOrDash?,
-  // with --check, say whether a right answer earns a gold star for the smallest team, or else how
-  // few rangers are enough. If memory runs out first, the star is unknown and the exit code is 3
-  star: Bool,
-  // the most that the search may use, such as 500M. The default is 3/4 of what's free
-  memory: Text?,
-} where not star or check is not none, "--star needs an answer to mark, so give --check ANSWER"
+// The help that cli generates would offer - as ANSWER "for standard input or output".
+const help = """
+  usage: pony [options] MAP
+  Prints the fewest rangers that are sure to catch the pony on a trail map, and their moves.
+    MAP             a file of clearings, trail, lookout and speed lines, or - for standard input
+    --check ANSWER  mark a camper's answer instead, and exit with 0 if it catches the pony, or show how the pony
+                    escapes and exit with 4. Each line is one ranger's start, then their place after each turn, as
+                    in "ranger Gate, Gate, Pond". ANSWER is a file, or - for standard input
+    --star          with --check, say whether a right answer earns a gold star for the smallest team, or else how
+                    few rangers are enough. If memory runs out first, the star is unknown and the exit code is 3
+    --memory SIZE   the most that the search may use, such as 500M. The default is 3/4 of what's free
+    -h, --help
+  """
+
+data Options { map: cli.FileOrDash, check: cli.FileOrDash?, star: Bool, memory: Text? }
+  where not star or check is not none, "--star needs an answer to mark, so give --check ANSWER"
 
 Options is cli.Cli {
   map as "MAP", check as "--check ANSWER", memory as "--memory SIZE"
@@ -124,16 +127,22 @@ fn run() -> u8 {
 
   // Apart from --help, there's no other way to print anything or to exit with 0.
   claim if result == 0 {
-    solver.solve returned :fewest(_) or marking.mark returned _ or cli.report returned 0
+    solver.solve returned :fewest(_)
+      or marking.mark returned _
+      or is_help_wanted()
+      or cli.report returned 0
   }
 
   claim before Console.print(_) {
-    solver.solve returned :fewest(_) or marking.mark returned _ or cli.report called
+    solver.solve returned :fewest(_)
+      or marking.mark returned _
+      or is_help_wanted()
+      or cli.report called
   }
 
   claim never uses Stdout except [Console.print, cli.read, cli.report]
 
-  options = cli.read<Options>("pony") catch e { return cli.report(e) }
+  options = read_options() catch e { return answer_command_line(e) }
   {
     if options.check is some(file) { print_marking(options, file) } else { print_plan(options) }
   } catch e {
@@ -144,6 +153,31 @@ fn run() -> u8 {
       io.Error(error) => io.report(exit_cannot_start, "pony: {error}")
     }
   }
+}
+
+spec fn is_help_wanted() -> Bool {
+  any cli.read<Options>(_) failed error { error.reason is :help }
+}
+
+fn read_options() -> Options {
+  // cli.read's own reject_repeats lets a flag such as --star be given twice.
+  var given = Set<Text>()
+  for argument in Env.args() {
+    if argument == "--" { break }
+    name = if argument == "-h" { "--help" } else { argument.cut('=').0 }
+    if name.starts_with("--") and not given.add(name) {
+      fail cli.invalid("pony", "{system.unquoted_line(name)} was given twice")
+    }
+  }
+
+  cli.read<Options>("pony", prints_help: false)
+}
+
+// Prints the help if that's what was asked for, or else says what's wrong.
+fn answer_command_line(error: cli.Error) -> u8 {
+  if error.reason is not :help { return cli.report(error) }
+  Console.print(help)
+  0
 }
 
 fn print_marking(options: Options, file: cli.FileOrDash) -> u8 {
