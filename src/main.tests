@@ -927,3 +927,38 @@ test "after --, a map's name isn't taken for a second option" with scenarios {
     expect run_command("--check - -- --check", input: "ranger Gate, Pond, Ridge").exit_code == 0
   })
 }
+
+test "Turkish capitals don't make a second clearing" with scenarios {
+  with_tool(() => {
+    for (first, again) in [("Işık", "IŞIK"), ("İzmir", "izmir")] {
+      solved = run_command("-", input: "speed 1\ntrail {first}, Pond, Gate, {again}\n")
+      expect solved.stdout.starts_with("Fewest rangers: 2\n")
+      expect solved == run_command("-", input: "speed 1\ntrail {first}, Pond, Gate, {first}\n")
+    }
+  })
+}
+
+test "an answer can use any kind of i, and is printed in the map's spelling" with scenarios {
+  map = "speed 1\ntrail Işık, İzmir, Gate, IŞIK\n"
+  expected = """
+    Answer: catches the pony
+    Rangers: 2
+    Turns: 1
+    Gold star: yes, no smaller team can do it
+
+    Start
+      Ranger 1 starts at Işık
+      Ranger 2 starts at Gate
+      Shaded: İzmir
+
+    Turn 1
+      Ranger 1 walks from Işık to İzmir
+      Ranger 2 stays at Gate
+      Nothing is shaded. The pony is caught.
+
+    """
+  with_tool(() => {
+    expect check_for_star(map, "ranger ışık, izmir\nranger GATE\n")
+      == CommandResult { stdout: expected }
+  })
+}
