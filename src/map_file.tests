@@ -1,4 +1,5 @@
 import random
+import ./answer_file
 import ./model { World }
 
 // The park has just the world's clearings, trails, sight lines and speed.
@@ -209,6 +210,69 @@ test "no kind of apostrophe, quotation mark or dash changes the map that's read"
   park = parse(lines.join("\n"))
   expect_world(park, world)
   expect park.names == first_typed.values()
+}
+
+test "every letter in Unicode is the same in each of its cases, and however it's composed" {
+  for c in allowed_with("Cased") {
+    name = "{c}"
+    for other in [unicode.upper(name), unicode.lower(name), "{unicode.title_char(c)}"] {
+      for typed in [other, unicode.nfc(other), unicode.nfd(other)] {
+        expect key_of(typed) == key_of(name)
+      }
+    }
+  }
+}
+
+// Types each letter in either case, each i as any of its kinds, and accents joined or apart.
+fn swap_cases(edit rng: random.Rng, name: Str) -> Text {
+  var typed = ""
+  for c in name.chars {
+    kinds: List<Text> = if c == 'i' {
+      ["i", "I", "ı", "İ", unicode.lower("İ")]
+    } else {
+      ["{c}", unicode.upper("{c}")]
+    }
+
+    typed.add(kinds[rng.below(kinds.size)])
+  }
+
+  forms = [unicode.nfc(typed), unicode.nfd(typed), typed]
+  forms[rng.below(forms.size)]
+}
+
+test "the case of a name's letters never changes the map or the answer that's read" (seed: u32) {
+  var rng = random.new(seed)
+
+  // Accents still tell names apart, whether they're on an i or are a dot on another letter.
+  var names = [
+    "işik",
+    "isik",
+    "i",
+    "ii",
+    "i\u{301}",
+    "i\u{323}",
+    "i\u{328}\u{301}",
+    "iż",
+    "iz",
+    "iß",
+  ]
+  rng.shuffle(edit names)
+  world = World.random(edit rng, names.size)
+  var first_typed = Map<Int, Text>()
+  var lines = world.map_lines(i => {
+    typed = swap_cases(edit rng, names[i])
+    if not first_typed.has(i) { first_typed[i] = typed }
+    typed
+  })
+
+  retyped = names[..world.size].map(name => swap_cases(edit rng, name))
+  if each(false, true) { lines = with_list(edit rng, lines, retyped) }
+  park = parse(lines.join("\n"))
+  expect_world(park, world)
+  expect park.names == first_typed.values()
+
+  answer = answer_file.parse(park, retyped.map(name => "ranger {name}\n").join(""))
+  expect answer.rangers.map(stops => Int(stops[0])) == List.filled_by(world.size, i => i)
 }
 
 test "a quoted name is read in full, or refused on its line if it has a comma" (seed: u32) {
