@@ -19,6 +19,8 @@
     line is the one that solving the same map prints as "Fewest rangers".
 13. Exit code 0 or 4, or 3 with `--star`, means that the whole output was written, unless its reader
     stopped early.
+14. The case of a name's letters never changes the number of rangers or a verdict. `I`, `i`, `İ` and `ı`
+    count as one letter.
 
 ## Other rules
 - Everyone moves at once. Each ranger walks one trail or stays, and the pony runs as many trails as
@@ -33,6 +35,7 @@
 - Names are the same clearing if they differ only in case, in the kind or number of spaces between
   their words, in invisible characters, or in the signs of rule 8. Only those nine signs are merged, so
   a non-breaking hyphen, a minus sign, `--`, `´`, `ʼ` or `„` makes a different name.
+- Accents tell names apart, except for a dot above an i. So `í` differs from `i`, and `ż` from `z`.
 - A name can't be blank, or hold a comma, a colon, a `#` or a control character.
 - Spaces and invisible characters before a quotation mark don't stop it from beginning a name.
 - On a trail, lookout, clearings or ranger line, a comment is refused if a digit from 0 to 9 comes first

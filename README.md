@@ -43,6 +43,9 @@ Word processors and phones swap some signs unasked. So when names are compared, 
 as one sign. So do `"`, `“` and `”`, and so do `-`, `–` and `—`. A name is printed as a trail first
 spelled it.
 
+Capitals make no difference to a name. Turkish pairs `I` with `ı` and `İ` with `i`, so those four count
+as one letter. That makes `Kır` and `Kir` one clearing, so tell such names apart in some other way.
+
 Commas always separate names, so a name can't hold one, even in quotation marks. A name that begins
 with `"`, `“` or `”` and has no second one is refused, which catches `"Pond, North"`. `"The Rock"` and
 `6" Pipe` are fine. Other commas still split a name unnoticed, even with a list: `Pond, North`,

@@ -221,7 +221,21 @@ pub fn key_of(name: Str) -> Text {
     if spells_a_flag or not unicode.is_default_ignorable(c) { visible.push_char(plain_sign(c)) }
   }
 
-  unicode.name_key(unicode.words(visible).join(" "))
+  key = unicode.name_key(unicode.words(visible).join(" "))
+  if key.is_ascii() { key } else { with_plain_i(key) }
+}
+
+// Turkish pairs I with ı and İ with i, so all four count as i. In lower case, İ is an i with a dot
+// among its accents.
+fn with_plain_i(lower_case: Str) -> Text {
+  var plain = "", is_on_i = false
+  for c in unicode.nfd(lower_case).chars {
+    if is_on_i and c == '\u{307}' { continue }
+    if unicode.category(c) is not :nonspacing_mark { is_on_i = c is 'i' | 'ı' }
+    plain.push_char(if c == 'ı' { 'i' } else { c })
+  }
+
+  plain
 }
 
 // Undoes what word processors and phones do to an apostrophe, a quotation mark or a dash.
