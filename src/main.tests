@@ -962,3 +962,39 @@ test "an answer can use any kind of i, and is printed in the map's spelling" wit
       == CommandResult { stdout: expected }
   })
 }
+
+test "no-break spaces after keywords, and the byte order marks of joined files, are read"
+    with scenarios {
+  map = "speed\u{a0}1\ntrail\u{a0}Gate, Pond\n\u{feff}# the second half\n\u{feff}trail\u{202f}Pond, Ridge, Tower\nlookout\u{a0}Pond: Ridge\nclearings\u{a0}Gate, Pond, Ridge, Tower\n"
+  expected = """
+    Answer: lets the pony escape
+    Rangers: 1
+    Turns: 1
+
+    Start
+      Ranger 1 starts at Gate
+      Shaded: Pond, Ridge, Tower
+
+    Turn 1
+      Ranger 1 walks from Gate to Pond
+      Shaded: Tower
+
+    Escape
+      The pony starts at Tower
+      Turn 1: it stays at Tower
+
+    """
+  with_tool(() => {
+    expect check_answer(map, "# first try\n\u{feff}ranger\u{a0}Gate, Pond\n")
+      == CommandResult { exit_code: 4, stdout: expected }
+  })
+}
+
+test "a control character in a name is refused by its code" with scenarios {
+  message = "a clearing's name can't hold a control character, and one here has U+200E"
+  with_tool(() => {
+    expect_refusal("speed 1\ntrail Gate, Pond\u{200e}, Ridge\n", "line 2: {message}")
+    expect check_answer(three_in_line, "ranger Gate, Pond\u{200e}\n")
+      == CommandResult { exit_code: 1, stderr: "pony: in the answer, line 1: {message}\n" }
+  })
+}
