@@ -275,6 +275,56 @@ test "the case of a name's letters never changes the map or the answer that's re
   expect answer.rangers.map(stops => Int(stops[0])) == List.filled_by(world.size, i => i)
 }
 
+// Types any kind of space after each line's keyword, and begins some lines as a file may begin.
+fn respace(edit rng: random.Rng, lines: [Text], spaces: [Char]) -> Text {
+  var typed = ""
+  for line in lines {
+    (keyword, some(rest)) = line.cut(' ') else panic("a space follows the keyword")
+    typed.add("\u{feff}".repeat(rng.below(3)) + keyword)
+    for _ in 0..=rng.below(2) { typed.push_char(spaces[rng.below(spaces.size)]) }
+    typed.add(rest + line_breaks[rng.below(line_breaks.size)])
+  }
+
+  typed
+}
+
+test "no space after a keyword or byte order mark changes a map or an answer" (seed: u32) {
+  var rng = random.new(seed)
+  world = World.random(edit rng, 6)
+  spaces = allowed_with("White_Space") + ['\t']
+  names = site_names(world.size)
+  lines = with_list(edit rng, world.map_lines(i => names[i]) + ["# a comment", " "], names)
+  park = parse(lines.join("\n"))
+  expect parse(respace(edit rng, lines, spaces)) == park
+
+  rangers = names.map(name => "ranger {name}") + ["# a comment", " "]
+  expect answer_file.parse(park, respace(edit rng, rangers, spaces))
+    == answer_file.parse(park, rangers.join("\n"))
+}
+
+test "the first control character in a name is given by its code, whatever else is wrong" {
+  for code in 0..=0x10ffff {
+    c = Char.of(u32(code)) else continue
+    if not c.is_unsafe_to_print() or line_breaks.has("{c}") { continue }
+    var names: List<Text> = ["A{c}B", "A{c}\u{1}B", "\"A{c}B"]
+    if not c.is_space() { names.extend(["{c}", "{c}A", "A{c}"]) }
+    var lines: List<Text> = ["trail A, B:{c}C"]
+    for name in names {
+      lines.extend([
+        "trail A, {name}",
+        "clearings {name}",
+        "lookout {name}: A",
+        "lookout A: {name}",
+      ])
+    }
+
+    for line in lines {
+      message = refusal([line]) else "accepted"
+      expect message.starts_with("line 1: ") and message.ends_with(" U+{code.hex(4).upper_ascii()}")
+    }
+  }
+}
+
 test "a quoted name is read in full, or refused on its line if it has a comma" (seed: u32) {
   var rng = random.new(seed)
   world = World.random(edit rng, 6)
