@@ -21,6 +21,7 @@
     stopped early.
 14. The case of a name's letters never changes the number of rangers or a verdict. `I`, `i`, `İ` and `ı`
     count as one letter.
+15. The kind of space after a keyword never changes the number of rangers or a verdict.
 
 ## Other rules
 - Everyone moves at once. Each ranger walks one trail or stays, and the pony runs as many trails as
@@ -36,7 +37,10 @@
   their words, in invisible characters, or in the signs of rule 8. Only those nine signs are merged, so
   a non-breaking hyphen, a minus sign, `--`, `´`, `ʼ` or `„` makes a different name.
 - Accents tell names apart, except for a dot above an i. So `í` differs from `i`, and `ż` from `z`.
-- A name can't be blank, or hold a comma, a colon, a `#` or a control character.
+- A name can't be blank, or hold a comma, a colon, a `#` or a control character. A tab between its
+  words is one, and so is a mark that sets the direction of text, though it's invisible. A control
+  character is reported before anything else that's wrong with the name, apart from a `#`.
+- A zero-width space isn't a space, so it can't follow a keyword.
 - Spaces and invisible characters before a quotation mark don't stop it from beginning a name.
 - On a trail, lookout, clearings or ranger line, a comment is refused if a digit from 0 to 9 comes first
   after its first `#` and any spaces or invisible characters. So `## 2 miles` is a comment. A comment on

@@ -51,6 +51,10 @@ with `"`, `“` or `”` and has no second one is refused, which catches `"Pond,
 `6" Pipe` are fine. Other commas still split a name unnoticed, even with a list: `Pond, North`,
 `'Pond, North'` and `The "Pond, North"` are each two clearings.
 
+Any kind of space can follow a keyword, including a no-break space. A byte order mark at the start of a
+line is ignored, so files can be joined. A name with a control character, such as a left-to-right mark,
+is refused, and the message gives the first one's code, as in `U+200E`.
+
 A comment at the end of a line needs a space on each side of its `#`. A name such as `Site #4` is
 refused, so write `Site 4`. `Site # 4` is refused too, since a comment on a trail, lookout or clearings
 line can't begin with a digit. Begin it with a word, as in `# about 2 miles`. This only catches numbers:

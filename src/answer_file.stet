@@ -27,7 +27,7 @@ pub AnswerError is Shown {
 fn Mistake.message(self) -> LogLine {
   match self {
     :unknown_keyword => "expected a line that begins with ranger"
-    :badly_written(problem) => problem.message
+    :badly_written(problem) => problem.message()
     :unknown_name(name) => "{as_typed(name)} isn't on the map"
     :no_trail(ranger, turn, from, to) => "ranger {ranger} can't walk from {as_typed(from)} to {as_typed(to)} in turn {turn}, since no trail joins them"
   }

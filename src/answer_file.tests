@@ -48,10 +48,14 @@ test "a badly written line is refused" {
     1,
     :unknown_keyword,
   )
-  for list in ["", " Gate,", " Gate,, Gate", " 1: Gate", " Gate\u{1b}", " # Gate"] {
+  for list in ["", " Gate,", " Gate,, Gate", " 1: Gate", " # Gate"] {
     expect read_answer("ranger{list}") fails :bad_line(1, :badly_written(:bad_name))
   }
 
+  expect read_answer("ranger Gate\u{1b}") fails :bad_line(
+    1,
+    :badly_written(:control_character('\u{1b}')),
+  )
   expect read_answer("ranger Site #1, Gate") fails :bad_line(1, :badly_written(:stray_hash))
   expect read_answer("ranger Site # 1, Gate") fails :bad_line(1, :badly_written(:numbered_comment))
 }

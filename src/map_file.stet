@@ -8,18 +8,36 @@ import system
 import unicode
 import ./park { Clearing, Clearings, Park, Speed, max_clearings, only }
 
-pub table Problem    | message: LogLine {
-  unknown_keyword    | "expected a line that begins with clearings, trail, lookout or speed"
-  bad_name           | "a clearing's name can't be empty, or hold a comma, a colon or a control character"
-  unclosed_quote     | "a clearing's name can't hold a comma, even in quotation marks. A name here opens a quotation mark and doesn't close it"
-  stray_hash         | "a clearing's name can't hold a #, and a comment needs a space on each side of its #"
-  numbered_comment   | "a # before a number could be part of a name or begin a comment. Write a name without the #, as in \"Site 1\", and begin a comment with a word, as in \"# about 2 miles\""
-  short_trail        | "a trail needs two or more clearings, as in: trail Gate, Pond"
-  looped_trail       | "a trail can't lead from a clearing straight back to it"
-  too_many_clearings | "a map can have at most 64 clearings"
-  bad_lookout        | "expected a lookout and what it sees, as in: lookout Tower: Gate, Pond"
-  bad_speed          | "the speed has to be a whole number, from 0 to 2^63 - 1"
-  second_speed       | "the speed was already given"
+pub type Problem =
+  | unknown_keyword
+  | bad_name
+  | control_character(Char)
+  | unclosed_quote
+  | stray_hash
+  | numbered_comment
+  | short_trail
+  | looped_trail
+  | too_many_clearings
+  | bad_lookout
+  | bad_speed
+  | second_speed
+
+pub fn Problem.message(self) -> LogLine {
+  match self {
+    :unknown_keyword => "expected a line that begins with clearings, trail, lookout or speed"
+    :bad_name => "a clearing's name can't be empty, or hold a comma, a colon or a control character"
+    :control_character(c) => "a clearing's name can't hold a control character, and one here has U+{Int(c).hex(4).upper_ascii()}"
+    :unclosed_quote => "a clearing's name can't hold a comma, even in quotation marks. A name here opens a quotation mark and doesn't close it"
+    :stray_hash =>
+      "a clearing's name can't hold a #, and a comment needs a space on each side of its #"
+    :numbered_comment => "a # before a number could be part of a name or begin a comment. Write a name without the #, as in \"Site 1\", and begin a comment with a word, as in \"# about 2 miles\""
+    :short_trail => "a trail needs two or more clearings, as in: trail Gate, Pond"
+    :looped_trail => "a trail can't lead from a clearing straight back to it"
+    :too_many_clearings => "a map can have at most 64 clearings"
+    :bad_lookout => "expected a lookout and what it sees, as in: lookout Tower: Gate, Pond"
+    :bad_speed => "the speed has to be a whole number, from 0 to 2^63 - 1"
+    :second_speed => "the speed was already given"
+  }
 }
 
 pub type MapError =
@@ -34,7 +52,7 @@ pub type MapError =
 pub MapError is Shown {
   fn text(self) -> LogLine {
     match self {
-      :bad_line(number, problem) => "line {number}: {problem.message}"
+      :bad_line(number, problem) => "line {number}: {problem.message()}"
       :unknown_clearing(number, name) => "line {number}: no trail leads to {as_typed(name)}"
       :unlisted_name(number, name) =>
         "line {number}: {as_typed(name)} isn't in the list of clearings"
@@ -93,8 +111,10 @@ pub fn parse(text: Str) -> Park {
   Park { names: draft.names, trails: draft.trails, sights, speed }
 }
 
+// Any line may begin with a byte order mark, since it may have been the first line of another file.
 pub fn split_lines(text: Str) -> List<Str> {
-  text.trim_prefix("\u{feff}").lines().flat_map(line => unicode.split_where(line, is_line_break))
+  lines = text.lines().flat_map(line => unicode.split_where(line, is_line_break))
+  lines.map(line => unicode.split_prefix_where(line, c => c == '\u{feff}').1)
 }
 
 // Besides LF and CR LF, an old Mac or a word processor may end a line, and its comment, with these.
@@ -106,8 +126,9 @@ fn is_line_break(c: Char) -> Bool {
 // or only a comment has neither.
 pub fn split_keyword(line: Str) -> (Text, Str)? {
   content = unicode.trim(line.cut('#').0)
-  keyword = try content.words().first()
-  (keyword.lower_ascii(), content.trim_prefix(keyword))
+  if content.is_empty() { return none }
+  (keyword, rest) = unicode.split_prefix_where(content, c => not c.is_space())
+  (keyword.lower_ascii(), rest)
 }
 
 fn is_list(line: Str) -> Bool { split_keyword(line) is some(("clearings", _)) }
@@ -170,7 +191,7 @@ fn Draft.add_lookout(edit self, text: Str, line_number: Int) {
 
 fn Draft.set_speed(edit self, text: Str) {
   if @speed is not none { fail Problem.second_speed }
-  number = text.trim().to_int() else fail Problem.bad_speed
+  number = unicode.trim(text).to_int() else fail Problem.bad_speed
   speed = Speed.of(number) else fail Problem.bad_speed
   @speed = speed
 }
@@ -200,15 +221,15 @@ fn Draft.checked_name(self, text: Str, line_number: Int) -> Text {
 
 pub fn parse_name(text: Str) -> Str {
   name = unicode.trim(text)
+  for c in name.chars {
+    if c.is_unsafe_to_print() { fail Problem.control_character(c) }
+  }
+
   key = key_of(name)
-  if key.is_empty() { fail Problem.bad_name }
 
   // This is what's left of a name such as "Pond, North" once its line is split at the commas.
   if key.starts_with("\"") and key.count("\"") == 1 { fail Problem.unclosed_quote }
-  for c in name.chars {
-    if c is ',' | ':' or c.is_unsafe_to_print() { fail Problem.bad_name }
-  }
-
+  if key.is_empty() or name.has(',') or name.has(':') { fail Problem.bad_name }
   name
 }
 

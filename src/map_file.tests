@@ -405,8 +405,9 @@ test "a bad line is refused, with its number" {
   expect parse("trail A B") fails :bad_line(1, :short_trail)
   expect parse("trail A, a") fails :bad_line(1, :looped_trail)
   expect parse("lookout A, B") fails :bad_line(1, :bad_lookout)
+  expect parse("trail A, B\u{1b}C") fails :bad_line(1, :control_character('\u{1b}'))
   expect parse("speed 1\nspeed 1") fails :bad_line(2, :second_speed)
-  for line in ["trail", "trail A,", "trail A, B:C", "trail A, B\u{1b}C", "lookout A, B: C"] {
+  for line in ["trail", "trail A,", "trail A, B:C", "lookout A, B: C"] {
     expect parse(line) fails :bad_line(1, :bad_name)
   }
 
@@ -445,10 +446,14 @@ test "a map that leaves something out is refused" {
 }
 
 test "a bad clearings line is refused before the names that it was meant to list" {
-  for list in ["", " B,", " B: C", " B\u{1b}"] {
+  for list in ["", " B,", " B: C"] {
     expect parse("clearings A\ntrail A, B\nclearings{list}") fails :bad_line(3, :bad_name)
   }
 
+  expect parse("clearings A\ntrail A, B\nclearings B\u{1b}") fails :bad_line(
+    3,
+    :control_character('\u{1b}'),
+  )
   expect parse("trail A, B\nclearings A, Site #1, B") fails :bad_line(2, :stray_hash)
 }
 
