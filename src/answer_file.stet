@@ -3,12 +3,14 @@
 //     ranger Gate, Gate, Old Oak  # This one waits for a turn.
 //     ranger Meadow, Pond
 import ./answer { Answer, Stops, can_step }
-import ./map_file { Problem, as_typed, key_of }
+import ./lines { CommentProblem, check_comment, split_keyword, split_lines }
+import ./names { NameProblem, as_typed, key_of, parse_name }
 import ./park { Clearing, Park }
 
 pub type Mistake =
   | unknown_keyword
-  | badly_written(Problem)
+  | bad_name(NameProblem)
+  | bad_comment(CommentProblem)
   | unknown_name(Text)
   | no_trail(ranger: Int, turn: Int, from: Text, to: Text)
 
@@ -27,7 +29,8 @@ pub AnswerError is Shown {
 fn Mistake.message(self) -> LogLine {
   match self {
     :unknown_keyword => "expected a line that begins with ranger"
-    :badly_written(problem) => problem.message()
+    :bad_name(problem) => problem.message()
+    :bad_comment(problem) => problem.message()
     :unknown_name(name) => "{as_typed(name)} isn't on the map"
     :no_trail(ranger, turn, from, to) => "ranger {ranger} can't walk from {as_typed(from)} to {as_typed(to)} in turn {turn}, since no trail joins them"
   }
@@ -36,14 +39,15 @@ fn Mistake.message(self) -> LogLine {
 pub fn parse(park: Park, text: Str) -> Answer {
   var by_key = Map<Text, Clearing>(), rangers = List<Stops>()
   for clearing, name in park.names { by_key[key_of(name)] = clearing }
-  for index, line in map_file.split_lines(text) {
-    (keyword, list) = map_file.split_keyword(line) else continue
+  for index, line in split_lines(text) {
+    (keyword, list) = split_keyword(line) else continue
     {
       if keyword != "ranger" { fail Mistake.unknown_keyword }
       rangers.push(parse_stops(park, by_key, line, list, ranger: rangers.size + 1))
     } catch e {
       fail AnswerError.bad_line(index + 1, match e {
-        Problem(problem) => :badly_written(problem)
+        NameProblem(problem) => :bad_name(problem)
+        CommentProblem(problem) => :bad_comment(problem)
         Mistake(mistake) => mistake
       })
     }
@@ -65,8 +69,8 @@ fn parse_stops(
   entries = list.split(',').list()
   for turn, entry in entries {
     // A # may have cut the last name short, so it's checked before that name is.
-    if turn == entries.size - 1 { map_file.check_comment(line, has_names: true) }
-    name = map_file.parse_name(entry)
+    if turn == entries.size - 1 { check_comment(line, has_names: true) }
+    name = parse_name(entry)
     to = by_key.get(key_of(name)) else fail Mistake.unknown_name(name)
     if stops.last() is some(from) and not can_step(park, from, to) {
       fail Mistake.no_trail(ranger, turn, park.names[from], park.names[to])

@@ -1,4 +1,5 @@
 import random
+import ./map_file
 import ./model { World }
 
 const sample =
@@ -49,15 +50,15 @@ test "a badly written line is refused" {
     :unknown_keyword,
   )
   for list in ["", " Gate,", " Gate,, Gate", " 1: Gate", " # Gate"] {
-    expect read_answer("ranger{list}") fails :bad_line(1, :badly_written(:bad_name))
+    expect read_answer("ranger{list}") fails :bad_line(1, :bad_name(:blank_or_separator))
   }
 
   expect read_answer("ranger Gate\u{1b}") fails :bad_line(
     1,
-    :badly_written(:control_character('\u{1b}')),
+    :bad_name(:control_character('\u{1b}')),
   )
-  expect read_answer("ranger Site #1, Gate") fails :bad_line(1, :badly_written(:stray_hash))
-  expect read_answer("ranger Site # 1, Gate") fails :bad_line(1, :badly_written(:numbered_comment))
+  expect read_answer("ranger Site #1, Gate") fails :bad_line(1, :bad_comment(:stray_hash))
+  expect read_answer("ranger Site # 1, Gate") fails :bad_line(1, :bad_comment(:numbered_comment))
 }
 
 test "the first mistake in reading order is reported, whatever its kind" {
@@ -67,10 +68,10 @@ test "the first mistake in reading order is reported, whatever its kind" {
     :no_trail(1, 1, "Gate", "Ridge"),
   )
   expect read_answer("ranger old  OAK{later}") fails :bad_line(1, :unknown_name("old  OAK"))
-  expect read_answer("ranger A:B{later}") fails :bad_line(1, :badly_written(:bad_name))
+  expect read_answer("ranger A:B{later}") fails :bad_line(1, :bad_name(:blank_or_separator))
   expect read_answer("trail Gate{later}") fails :bad_line(1, :unknown_keyword)
 }
 
 test "a name that a # cuts short isn't called unknown" {
-  expect read_answer("ranger Gate, Loop #1") fails :bad_line(1, :badly_written(:stray_hash))
+  expect read_answer("ranger Gate, Loop #1") fails :bad_line(1, :bad_comment(:stray_hash))
 }

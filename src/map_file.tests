@@ -89,7 +89,7 @@ test "only what can be seen of a name says which clearing it is" (seed: u32) {
   expect_world(parse(lines.join("\n")), world)
 
   blank = retype(edit rng, "", spaces, invisibles)
-  expect parse("speed 1\ntrail A,{blank}") fails :bad_line(2, :bad_name)
+  expect parse("speed 1\ntrail A,{blank}") fails :bad_line(2, :bad_name(:blank_or_separator))
 }
 
 // These are all of the line breaks that Unicode makes mandatory (UAX #14).
@@ -405,10 +405,10 @@ test "a bad line is refused, with its number" {
   expect parse("trail A B") fails :bad_line(1, :short_trail)
   expect parse("trail A, a") fails :bad_line(1, :looped_trail)
   expect parse("lookout A, B") fails :bad_line(1, :bad_lookout)
-  expect parse("trail A, B\u{1b}C") fails :bad_line(1, :control_character('\u{1b}'))
+  expect parse("trail A, B\u{1b}C") fails :bad_line(1, :bad_name(:control_character('\u{1b}')))
   expect parse("speed 1\nspeed 1") fails :bad_line(2, :second_speed)
   for line in ["trail", "trail A,", "trail A, B:C", "lookout A, B: C"] {
-    expect parse(line) fails :bad_line(1, :bad_name)
+    expect parse(line) fails :bad_line(1, :bad_name(:blank_or_separator))
   }
 
   for speed in ["", "-1", "1.5", "fast", "9223372036854775808"] {
@@ -417,8 +417,14 @@ test "a bad line is refused, with its number" {
 }
 
 test "a name with a # is refused, and isn't cut short" {
-  expect parse("speed 1\ntrail Gate, Pond, Site #1, Site #2, Gate") fails :bad_line(2, :stray_hash)
-  expect parse("speed 2\ntrail Gate, Site #1\ntrail Gate, Site #2") fails :bad_line(2, :stray_hash)
+  expect parse("speed 1\ntrail Gate, Pond, Site #1, Site #2, Gate") fails :bad_line(
+    2,
+    :bad_comment(:stray_hash),
+  )
+  expect parse("speed 2\ntrail Gate, Site #1\ntrail Gate, Site #2") fails :bad_line(
+    2,
+    :bad_comment(:stray_hash),
+  )
 }
 
 test "a comment is a whole line, or follows a # that stands apart" {
@@ -428,7 +434,7 @@ test "a comment is a whole line, or follows a # that stands apart" {
   }
 
   for unclear in [" #note", "# note", "#"] {
-    expect parse(plain + unclear) fails :bad_line(2, :stray_hash)
+    expect parse(plain + unclear) fails :bad_line(2, :bad_comment(:stray_hash))
   }
 }
 
@@ -441,20 +447,23 @@ test "a comment doesn't swallow the next line" {
 test "a map that leaves something out is refused" {
   expect parse("speed 1") fails :no_trails
   expect parse("trail A, B") fails :no_speed
-  expect parse("speed 1\nlookout A: C\ntrail A, B") fails :unknown_clearing(2, "C")
-  expect parse("speed 1\ntrail A, B\nlookout C: A") fails :unknown_clearing(3, "C")
+  expect parse("speed 1\nlookout A: C\ntrail A, B") fails :lookout_name_off_trail(2, "C")
+  expect parse("speed 1\ntrail A, B\nlookout C: A") fails :lookout_name_off_trail(3, "C")
 }
 
 test "a bad clearings line is refused before the names that it was meant to list" {
   for list in ["", " B,", " B: C"] {
-    expect parse("clearings A\ntrail A, B\nclearings{list}") fails :bad_line(3, :bad_name)
+    expect parse("clearings A\ntrail A, B\nclearings{list}") fails :bad_line(
+      3,
+      :bad_name(:blank_or_separator),
+    )
   }
 
   expect parse("clearings A\ntrail A, B\nclearings B\u{1b}") fails :bad_line(
     3,
-    :control_character('\u{1b}'),
+    :bad_name(:control_character('\u{1b}')),
   )
-  expect parse("trail A, B\nclearings A, Site #1, B") fails :bad_line(2, :stray_hash)
+  expect parse("trail A, B\nclearings A, Site #1, B") fails :bad_line(2, :bad_comment(:stray_hash))
 }
 
 test "of the listed clearings that are on no trail, the first is refused" {
