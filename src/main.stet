@@ -1,16 +1,14 @@
 import cli
 import io
-import settings
-import system
-import unix { Machine }
 import ./answer { Answer }
 import ./answer_file
+import ./command_line { is_help_wanted, is_star_wanted, memory_limit }
 import ./map_file
-import ./marking { Marking }
+import ./marking
 import ./park { Park }
 import ./report
 import ./solver
-import ./star
+import ./star { Star }
 
 const exit_mistake = 1
 const exit_cannot_start = 2
@@ -18,27 +16,6 @@ const exit_undecided = 3
 const exit_escaped = 4
 const exit_output_lost = 101
 const exit_reader_stopped = 141  // This is what a shell shows for SIGPIPE.
-
-// The help that cli generates would offer - as ANSWER "for standard input or output".
-const help = """
-  usage: pony [options] MAP
-  Prints the fewest rangers that are sure to catch the pony on a trail map, and their moves.
-    MAP             a file of clearings, trail, lookout and speed lines, or - for standard input
-    --check ANSWER  mark a camper's answer instead, and exit with 0 if it catches the pony, or show how the pony
-                    escapes and exit with 4. Each line is one ranger's start, then their place after each turn, as
-                    in "ranger Gate, Gate, Pond". ANSWER is a file, or - for standard input
-    --star          with --check, say whether a right answer earns a gold star for the smallest team, or else how
-                    few rangers are enough. If memory runs out first, the star is unknown and the exit code is 3
-    --memory SIZE   the most that the search may use, such as 500M. The default is 3/4 of what's free
-    -h, --help
-  """
-
-data Options { map: cli.FileOrDash, check: cli.FileOrDash?, star: Bool, memory: Text? }
-  where not star or check is not none, "--star needs an answer to mark, so give --check ANSWER"
-
-Options is cli.Cli {
-  map as "MAP", check as "--check ANSWER", memory as "--memory SIZE"
-}
 
 fn main() -> u8 {
   // No exit code vouches for output that wasn't written. The only other endings are 101, and 141
@@ -102,7 +79,7 @@ fn run() -> u8 {
 
   // A star is only judged if it's asked for, and for the answer that was marked, if that's right.
   claim before star.judge(judged, limit) {
-    (any cli.read<Options>(_) returned given { given.star })
+    is_star_wanted()
       and (any marking.mark(_, _) returned marked { marked == judged and marked.is_caught() })
       and any memory_limit(_) returned bytes { bytes == limit }
   }
@@ -110,7 +87,7 @@ fn run() -> u8 {
   // Every such answer is judged, unless there's no telling how much memory the search may use.
   claim star.judge called
     or memory_limit failed _
-    or (every cli.read<Options>(_) returned given { not given.star })
+    or not is_star_wanted()
     or every marking.mark(_, _) returned marked { not marked.is_caught() }
 
   // Unless a star needs a search, the marking is all that's printed, and the exit code agrees.
@@ -142,9 +119,12 @@ fn run() -> u8 {
 
   claim never uses Stdout except [Console.print, cli.read, cli.report]
 
-  options = read_options() catch e { return answer_command_line(e) }
   {
-    if options.check is some(file) { print_marking(options, file) } else { print_plan(options) }
+    match command_line.read() {
+      :help => print_help()
+      :solve(map, memory) => print_plan(map, memory)
+      :mark(map, answer, wants_star, memory) => print_marking(map, answer, wants_star, memory)
+    }
   } catch e {
     match e {
       cli.Error(error) => cli.report(error)
@@ -155,68 +135,39 @@ fn run() -> u8 {
   }
 }
 
-spec fn is_help_wanted() -> Bool {
-  any cli.read<Options>(_) failed error { error.reason is :help }
-}
-
-fn read_options() -> Options {
-  // cli.read's own reject_repeats lets a flag such as --star be given twice.
-  var given = Set<Text>()
-  for argument in Env.args() {
-    if argument == "--" { break }
-    name = if argument == "-h" { "--help" } else { argument.cut('=').0 }
-    if name.starts_with("--") and not given.add(name) {
-      fail cli.invalid("pony", "{system.unquoted_line(name)} was given twice")
-    }
-  }
-
-  cli.read<Options>("pony", prints_help: false)
-}
-
-// Prints the help if that's what was asked for, or else says what's wrong.
-fn answer_command_line(error: cli.Error) -> u8 {
-  if error.reason is not :help { return cli.report(error) }
-  Console.print(help)
+fn print_help() -> u8 {
+  Console.print(command_line.help)
   0
 }
 
-fn print_marking(options: Options, file: cli.FileOrDash) -> u8 {
-  if options.map.file() is none and file.file() is none {
-    fail cli.invalid("pony", "the map and the answer can't both come from standard input")
-  }
-
-  // A wrong command line is refused first, whether or not there turns out to be a search.
-  if options.memory is some(text) { _ = parse_memory(text) }
-  park = read_park(options.map)
-  marked = marking.mark(park, read_answer(park, file))
-  if options.star and marked.is_caught() {
-    return print_with_star(marked, memory_limit(options.memory))
-  }
-
-  Console.print(report.describe_marking(marked, none).trim_end())
-  if marked.is_caught() { 0 } else { exit_escaped }
-}
-
-fn print_with_star(marked: Marking, memory_bytes: Size) -> u8 {
-  claim every star.judge(given, _) returned judged {
-    result == (if judged is :undecided(_) { 3 } else { 0 })
-      and io.printed() == report.describe_marking(given, judged).trim_end().bytes + ['\n']
-  }
-
-  judged = star.judge(marked, memory_bytes)
-  Console.print(report.describe_marking(marked, judged).trim_end())
-  if judged is :undecided(count) { report_undecided(count) } else { 0 }
-}
-
-fn print_plan(options: Options) -> u8 {
-  memory_bytes = memory_limit(options.memory)
-  match solver.solve(read_park(options.map), memory_bytes) {
+fn print_plan(map: cli.FileOrDash, memory: Size?) -> u8 {
+  memory_bytes = memory_limit(memory)
+  match solver.solve(read_park(map), memory_bytes) {
     :fewest(plan) => {
       Console.print(report.describe(plan).trim_end())
       0
     }
     :undecided(count) => report_undecided(count)
   }
+}
+
+fn print_marking(
+  map: cli.FileOrDash,
+  answer: cli.FileOrDash,
+  wants_star: Bool,
+  memory: Size?,
+) -> u8 {
+  park = read_park(map)
+  marked = marking.mark(park, read_answer(park, answer))
+  judged: Star? = if wants_star and marked.is_caught() {
+    star.judge(marked, memory_limit(memory))
+  } else {
+    none
+  }
+
+  Console.print(report.describe_marking(marked, judged).trim_end())
+  if judged is some(:undecided(count)) { return report_undecided(count) }
+  if marked.is_caught() { 0 } else { exit_escaped }
 }
 
 fn report_undecided(count: Int) -> u8 {
@@ -238,19 +189,4 @@ fn read_answer(park: Park, file: cli.FileOrDash) -> Answer {
   bytes = io.reader_or_stdin(file.path()).read_all()
   text = bytes.utf8() else fail answer_file.AnswerError.not_utf8
   answer_file.parse(park, text)
-}
-
-fn parse_memory(text: Str) -> Size {
-  if settings.SizeBase.binary.parse_size(text) is some(bytes) and Size.of(bytes) is some(size) {
-    return size
-  }
-
-  fail cli.invalid("pony", "--memory needs a size, such as 500M or 2G")
-}
-
-fn memory_limit(option: Text?) -> Size {
-  if option is some(text) { return parse_memory(text) }
-  :ok(memory) = Machine.memory()
-    else fail cli.invalid("pony", "can't tell how much memory is free, so give --memory")
-  memory.available / 4 * 3
 }
