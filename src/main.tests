@@ -8,6 +8,19 @@ fn with_tool(scene: fn()) {
   scenarios.run(main, autostart: false, files: [("ring", ring)], scene)
 }
 
+fn solve_map(map: Str) -> CommandResult { run_command("-", input: map) }
+
+// This leaves the map in map.txt.
+fn check_answer(map: Str, answer: Str, options: Str = "") -> CommandResult {
+  write_file("map.txt", map)
+  run_command("map.txt --check - {options}", input: answer)
+}
+
+// The message is all that was printed. Exit code 1 is for a mistake in the map or the answer.
+fn expect_refusal(ran: CommandResult, message: Str, exit_code: u8 = 1) {
+  expect ran == CommandResult { exit_code, stderr: "pony: {message}\n" }
+}
+
 test "it prints the rangers, their moves and the shading" with scenarios {
   expected = """
     Fewest rangers: 1
@@ -27,8 +40,7 @@ test "it prints the rangers, their moves and the shading" with scenarios {
 
     """
   with_tool(() => {
-    expect run_command("-", input: "speed 1\ntrail Gate, Old Oak, Pond")
-      == CommandResult { stdout: expected }
+    expect solve_map("speed 1\ntrail Gate, Old Oak, Pond") == CommandResult { stdout: expected }
   })
 }
 
@@ -45,8 +57,10 @@ test "running out of memory gives no number of rangers" with scenarios {
 
 test "a bad map or command line is explained" with scenarios {
   with_tool(() => {
-    expect run_command("-", input: "{ring}lookout Gate: Old Elm")
-      == CommandResult { exit_code: 1, stderr: "pony: line 3: no trail leads to \"Old Elm\"\n" }
+    expect_refusal(
+      solve_map("{ring}lookout Gate: Old Elm"),
+      "line 3: no trail leads to \"Old Elm\"",
+    )
     for (map, message) in [
       (
         "speed 1\ntrail Gate",
@@ -55,29 +69,25 @@ test "a bad map or command line is explained" with scenarios {
       ("speed 1", "the map has no trails"),
       ("trail Gate, Pond", "the map needs the pony's speed, as in: speed 1"),
     ] {
-      expect run_command("-", input: map)
-        == CommandResult { exit_code: 1, stderr: "pony: {message}\n" }
+      expect_refusal(solve_map(map), message)
     }
 
     write_file("binary", [u8(0xff)])
-    expect run_command("binary")
-      == CommandResult { exit_code: 1, stderr: "pony: the map isn't UTF-8 text\n" }
-    expect run_command("x")
-      == CommandResult { exit_code: 2, stderr: "pony: \"x\": no such file or folder\n" }
+    expect_refusal(run_command("binary"), "the map isn't UTF-8 text")
+    expect_refusal(run_command("x"), "\"x\": no such file or folder", exit_code: 2)
     for arguments in ["", "ring --memory lots", "ring --memory 8000P"] {
       expect run_command(arguments).exit_code == 2
     }
   })
 }
 
-fn expect_refusal(map: Str, message: Str) {
-  expect run_command("-", input: map) == CommandResult { exit_code: 1, stderr: "pony: {message}\n" }
-}
-
 test "a lookout's name that's on no trail is printed as it's typed" with scenarios {
   with_tool(() => {
     for name in ["Elm", `the  "Rock"`, `Up\Down`, "Long".repeat(300)] {
-      expect_refusal("{ring}lookout Gate: {name}", "line 3: no trail leads to \"{name}\"")
+      expect_refusal(
+        solve_map("{ring}lookout Gate: {name}"),
+        "line 3: no trail leads to \"{name}\"",
+      )
     }
   })
 }
@@ -85,7 +95,7 @@ test "a lookout's name that's on no trail is printed as it's typed" with scenari
 test "a misspelled name is refused if the map lists its clearings" with scenarios {
   with_tool(() => {
     expect_refusal(
-      "speed 1\nclearings Old Oak, Pond, Gate\ntrail Old Oak, Pond, Gate, Old Oka\n",
+      solve_map("speed 1\nclearings Old Oak, Pond, Gate\ntrail Old Oak, Pond, Gate, Old Oka\n"),
       `line 3: "Old Oka" isn't in the list of clearings`,
     )
   })
@@ -96,17 +106,19 @@ test "a list is held against the trails, and the message has the name as it's ty
   sites = List.filled_by(64, i => "Site {i + 1}").join(", ")
   with_tool(() => {
     expect_refusal(
-      "speed 1\ntrail Gate, Pond, Ridge\nclearings Gate, Pond, Ridge, Meadow\n",
+      solve_map("speed 1\ntrail Gate, Pond, Ridge\nclearings Gate, Pond, Ridge, Meadow\n"),
       `line 3: "Meadow" is listed, but it's on no trail`,
     )
 
     expect_refusal(
-      "speed 1\ntrail {sites}\ntrail Site 64, Stie 1\nclearings {sites}\n",
+      solve_map("speed 1\ntrail {sites}\ntrail Site 64, Stie 1\nclearings {sites}\n"),
       `line 3: "Stie 1" isn't in the list of clearings`,
     )
 
     expect_refusal(
-      "speed 1\nlookout Gate: the \"ROK\"\ntrail Gate, The \"Rok\"\nclearings Gate, The \"Rock\"",
+      solve_map(
+        "speed 1\nlookout Gate: the \"ROK\"\ntrail Gate, The \"Rok\"\nclearings Gate, The \"Rock\""
+      ),
       `line 2: "the "ROK"" isn't in the list of clearings`,
     )
   })
@@ -129,9 +141,7 @@ test "the sheet's spelling and order come from the trails, and not the list" wit
       Nothing is shaded. The pony is caught.
 
     """
-  with_tool(() => {
-    expect run_command("-", input: map) == CommandResult { stdout: expected }
-  })
+  with_tool(() => { expect solve_map(map) == CommandResult { stdout: expected } })
 }
 
 test "a curly apostrophe doesn't make a second clearing" with scenarios {
@@ -151,9 +161,7 @@ test "a curly apostrophe doesn't make a second clearing" with scenarios {
       Nothing is shaded. The pony is caught.
 
     """
-  with_tool(() => {
-    expect run_command("-", input: map) == CommandResult { stdout: expected }
-  })
+  with_tool(() => { expect solve_map(map) == CommandResult { stdout: expected } })
 }
 
 test "a name's dashes and quotation marks are printed as a trail first had them" with scenarios {
@@ -174,15 +182,13 @@ test "a name's dashes and quotation marks are printed as a trail first had them"
       Nothing is shaded. The pony is caught.
 
     """
-  with_tool(() => {
-    expect run_command("-", input: map) == CommandResult { stdout: expected }
-  })
+  with_tool(() => { expect solve_map(map) == CommandResult { stdout: expected } })
 }
 
 test "a numbered site isn't taken for a comment" with scenarios {
   with_tool(() => {
     expect_refusal(
-      "speed 1\ntrail Gate, Pond, Site # 1, Site # 2, Gate\n",
+      solve_map("speed 1\ntrail Gate, Pond, Site # 1, Site # 2, Gate\n"),
       "line 2: a # before a number could be part of a name or begin a comment. Write a name without the #, as in \"Site 1\", and begin a comment with a word, as in \"# about 2 miles\"",
     )
   })
@@ -207,9 +213,7 @@ test "other comments can have numbers" with scenarios {
       Nothing is shaded. The pony is caught.
 
     """
-  with_tool(() => {
-    expect run_command("-", input: map) == CommandResult { stdout: expected }
-  })
+  with_tool(() => { expect solve_map(map) == CommandResult { stdout: expected } })
 }
 
 // Reads a line such as "Ranger 1 walks from 3 to 4", in which the clearings' names are numbers.
@@ -222,8 +226,7 @@ test "the model can follow a printed plan, and agrees with its shading" (seed: u
   var rng = random.new(seed)
   world = World.random(edit rng, 9)
   with_tool(() => {
-    sections =
-      run_command("-", input: world.map_text()).stdout.split_text("\n\n").map(part => copy part)
+    sections = solve_map(world.map_text()).stdout.split_text("\n\n").map(part => copy part)
     var rangers = List<Int>(), ponies = world.hiding_places([])
     for turn, section in sections[1..] {
       lines = section.lines()
@@ -246,11 +249,6 @@ test "the model can follow a printed plan, and agrees with its shading" (seed: u
     expect ponies.is_empty()
     expect sections[0].starts_with("Fewest rangers: {rangers.size}\nTurns: {sections.size - 2}")
   })
-}
-
-fn check_answer(map: Str, answer: Str) -> CommandResult {
-  write_file("map.txt", map)
-  run_command("map.txt --check -", input: answer)
 }
 
 const campground = "speed 2\ntrail Gate, Old Oak, Pond, Meadow, Gate\ntrail Pond, Ridge, Tower\nlookout Tower: Meadow\nlookout Tower: Pond\n"
@@ -363,21 +361,18 @@ test "an answer is marked on a map that's too hard to solve, whatever the memory
 
   expected.add("  Nothing is shaded. The pony is caught.\n")
   with_tool(() => {
-    write_file("map.txt", map)
     for size in ["1M", "0"] {
-      expect run_command("map.txt --check - --memory {size}", input: answer)
-        == CommandResult { stdout: expected }
+      expect check_answer(map, answer, "--memory {size}") == CommandResult { stdout: expected }
     }
   })
 }
 
 test "a mistake in an answer is explained, even if it comes after the catch" with scenarios {
   with_tool(() => {
-    expect check_answer("speed 1\ntrail Gate, Pond, Ridge\n", "ranger Gate, Pond, Ridge, Gate\n")
-      == CommandResult {
-        exit_code: 1,
-        stderr: "pony: in the answer, line 1: ranger 1 can't walk from \"Ridge\" to \"Gate\" in turn 3, since no trail joins them\n",
-      }
+    expect_refusal(
+      check_answer("speed 1\ntrail Gate, Pond, Ridge\n", "ranger Gate, Pond, Ridge, Gate\n"),
+      "in the answer, line 1: ranger 1 can't walk from \"Ridge\" to \"Gate\" in turn 3, since no trail joins them",
+    )
 
     for (answer, message) in [
       ("ranger Gate, Old Oka\n", `in the answer, line 1: "Old Oka" isn't on the map`),
@@ -389,8 +384,7 @@ test "a mistake in an answer is explained, even if it comes after the catch" wit
       ),
       ("", "the answer needs a ranger, as in: ranger Gate, Pond"),
     ] {
-      expect check_answer(campground, answer)
-        == CommandResult { exit_code: 1, stderr: "pony: {message}\n" }
+      expect_refusal(check_answer(campground, answer), message)
     }
   })
 }
@@ -402,13 +396,10 @@ test "the command line is checked first, then the map, then the answer's file" w
         is CommandResult { exit_code: 2, stdout: "", .. }
     }
 
-    expect run_command("- --check x", input: "speed 1")
-      == CommandResult { exit_code: 1, stderr: "pony: the map has no trails\n" }
-    expect run_command("ring --check x")
-      == CommandResult { exit_code: 2, stderr: "pony: \"x\": no such file or folder\n" }
+    expect_refusal(run_command("- --check x", input: "speed 1"), "the map has no trails")
+    expect_refusal(run_command("ring --check x"), "\"x\": no such file or folder", exit_code: 2)
     write_file("binary", [u8(0xff)])
-    expect run_command("ring --check binary")
-      == CommandResult { exit_code: 1, stderr: "pony: the answer isn't UTF-8 text\n" }
+    expect_refusal(run_command("ring --check binary"), "the answer isn't UTF-8 text")
   })
 }
 
@@ -416,7 +407,7 @@ test "a printed plan passes as an answer, with the same sections" (seed: u32) wi
   var rng = random.new(seed)
   map = World.random(edit rng, 9).map_text()
   with_tool(() => {
-    sheet = run_command("-", input: map).stdout
+    sheet = solve_map(map).stdout
     var rangers = Map<Text, List<Int>>()
     for line in sheet.lines() {
       if line.words().list() is ["Ranger", number, ..] {
@@ -580,11 +571,6 @@ test "the help describes marking" with scenarios {
   })
 }
 
-fn check_for_star(map: Str, answer: Str) -> CommandResult {
-  write_file("map.txt", map)
-  run_command("map.txt --check - --star", input: answer)
-}
-
 const three_in_line = "speed 1\ntrail Gate, Pond, Ridge\n"
 
 test "a team that's larger than it needs to be misses the star, and is still right" with scenarios {
@@ -621,7 +607,7 @@ test "a team that's larger than it needs to be misses the star, and is still rig
 
     """
   with_tool(() => {
-    expect check_for_star(campground, answer) == CommandResult { stdout: expected }
+    expect check_answer(campground, answer, "--star") == CommandResult { stdout: expected }
   })
 }
 
@@ -660,7 +646,7 @@ test "the smallest team gets the star, however many turns it takes" with scenari
 
     """
   with_tool(() => {
-    expect check_for_star(campground, answer) == CommandResult { stdout: expected }
+    expect check_answer(campground, answer, "--star") == CommandResult { stdout: expected }
   })
 }
 
@@ -680,7 +666,7 @@ test "a catch at the start can miss the star" with scenarios {
 
     """
   with_tool(() => {
-    expect check_for_star(three_in_line, answer) == CommandResult { stdout: expected }
+    expect check_answer(three_in_line, answer, "--star") == CommandResult { stdout: expected }
   })
 }
 
@@ -706,7 +692,7 @@ test "a lone ranger gets the star" with scenarios {
 
     """
   with_tool(() => {
-    expect check_for_star(three_in_line, answer) == CommandResult { stdout: expected }
+    expect check_answer(three_in_line, answer, "--star") == CommandResult { stdout: expected }
   })
 }
 
@@ -731,7 +717,7 @@ test "the smaller team may start anywhere" with scenarios {
 
     """
   with_tool(() => {
-    expect check_for_star(map, answer) == CommandResult { stdout: expected }
+    expect check_answer(map, answer, "--star") == CommandResult { stdout: expected }
   })
 }
 
@@ -756,7 +742,7 @@ test "a wrong answer gets no star and no search, on a map that's too hard to sol
 
     """
   with_tool(() => {
-    expect check_for_star(grid_map(speed: 1), "ranger A1, A2\n")
+    expect check_answer(grid_map(speed: 1), "ranger A1, A2\n", "--star")
       == CommandResult { exit_code: 4, stdout: expected }
 
     // Any search would run out of memory.
@@ -768,10 +754,10 @@ test "a wrong answer gets no star and no search, on a map that's too hard to sol
 
 test "a refused answer gets no star" with scenarios {
   with_tool(() => {
-    expect check_for_star(three_in_line, "ranger Gate, Pond, Rigde\n") == CommandResult {
-      exit_code: 1,
-      stderr: "pony: in the answer, line 1: \"Rigde\" isn't on the map\n",
-    }
+    expect_refusal(
+      check_answer(three_in_line, "ranger Gate, Pond, Rigde\n", "--star"),
+      "in the answer, line 1: \"Rigde\" isn't on the map",
+    )
   })
 }
 
@@ -828,7 +814,7 @@ test "the star's line is all that's added, and agrees with solving" (seed: u32) 
       expected.stdout = expected.stdout.replace("\n\nStart\n", "\nGold star: {words}\n\nStart\n")
     }
 
-    expect check_for_star(map, answer) == expected
+    expect check_answer(map, answer, "--star") == expected
   })
 }
 
@@ -844,9 +830,14 @@ const comma_message = "a clearing's name can't hold a comma, even in quotation m
 test "a quoted name with a comma is refused, in a map or an answer" with scenarios {
   names = `"Pond, North", Gate, "Ridge, North"`
   with_tool(() => {
-    expect_refusal("speed 1\nclearings {names}\ntrail {names}\n", "line 2: {comma_message}")
-    expect check_answer("speed 1\ntrail Gate, Pond North, Ridge\n", "ranger Gate, “Pond, North”\n")
-      == CommandResult { exit_code: 1, stderr: "pony: in the answer, line 1: {comma_message}\n" }
+    expect_refusal(
+      solve_map("speed 1\nclearings {names}\ntrail {names}\n"),
+      "line 2: {comma_message}",
+    )
+    expect_refusal(
+      check_answer("speed 1\ntrail Gate, Pond North, Ridge\n", "ranger Gate, “Pond, North”\n"),
+      "in the answer, line 1: {comma_message}",
+    )
   })
 }
 
@@ -876,8 +867,8 @@ test "other names can have quotation marks" with scenarios {
   })
 }
 
-fn given_twice(option: Str) -> CommandResult {
-  CommandResult { exit_code: 2, stderr: "pony: {option} was given twice (see --help)\n" }
+fn expect_given_twice(arguments: Str, option: Str) {
+  expect_refusal(run_command(arguments), "{option} was given twice (see --help)", exit_code: 2)
 }
 
 test "a second --check is refused, and doesn't replace the first" with scenarios {
@@ -885,7 +876,7 @@ test "a second --check is refused, and doesn't replace the first" with scenarios
     write_file("map.txt", three_in_line)
     write_file("a.txt", "ranger Gate\n")
     write_file("b.txt", "ranger Gate, Pond, Ridge\n")
-    expect run_command("map.txt --check a.txt --check b.txt") == given_twice("--check")
+    expect_given_twice("map.txt --check a.txt --check b.txt", "--check")
   })
 }
 
@@ -913,8 +904,8 @@ test "each option in the help is refused if it's given twice, however it's writt
       for first in forms {
         expect run_command("{first} {others}").exit_code != 2
         for second in forms {
-          expect run_command("{first} {others} {second}") == given_twice(name)
-          expect run_command("{others} {first} {second}") == given_twice(name)
+          expect_given_twice("{first} {others} {second}", name)
+          expect_given_twice("{others} {first} {second}", name)
         }
       }
     }
@@ -931,9 +922,9 @@ test "after --, a map's name isn't taken for a second option" with scenarios {
 test "Turkish capitals don't make a second clearing" with scenarios {
   with_tool(() => {
     for (first, again) in [("Işık", "IŞIK"), ("İzmir", "izmir")] {
-      solved = run_command("-", input: "speed 1\ntrail {first}, Pond, Gate, {again}\n")
+      solved = solve_map("speed 1\ntrail {first}, Pond, Gate, {again}\n")
       expect solved.stdout.starts_with("Fewest rangers: 2\n")
-      expect solved == run_command("-", input: "speed 1\ntrail {first}, Pond, Gate, {first}\n")
+      expect solved == solve_map("speed 1\ntrail {first}, Pond, Gate, {first}\n")
     }
   })
 }
@@ -958,7 +949,7 @@ test "an answer can use any kind of i, and is printed in the map's spelling" wit
 
     """
   with_tool(() => {
-    expect check_for_star(map, "ranger ışık, izmir\nranger GATE\n")
+    expect check_answer(map, "ranger ışık, izmir\nranger GATE\n", "--star")
       == CommandResult { stdout: expected }
   })
 }
@@ -993,8 +984,10 @@ test "no-break spaces after keywords, and the byte order marks of joined files, 
 test "a control character in a name is refused by its code" with scenarios {
   message = "a clearing's name can't hold a control character, and one here has U+200E"
   with_tool(() => {
-    expect_refusal("speed 1\ntrail Gate, Pond\u{200e}, Ridge\n", "line 2: {message}")
-    expect check_answer(three_in_line, "ranger Gate, Pond\u{200e}\n")
-      == CommandResult { exit_code: 1, stderr: "pony: in the answer, line 1: {message}\n" }
+    expect_refusal(solve_map("speed 1\ntrail Gate, Pond\u{200e}, Ridge\n"), "line 2: {message}")
+    expect_refusal(
+      check_answer(three_in_line, "ranger Gate, Pond\u{200e}\n"),
+      "in the answer, line 1: {message}",
+    )
   })
 }
