@@ -2,23 +2,42 @@ import random
 import server/scenarios { CommandResult, run_command, write_file }
 import ./model { World }
 
-const ring = "speed 1\ntrail Gate, Old Oak, Pond, Gate\n"
+pub const three_in_line = "speed 1\ntrail Gate, Pond, Ridge\n"
+pub const ring = "speed 1\ntrail Gate, Old Oak, Pond, Gate\n"
+pub const campground = "speed 2\ntrail Gate, Old Oak, Pond, Meadow, Gate\ntrail Pond, Ridge, Tower\nlookout Tower: Meadow\nlookout Tower: Pond\n"
 
-fn with_tool(scene: fn()) {
+pub fn grid_rows() -> List<List<Text>> {
+  "ABCDEFGH".char_list().map(letter => List.filled_by(8, i => "{letter}{i + 1}"))
+}
+
+pub fn grid_map(speed: Int) -> Text {
+  rows = grid_rows()
+  columns = List.filled_by(8, i => rows.map(row => row[i]))
+  "speed {speed}\n" + (rows + columns).map(line => "trail {line.join(", ")}\n").join("")
+}
+
+// Runs a scene on a simulated machine, on which the file "ring" holds that map.
+pub fn with_tool(scene: fn()) {
   scenarios.run(main, autostart: false, files: [("ring", ring)], scene)
 }
 
-fn solve_map(map: Str) -> CommandResult { run_command("-", input: map) }
+pub fn solve_map(map: Str) -> CommandResult { run_command("-", input: map) }
 
 // This leaves the map in map.txt.
-fn check_answer(map: Str, answer: Str, options: Str = "") -> CommandResult {
+pub fn check_answer(map: Str, answer: Str, options: Str = "") -> CommandResult {
   write_file("map.txt", map)
   run_command("map.txt --check - {options}", input: answer)
 }
 
 // The message is all that was printed. Exit code 1 is for a mistake in the map or the answer.
-fn expect_refusal(ran: CommandResult, message: Str, exit_code: u8 = 1) {
+pub fn expect_refusal(ran: CommandResult, message: Str, exit_code: u8 = 1) {
   expect ran == CommandResult { exit_code, stderr: "pony: {message}\n" }
+}
+
+// Reads a line such as "Ranger 1 walks from 3 to 4", in which the clearings' names are numbers.
+pub fn read_move(line: Str) -> (Int, Int) {
+  numbers = line.words().filter_map(word => word.to_int())
+  (numbers[1], numbers[numbers.size - 1])
 }
 
 test "it prints the rangers, their moves and the shading" with scenarios {
@@ -55,7 +74,7 @@ test "running out of memory gives no number of rangers" with scenarios {
   })
 }
 
-test "a bad map or command line is explained" with scenarios {
+test "a bad map is explained" with scenarios {
   with_tool(() => {
     expect_refusal(
       solve_map("{ring}lookout Gate: Old Elm"),
@@ -74,10 +93,6 @@ test "a bad map or command line is explained" with scenarios {
 
     write_file("binary", [u8(0xff)])
     expect_refusal(run_command("binary"), "the map isn't UTF-8 text")
-    expect_refusal(run_command("x"), "\"x\": no such file or folder", exit_code: 2)
-    for arguments in ["", "ring --memory lots", "ring --memory 8000P"] {
-      expect run_command(arguments).exit_code == 2
-    }
   })
 }
 
@@ -216,12 +231,6 @@ test "other comments can have numbers" with scenarios {
   with_tool(() => { expect solve_map(map) == CommandResult { stdout: expected } })
 }
 
-// Reads a line such as "Ranger 1 walks from 3 to 4", in which the clearings' names are numbers.
-fn read_move(line: Str) -> (Int, Int) {
-  numbers = line.words().filter_map(word => word.to_int())
-  (numbers[1], numbers[numbers.size - 1])
-}
-
 test "the model can follow a printed plan, and agrees with its shading" (seed: u32) with scenarios {
   var rng = random.new(seed)
   world = World.random(edit rng, 9)
@@ -251,7 +260,6 @@ test "the model can follow a printed plan, and agrees with its shading" (seed: u
   })
 }
 
-const campground = "speed 2\ntrail Gate, Old Oak, Pond, Meadow, Gate\ntrail Pond, Ridge, Tower\nlookout Tower: Meadow\nlookout Tower: Pond\n"
 const fork = "speed 4\ntrail Gate, Fork, Pond, Marsh\ntrail Fork, Ridge, Cave\ntrail Gate, Tower\nlookout Tower: Fork\n"
 
 test "a right answer is printed in the map's spelling, up to the catch" with scenarios {
@@ -333,16 +341,6 @@ test "a ranger whose line has ended keeps watch" with scenarios {
   })
 }
 
-fn grid_rows() -> List<List<Text>> {
-  "ABCDEFGH".char_list().map(letter => List.filled_by(8, i => "{letter}{i + 1}"))
-}
-
-fn grid_map(speed: Int) -> Text {
-  rows = grid_rows()
-  columns = List.filled_by(8, i => rows.map(row => row[i]))
-  "speed {speed}\n" + (rows + columns).map(line => "trail {line.join(", ")}\n").join("")
-}
-
 test "an answer is marked on a map that's too hard to solve, whatever the memory" with scenarios {
   (rows, map) = (grid_rows(), grid_map(speed: 99))
   answer = rows.map(row => "ranger {row.join(", ")}\n").join("")
@@ -386,20 +384,6 @@ test "a mistake in an answer is explained, even if it comes after the catch" wit
     ] {
       expect_refusal(check_answer(campground, answer), message)
     }
-  })
-}
-
-test "the command line is checked first, then the map, then the answer's file" with scenarios {
-  with_tool(() => {
-    for arguments in ["- --check -", "- --check", "- --check x --memory lots"] {
-      expect run_command(arguments, input: "speed 1")
-        is CommandResult { exit_code: 2, stdout: "", .. }
-    }
-
-    expect_refusal(run_command("- --check x", input: "speed 1"), "the map has no trails")
-    expect_refusal(run_command("ring --check x"), "\"x\": no such file or folder", exit_code: 2)
-    write_file("binary", [u8(0xff)])
-    expect_refusal(run_command("ring --check binary"), "the answer isn't UTF-8 text")
   })
 }
 
@@ -563,15 +547,6 @@ test "the pony gets past while a lookout is away, as late as it can" with scenar
     expect check_answer(fork, answer) == CommandResult { exit_code: 4, stdout: expected }
   })
 }
-
-test "the help describes marking" with scenarios {
-  with_tool(() => {
-    help = run_command("--help").stdout
-    expect help.contains("--check ANSWER") and help.contains("ranger Gate, Gate, Pond")
-  })
-}
-
-const three_in_line = "speed 1\ntrail Gate, Pond, Ridge\n"
 
 test "a team that's larger than it needs to be misses the star, and is still right" with scenarios {
   answer = "ranger Gate, Meadow\nranger Old Oak, Pond, Ridge, Tower\nranger Gate\n"
@@ -761,16 +736,6 @@ test "a refused answer gets no star" with scenarios {
   })
 }
 
-test "--star without --check is refused, before the map is read" with scenarios {
-  with_tool(() => {
-    for map in [three_in_line, "speed 1"] {
-      refused = run_command("- --star", input: map)
-      expect refused is CommandResult { exit_code: 2, stdout: "", .. }
-      expect refused.stderr.contains("--star needs an answer to mark, so give --check ANSWER")
-    }
-  })
-}
-
 test "if memory runs out, the answer is still marked and the star is unknown" with scenarios {
   expected = """
     Answer: catches the pony
@@ -818,13 +783,6 @@ test "the star's line is all that's added, and agrees with solving" (seed: u32) 
   })
 }
 
-test "the help describes the star" with scenarios {
-  with_tool(() => {
-    help = run_command("--help").stdout
-    expect help.contains("--star") and help.contains("gold star")
-  })
-}
-
 const comma_message = "a clearing's name can't hold a comma, even in quotation marks. A name here opens a quotation mark and doesn't close it"
 
 test "a quoted name with a comma is refused, in a map or an answer" with scenarios {
@@ -864,58 +822,6 @@ test "other names can have quotation marks" with scenarios {
   with_tool(() => {
     expect check_answer(map, "ranger “The Rock”, 6” Pipe, Gate\n")
       == CommandResult { stdout: expected }
-  })
-}
-
-fn expect_given_twice(arguments: Str, option: Str) {
-  expect_refusal(run_command(arguments), "{option} was given twice (see --help)", exit_code: 2)
-}
-
-test "a second --check is refused, and doesn't replace the first" with scenarios {
-  with_tool(() => {
-    write_file("map.txt", three_in_line)
-    write_file("a.txt", "ranger Gate\n")
-    write_file("b.txt", "ranger Gate, Pond, Ridge\n")
-    expect_given_twice("map.txt --check a.txt --check b.txt", "--check")
-  })
-}
-
-test "the help only offers - for input" with scenarios {
-  with_tool(() => {
-    help = run_command(each("--help", "-h"))
-    expect help is CommandResult { exit_code: 0, stderr: "", .. }
-    expect help.stdout.contains("ANSWER is a file, or - for standard input\n")
-    expect not help.stdout.contains("output")
-  })
-}
-
-test "each option in the help is refused if it's given twice, however it's written" with scenarios {
-  with_tool(() => {
-    write_file("0", "ranger Gate\n")  // This name is a size too, so it suits either option.
-    help = run_command("--help").stdout
-    options = help.lines().filter(line => line.starts_with("  -"))
-    expect options.size == 4
-    for line in options {
-      words = line.trim().cut_text("  ").0.replace(",", "").words().map(word => copy word)
-      names = words.filter(word => word.starts_with("-"))
-      name = names[names.size - 1]
-      forms: List<Text> = if words == names { names } else { ["{name} 0", "{name}=0"] }
-      others = if name == "--check" { "ring" } else { "ring --check 0" }
-      for first in forms {
-        expect run_command("{first} {others}").exit_code != 2
-        for second in forms {
-          expect_given_twice("{first} {others} {second}", name)
-          expect_given_twice("{others} {first} {second}", name)
-        }
-      }
-    }
-  })
-}
-
-test "after --, a map's name isn't taken for a second option" with scenarios {
-  with_tool(() => {
-    write_file("--check", three_in_line)
-    expect run_command("--check - -- --check", input: "ranger Gate, Pond, Ridge").exit_code == 0
   })
 }
 
