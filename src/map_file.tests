@@ -61,6 +61,11 @@ fn allowed_with(property: Str) -> List<Char> {
   found
 }
 
+// From U+E0000 on, they're nearly all unassigned, or the tags that spell out a flag.
+fn invisible_characters() -> List<Char> {
+  allowed_with("Default_Ignorable_Code_Point").filter(c => c < '\u{e0000}')
+}
+
 // Types a name's words with any kind and amount of space, and with invisible characters anywhere.
 fn retype(edit rng: random.Rng, name: Str, spaces: [Char], invisibles: [Char]) -> Text {
   var typed = ""
@@ -82,9 +87,7 @@ test "only what can be seen of a name says which clearing it is" (seed: u32) {
   names = ["Old Oak", "OldOak", "Ol d Oak", "Étang 1", "Etang 1", "Étang 11", "Étang 1 1", "X"]
   world = World.random(edit rng, names.size)
   spaces = allowed_with("White_Space")
-
-  // From U+E0000 on, they're nearly all unassigned, or the tags that spell out a flag.
-  invisibles = allowed_with("Default_Ignorable_Code_Point").filter(c => c < '\u{e0000}')
+  invisibles = invisible_characters()
   lines = world.map_lines(i => retype(edit rng, names[i], spaces, invisibles))
   expect_world(parse(lines.join("\n")), world)
 
@@ -179,6 +182,19 @@ test "a listed clearing that's on no trail is refused, even if a lookout names i
   expect refusal(lines) == "line {index + 1}: \"Meadow\" is listed, but it's on no trail"
 }
 
+// Types a clearing's name afresh each time that the map mentions it. Returns the map's lines, and
+// each name as it was first typed.
+fn type_map(world: World, type_name: fn(Int) -> Text) -> (List<Text>, List<Text>) {
+  var first_typed = Map<Int, Text>()
+  lines = world.map_lines(i => {
+    typed = type_name(i)
+    if not first_typed.has(i) { first_typed[i] = typed }
+    typed
+  })
+
+  (lines, first_typed.values())
+}
+
 // Types each apostrophe, quotation mark and dash as any of its kinds.
 fn swap_signs(edit rng: random.Rng, name: Str) -> Text {
   var typed = ""
@@ -195,13 +211,7 @@ test "no kind of apostrophe, quotation mark or dash changes the map that's read"
   var rng = random.new(seed)
   names = ["A'B", "A\"B", "A-B", "AB", "A B", "A''B", "A--B", "'A' - \"B\"", "-", "'"]
   world = World.random(edit rng, names.size)
-  var first_typed = Map<Int, Text>()
-  var lines = world.map_lines(i => {
-    typed = swap_signs(edit rng, names[i])
-    if not first_typed.has(i) { first_typed[i] = typed }
-    typed
-  })
-
+  var (lines, first_typed) = type_map(world, i => swap_signs(edit rng, names[i]))
   if each(false, true) {
     listed = names[..world.size].map(name => swap_signs(edit rng, name))
     lines = with_list(edit rng, lines, listed)
@@ -209,7 +219,7 @@ test "no kind of apostrophe, quotation mark or dash changes the map that's read"
 
   park = parse(lines.join("\n"))
   expect_world(park, world)
-  expect park.names == first_typed.values()
+  expect park.names == first_typed
 }
 
 test "every letter in Unicode is the same in each of its cases, and however it's composed" {
@@ -258,18 +268,12 @@ test "the case of a name's letters never changes the map or the answer that's re
   ]
   rng.shuffle(edit names)
   world = World.random(edit rng, names.size)
-  var first_typed = Map<Int, Text>()
-  var lines = world.map_lines(i => {
-    typed = swap_cases(edit rng, names[i])
-    if not first_typed.has(i) { first_typed[i] = typed }
-    typed
-  })
-
+  var (lines, first_typed) = type_map(world, i => swap_cases(edit rng, names[i]))
   retyped = names[..world.size].map(name => swap_cases(edit rng, name))
   if each(false, true) { lines = with_list(edit rng, lines, retyped) }
   park = parse(lines.join("\n"))
   expect_world(park, world)
-  expect park.names == first_typed.values()
+  expect park.names == first_typed
 
   answer = answer_file.parse(park, retyped.map(name => "ranger {name}\n").join(""))
   expect answer.rangers.map(stops => Int(stops[0])) == List.filled_by(world.size, i => i)
@@ -329,7 +333,7 @@ test "a quoted name is read in full, or refused on its line if it has a comma" (
   var rng = random.new(seed)
   world = World.random(edit rng, 6)
   spaces = allowed_with("White_Space")
-  invisibles = allowed_with("Default_Ignorable_Code_Point").filter(c => c < '\u{e0000}')
+  invisibles = invisible_characters()
   quoted = each(`"Pond"`, `"Pond" North`, `"Pond, North"`, `",Pond"`, `"Pond,"`, `"A, B, C" Pond`)
   var names = site_names(world.size)
   names[rng.below(world.size)] = retype(edit rng, swap_signs(edit rng, quoted), spaces, invisibles)
@@ -358,7 +362,7 @@ test "a comment is refused just if it begins with a digit and follows a name" (s
   names = site_names(world.size)
   lines = with_list(edit rng, world.map_lines(i => names[i]) + [""], names)
   spaces = allowed_with("White_Space") + ['\t']
-  invisibles = allowed_with("Default_Ignorable_Code_Point").filter(c => c < '\u{e0000}')
+  invisibles = invisible_characters()
   for index, line in lines {
     has_names = not line.is_empty() and not line.starts_with("speed")
     for first in "0123456789/:Aa-(#½٣".chars {

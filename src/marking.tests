@@ -4,7 +4,7 @@ import ./map_file
 import ./model { World }
 import ./park { has }
 
-fn mark_text(map: Str, text: Str) -> Marking {
+pub fn mark_text(map: Str, text: Str) -> Marking {
   read = map_file.parse(map)
   mark(read, answer_file.parse(read, text))
 }

@@ -1,7 +1,5 @@
 import random
-import ./answer_file
-import ./map_file
-import ./marking
+import ./marking { mark_text }
 import ./model { World }
 
 const plenty = 1 << 28
@@ -9,11 +7,6 @@ const plenty = 1 << 28
 // It takes three rangers.
 const grid = "speed 9\ntrail A, B, C, F, E, D, G, H, I, F\ntrail A, D\ntrail B, E, H"
 const sweep = "ranger A, B, C\nranger D, E, F\nranger G, H, I\n"
-
-fn mark_text(map: Str, answer: Str) -> Marking {
-  read = map_file.parse(map)
-  marking.mark(read, answer_file.parse(read, answer))
-}
 
 test "the star goes by the fewest rangers that the model needs" (seed: u32) {
   var rng = random.new(seed)
