@@ -1,14 +1,35 @@
 import random
 import ./answer_file
 import ./model { World }
+import ./typing { allowed_with, invisible_characters, line_breaks, retype }
 
 // The park has just the world's clearings, trails, sight lines and speed.
-fn expect_world(park: Park, world: World) {
+pub fn expect_world(park: Park, world: World) {
   var trails = [u64(0); max_clearings], sights = [u64(0); max_clearings]
   for (a, b) in world.trails + world.trails.map(((a, b)) => (b, a)) { trails[a] |= u64(1) << b }
   for (a, b) in world.sights { sights[a] |= u64(1) << b }
   expect park.names.size == world.size and park.speed == world.speed
   expect park.trails == trails and park.sights == sights
+}
+
+// The message that a map is refused with, if it is.
+pub fn refusal(lines: [Text]) -> Text? {
+  _ = parse(lines.join("\n")) catch error { return "{error}" }
+  none
+}
+
+pub fn site_names(count: Int) -> List<Text> { List.filled_by(count, i => "Site {i}") }
+
+// Lists the names in any order, with repeats, on one line or several, anywhere in the map.
+pub fn with_list(edit rng: random.Rng, take lines: List<Text>, names: [Text]) -> List<Text> {
+  var entries = copy names
+  for _ in 0..rng.below(3) { entries.push(names[rng.below(names.size)]) }
+  rng.shuffle(edit entries)
+  for part in entries.chunks(1 + rng.below(entries.size)) {
+    lines.insert(rng.below(lines.size + 1), "clearings {part.join(", ")}")
+  }
+
+  lines
 }
 
 test "a map is read with just the trails, sight lines and speed that it gives" (seed: u32) {
@@ -48,40 +69,6 @@ test "whatever sign a name has, it's read in full or the map is refused" (seed: 
   }
 }
 
-// Every character that has a property and may be in a name. The ranges include both of their ends.
-fn allowed_with(property: Str) -> List<Char> {
-  ranges = unicode.property_ranges(property) else panic("Unicode has that property")
-  var found = List<Char>()
-  for range in ranges.chunks(2) {
-    for code in range[0]..=range[1] {
-      if Char.of(u32(code)) is some(c) and not c.is_unsafe_to_print() { found.push(c) }
-    }
-  }
-
-  found
-}
-
-// From U+E0000 on, they're nearly all unassigned, or the tags that spell out a flag.
-fn invisible_characters() -> List<Char> {
-  allowed_with("Default_Ignorable_Code_Point").filter(c => c < '\u{e0000}')
-}
-
-// Types a name's words with any kind and amount of space, and with invisible characters anywhere.
-fn retype(edit rng: random.Rng, name: Str, spaces: [Char], invisibles: [Char]) -> Text {
-  var typed = ""
-  for c in " {name} ".chars {
-    if c == ' ' {
-      for _ in 0..=rng.below(2) { typed.push_char(spaces[rng.below(spaces.size)]) }
-    } else {
-      typed.push_char(c)
-    }
-
-    if rng.below(4) == 0 { typed.push_char(invisibles[rng.below(invisibles.size)]) }
-  }
-
-  typed
-}
-
 test "only what can be seen of a name says which clearing it is" (seed: u32) {
   var rng = random.new(seed)
   names = ["Old Oak", "OldOak", "Ol d Oak", "Étang 1", "Etang 1", "Étang 11", "Étang 1 1", "X"]
@@ -93,54 +80,6 @@ test "only what can be seen of a name says which clearing it is" (seed: u32) {
 
   blank = retype(edit rng, "", spaces, invisibles)
   expect parse("speed 1\ntrail A,{blank}") fails :bad_line(2, :bad_name(:blank_or_separator))
-}
-
-// These are all of the line breaks that Unicode makes mandatory (UAX #14).
-const line_breaks: List<Text> = [
-  "\n",
-  "\r\n",
-  "\r",
-  "\u{b}",
-  "\u{c}",
-  "\u{85}",
-  "\u{2028}",
-  "\u{2029}",
-]
-
-test "every line is read and counted, whatever ends it and whatever its comment" (seed: u32) {
-  var rng = random.new(seed)
-  world = World.random(edit rng, 6)
-  var text = "", line_count = 0
-  for line in world.map_lines(i => "{i}") {
-    forms: List<List<Text>> = [[line], ["{line} # trail 0, X"], ["# speed 9", line], [line, " "]]
-    for written in forms[rng.below(forms.size)] {
-      text.add(written + line_breaks[rng.below(line_breaks.size)])
-      line_count += 1
-    }
-  }
-
-  expect_world(parse(text), world)
-  expect parse(text + "path") fails :bad_line(line_count + 1, :unknown_keyword)
-}
-
-// The message that a map is refused with, if it is.
-fn refusal(lines: [Text]) -> Text? {
-  _ = parse(lines.join("\n")) catch error { return "{error}" }
-  none
-}
-
-fn site_names(count: Int) -> List<Text> { List.filled_by(count, i => "Site {i}") }
-
-// Lists the names in any order, with repeats, on one line or several, anywhere in the map.
-fn with_list(edit rng: random.Rng, take lines: List<Text>, names: [Text]) -> List<Text> {
-  var entries = copy names
-  for _ in 0..rng.below(3) { entries.push(names[rng.below(names.size)]) }
-  rng.shuffle(edit entries)
-  for part in entries.chunks(1 + rng.below(entries.size)) {
-    lines.insert(rng.below(lines.size + 1), "clearings {part.join(", ")}")
-  }
-
-  lines
 }
 
 test "a correct list changes nothing in the map that's read" (seed: u32) {
@@ -279,33 +218,6 @@ test "the case of a name's letters never changes the map or the answer that's re
   expect answer.rangers.map(stops => Int(stops[0])) == List.filled_by(world.size, i => i)
 }
 
-// Types any kind of space after each line's keyword, and begins some lines as a file may begin.
-fn respace(edit rng: random.Rng, lines: [Text], spaces: [Char]) -> Text {
-  var typed = ""
-  for line in lines {
-    (keyword, some(rest)) = line.cut(' ') else panic("a space follows the keyword")
-    typed.add("\u{feff}".repeat(rng.below(3)) + keyword)
-    for _ in 0..=rng.below(2) { typed.push_char(spaces[rng.below(spaces.size)]) }
-    typed.add(rest + line_breaks[rng.below(line_breaks.size)])
-  }
-
-  typed
-}
-
-test "no space after a keyword or byte order mark changes a map or an answer" (seed: u32) {
-  var rng = random.new(seed)
-  world = World.random(edit rng, 6)
-  spaces = allowed_with("White_Space") + ['\t']
-  names = site_names(world.size)
-  lines = with_list(edit rng, world.map_lines(i => names[i]) + ["# a comment", " "], names)
-  park = parse(lines.join("\n"))
-  expect parse(respace(edit rng, lines, spaces)) == park
-
-  rangers = names.map(name => "ranger {name}") + ["# a comment", " "]
-  expect answer_file.parse(park, respace(edit rng, rangers, spaces))
-    == answer_file.parse(park, rangers.join("\n"))
-}
-
 test "the first control character in a name is given by its code, whatever else is wrong" {
   for code in 0..=0x10ffff {
     c = Char.of(u32(code)) else continue
@@ -356,28 +268,6 @@ test "a quoted name is read in full, or refused on its line if it has a comma" (
   expect refusal(lines) is some(message) and message.contains("hold a comma")
 }
 
-test "a comment is refused just if it begins with a digit and follows a name" (seed: u32) {
-  var rng = random.new(seed)
-  world = World.random(edit rng, 6)
-  names = site_names(world.size)
-  lines = with_list(edit rng, world.map_lines(i => names[i]) + [""], names)
-  spaces = allowed_with("White_Space") + ['\t']
-  invisibles = invisible_characters()
-  for index, line in lines {
-    has_names = not line.is_empty() and not line.starts_with("speed")
-    for first in "0123456789/:Aa-(#½٣".chars {
-      var commented = copy lines
-      commented[index] += " # " + retype(edit rng, "{first}1, Site 0", spaces, invisibles)
-      if has_names and first is '0'..='9' {
-        message = refusal(commented) else "accepted"
-        expect message.starts_with("line {index + 1}: a # before a number")
-      } else {
-        expect_world(parse(commented.join("\n")), world)
-      }
-    }
-  }
-}
-
 test "trails lead both ways, and sight lines only one" {
   park = parse("speed 2\ntrail Gate, Old Oak, Pond\nlookout Gate: Pond")
   expect park.names == ["Gate", "Old Oak", "Pond"] and park.speed == 2
@@ -418,34 +308,6 @@ test "a bad line is refused, with its number" {
   for speed in ["", "-1", "1.5", "fast", "9223372036854775808"] {
     expect parse("speed {speed}") fails :bad_line(1, :bad_speed)
   }
-}
-
-test "a name with a # is refused, and isn't cut short" {
-  expect parse("speed 1\ntrail Gate, Pond, Site #1, Site #2, Gate") fails :bad_line(
-    2,
-    :bad_comment(:stray_hash),
-  )
-  expect parse("speed 2\ntrail Gate, Site #1\ntrail Gate, Site #2") fails :bad_line(
-    2,
-    :bad_comment(:stray_hash),
-  )
-}
-
-test "a comment is a whole line, or follows a # that stands apart" {
-  plain = "speed 1\ntrail A, B"
-  for comment in ["\n#note", "\n  #1, C", " # Site #1, C", "\t#\tnote", " ## note", " #"] {
-    expect parse(plain + comment) == parse(plain)
-  }
-
-  for unclear in [" #note", "# note", "#"] {
-    expect parse(plain + unclear) fails :bad_line(2, :bad_comment(:stray_hash))
-  }
-}
-
-test "a comment doesn't swallow the next line" {
-  ring = parse("speed 1\ntrail A, B, C, A")
-  expect parse("speed 1\ntrail A, B, C # north side\u{2028}trail C, A\n") == ring
-  expect parse("# A ring\rspeed 1\rtrail A, B, C, A\r") == ring
 }
 
 test "a map that leaves something out is refused" {
