@@ -1,4 +1,4 @@
-// The help, and what's refused before a map is read.
+// The help, the options, and the order in which the command line and its files are checked.
 import server/scenarios { CommandResult, run_command, write_file }
 import ../main { expect_refusal, three_in_line, with_tool }
 
@@ -41,6 +41,37 @@ test "--star without --check is refused, before the map is read" with scenarios 
       expect refused is CommandResult { exit_code: 2, stdout: "", .. }
       expect refused.stderr.contains("--star needs an answer to mark, so give --check ANSWER")
     }
+  })
+}
+
+test "the map and the answer can't both be -" with scenarios {
+  with_tool(() => {
+    expect_refusal(
+      run_command("- --check -", input: "speed 1\ntrail Gate, Pond, Ridge, Gate\n"),
+      "the map and the answer can't both come from standard input (see --help)",
+      exit_code: 2,
+    )
+  })
+}
+
+test "a bad size of memory is refused, even if there's no search for it to limit" with scenarios {
+  with_tool(() => {
+    write_file("answer.txt", "ranger Gate\n")
+    expect_refusal(
+      run_command("- --check answer.txt --memory lots", input: "trail Gate, Pond\n"),
+      "--memory needs a size, such as 500M or 2G (see --help)",
+      exit_code: 2,
+    )
+  })
+}
+
+test "a lookout's mistake is reported before the answer is found to be missing" with scenarios {
+  map = "speed 1\ntrail Gate, Pond, Ridge, Gate\nlookout Gate: Old Elm\n"
+  with_tool(() => {
+    expect_refusal(
+      run_command("- --check missing.txt", input: map),
+      `line 3: no trail leads to "Old Elm"`,
+    )
   })
 }
 

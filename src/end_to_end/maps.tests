@@ -144,3 +144,43 @@ test "no-break spaces after keywords, and the byte order marks of joined files, 
       == CommandResult { exit_code: 4, stdout: expected }
   })
 }
+
+test "a lone CR ends a line and its comment" with scenarios {
+  map = "speed 1\rtrail Gate, Pond  # the shore\rtrail Isle, Cove\r"
+  expected = """
+    Answer: lets the pony escape
+    Rangers: 1
+    Turns: 1
+
+    Start
+      Ranger 1 starts at Gate
+      Shaded: Pond, Isle, Cove
+
+    Turn 1
+      Ranger 1 walks from Gate to Pond
+      Shaded: Isle, Cove
+
+    Escape
+      The pony starts at Isle
+      Turn 1: it stays at Isle
+
+    """
+  with_tool(() => {
+    expect check_answer(map, "ranger Gate, Pond\n")
+      == CommandResult { exit_code: 4, stdout: expected }
+  })
+}
+
+test "a map's lines can come in any order, and its speed can be the largest number" with scenarios {
+  map = "lookout Tower: Gate, Pond\ntrail Gate, Pond, Tower, Gate\nspeed 9223372036854775807\n"
+  expected = """
+    Fewest rangers: 1
+    Turns: 0
+
+    Start
+      Ranger 1 starts at Tower
+      Nothing is shaded. The pony is caught.
+
+    """
+  with_tool(() => { expect solve_map(map) == CommandResult { stdout: expected } })
+}

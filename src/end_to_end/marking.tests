@@ -168,6 +168,26 @@ test "a wrong answer is printed with the pony's escape" with scenarios {
   })
 }
 
+test "an answer with no turns has an escape that's only a start" with scenarios {
+  map = "speed 1\ntrail Gate, Pond\ntrail Pond, Tower\nlookout Tower: Gate\nlookout Tower: Pond\n"
+  expected = """
+    Answer: lets the pony escape
+    Rangers: 1
+    Turns: 0
+
+    Start
+      Ranger 1 starts at Gate
+      Shaded: Pond, Tower
+
+    Escape
+      The pony starts at Pond
+
+    """
+  with_tool(() => {
+    expect check_answer(map, "ranger Gate\n") == CommandResult { exit_code: 4, stdout: expected }
+  })
+}
+
 test "the escape is the one with the fewest trails, wherever it starts" with scenarios {
   answer = "ranger Gate, Pond, Ridge, Meadow, Gate, Pond\n"
   expected = """

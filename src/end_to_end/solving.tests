@@ -63,6 +63,8 @@ test "running out of memory gives no number of rangers" with scenarios {
       stderr: "pony: memory ran out, so it's unknown whether a team of 1 is enough. No smaller team is. Try a larger --memory.\n",
     }
 
+    expect run_command("- --memory 0", input: "speed 1\ntrail Gate, Pond, Ridge, Gate\n")
+      == run_command("ring --memory 0")
     expect run_command("ring --memory 1M").stdout.starts_with("Fewest rangers: 2\n")
   })
 }

@@ -71,6 +71,33 @@ test "a lone ranger gets the star" with scenarios {
   })
 }
 
+test "a lone ranger gets the star with no memory to search in" with scenarios {
+  map = "speed 0\ntrail Gate, Pond\ntrail Pond, Ridge\ntrail Ridge, Gate\n"
+  expected = """
+    Answer: catches the pony
+    Rangers: 1
+    Turns: 2
+    Gold star: yes, no smaller team can do it
+
+    Start
+      Ranger 1 starts at Gate
+      Shaded: Pond, Ridge
+
+    Turn 1
+      Ranger 1 walks from Gate to Pond
+      Shaded: Ridge
+
+    Turn 2
+      Ranger 1 walks from Pond to Ridge
+      Nothing is shaded. The pony is caught.
+
+    """
+  with_tool(() => {
+    expect check_answer(map, "ranger Gate, Pond, Ridge\n", "--star --memory 0")
+      == CommandResult { stdout: expected }
+  })
+}
+
 test "a team that's larger than it needs to be misses the star, and is still right" with scenarios {
   answer = "ranger Gate, Meadow\nranger Old Oak, Pond, Ridge, Tower\nranger Gate\n"
   expected = """
