@@ -133,7 +133,7 @@ An answer that lets the pony escape, or that's refused, gets no line and no sear
 
 ## Time and memory
 A state is the rangers' positions and a mask of where the pony could be. The search discards a state
-whose mask contains that of an earlier one with the same positions. It runs on every core, and takes
+whose mask contains that of an earlier one with the same positions. It runs on every processor, and takes
 these shortcuts, none of which changes the number of rangers:
 - It shades the clearings that the pony is bound to take back before they matter (src/terrain.stet).
 - It skips a ranger's walk if a state as good already has them at its far end (src/agenda.stet).
@@ -144,7 +144,7 @@ Once it has a plan, it spends up to a few tenths of a second looking for the sho
 halves. It gives up sooner if that looks out of reach, so a large map may get a longer plan than it
 needs.
 
-Each extra ranger multiplies the work. On four cores, campgrounds of 30 to 64 clearings that need
+Each extra ranger multiplies the work. On four processors, campgrounds of 30 to 64 clearings that need
 three or four rangers mostly took under a quarter of a second, and the 5 by 5 and 5 by 6 grids about a
 third of a second at speed 1. Those that need five took up to a few seconds, and 2 of 230 weren't
 finished in 20 seconds. To time a season's sheets, run `python3 bench/season.py tmp/main`.
@@ -215,7 +215,7 @@ The proofs are about runs that finish. They say nothing about these:
   take no shortcuts, for teams of up to four. Those tests also lower the sizes at which it starts to
   use threads and parts of the map. On 118 campgrounds of 30 to 64 clearings, the built program has
   to agree with the numbers from before it was tuned, and its plans are played out again.
-- That the plan is the shortest, where that's quick to find, and is the same on any number of cores.
+- That the plan is the shortest, where that's quick to find, and is the same on any number of processors.
 - Reading the map, which includes comparing its names and checking them against its list.
 - Reading an answer, and which of its mistakes is reported. Printed plans for random maps are written
   out as answers, and have to pass.

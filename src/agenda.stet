@@ -10,7 +10,7 @@ import ./game { Game }
 import ./park { Clearing, Clearings, max_clearings, only }
 import ./proofs/ordering { is_rising }
 import ./rank {
-  Rank, allowance, cheaper_rangers_win, is_start, leads_down, lower_start_wins, rangers_win,
+  Rank, allowance, cheaper_rangers_win, is_start_state, leads_down, lower_start_wins, rangers_win,
   some_start_wins, stuck_state_needs_a_start, team_wins, unpacked_rangers_win, winner_has_a_turn,
   wins,
 }

@@ -1,6 +1,6 @@
 // A team that can't catch a pony which keeps to part of the map can't catch it at all. The part
-// that's hardest to search is often enough to show that, and has far fewer ways to place the
-// rangers.
+// that's hardest to search, its core, is often enough to show that, and has far fewer ways to place
+// the rangers.
 import ./chase { is_hopeless }
 import ./mapping { Mapping }
 import ./park { Clearing, Clearings, each_clearing, max_clearings, only }

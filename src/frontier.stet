@@ -1,4 +1,4 @@
-// Explores states a round at a time, on every core. First the explorers try the turns from the
+// Explores states a round at a time, on every processor. First the explorers try the turns from the
 // round's origins, then the shards take in what they found, and then the new states are queued.
 import ./agenda { has_task }
 import ./chase { Places, hidden, is_hopeless }
@@ -10,7 +10,8 @@ import ./priority { Priority, of_second_visit }
 import ./proofs/ordering { is_rising }
 import ./queue { Queue, Ticket }
 import ./rank {
-  Rank, is_start, no_start_wins, winning_start_is_rising, some_start_wins, winner_is_a_state, wins,
+  Rank, is_start_state, no_start_wins, winning_start_is_rising, some_start_wins, winner_is_a_state,
+  wins,
 }
 import ./shard {
   Candidate, Discovery, Shard, home_of, is_discovery_of, is_kept, is_known, is_noted, shard_count,
@@ -174,7 +175,7 @@ fn run_explorers(
   }
 
   count = explorers.size
-  each_on_cores(edit explorers, count > 1, (i, edit explorer) => {
+  each_on_threads(edit explorers, count > 1, (i, edit explorer) => {
     run_share(
       game,
       shards,
@@ -231,7 +232,7 @@ fn take_in(game: Game, edit shards: [Shard], explorers: [Explorer], edit budget:
   }
 
   spec prepared = shards[..]
-  each_on_cores(
+  each_on_threads(
     edit shards,
     total >= game.thresholds.min_candidates_for_threads,
     (i, edit shard) => { take_in_share(game, edit shard, explorers, i) },
@@ -308,7 +309,7 @@ inline fn Frontier.queue_discovery(edit self, discovery: Discovery) {
   }
 }
 
-inline fn each_on_cores<T: Any>(edit items: [T], is_worth_it: Bool, work: pure fn(Int, edit T)) {
+inline fn each_on_threads<T: Any>(edit items: [T], is_worth_it: Bool, work: pure fn(Int, edit T)) {
   if is_worth_it { return items.parallel_each(work) }
   for i, edit item in items { work(i, edit item) }
 }

@@ -13,7 +13,7 @@ pub type Plan { pub readonly park: Park, pub readonly turns: List<Turn> }
 // Rangers can make these moves, and each turn has the shading that the rules give it.
 pub spec fn is_played(park: Park, turns: [Turn]) -> Bool {
   turns.size > 0
-    and is_start(park, turns[0])
+    and is_valid_start(park, turns[0])
     and every t in 1..turns.size { follows(park, turns[t - 1], turns[t]) }
 }
 
@@ -49,7 +49,7 @@ pub proof fn catching_team_is_enough(park: Park, turns: [Turn]) {
 }
 
 // At the start, the pony could be anywhere that's out of sight.
-pub spec fn is_start(park: Park, start: Turn) -> Bool {
+pub spec fn is_valid_start(park: Park, start: Turn) -> Bool {
   (every move in start.moves { move.from == move.to and move.to < park.names.size })
     and every c in 0..max_clearings {
       has_bit(start.shaded, c) == (c < park.names.size and not is_seen(park, start.moves, c))

@@ -45,7 +45,7 @@ pub spec fn allowance(team: Int, rank: Int) -> Int {
   (rank - min(max(team, 0), u64.max_value())).floor_div(1 << 64)
 }
 
-pub spec fn is_start(game: Game, team: Team, shaded: Clearings) -> Bool {
+pub spec fn is_start_state(game: Game, team: Team, shaded: Clearings) -> Bool {
   opaque
 
   any placed: Places {

@@ -15,8 +15,8 @@ import ./states { Order, Waypoint }
 import ./team { is_to_come, next_placement }
 import ./terrain { Terrain }
 
-// A larger round keeps the cores busier, but follows the queue's order less closely. So each round
-// is a small part of the work so far, and a smaller one while a quick plan is still likely.
+// A larger round keeps the threads busier, but follows the queue's order less closely. So each
+// round is a small part of the work so far, and a smaller one while a quick plan is still likely.
 const cautious_rounds_per_doubling = 128
 const rounds_per_doubling = 16
 const max_round = 1024
@@ -65,10 +65,10 @@ pub fn find_plan(
     plan.park == park and plan.ranger_count() == ranger_count
   }
 
-  // There's only no answer if there's no plan.
+  // It only returns none if there's no plan.
   claim if succeeds and result is none { is_too_few(park, ranger_count) }
 
-  // A search that was refused memory gives no answer.
+  // A search that was refused memory fails, and so concludes nothing.
   claim if succeeds { Budget.spend never failed OutOfMemory }
 
   var search =
@@ -87,7 +87,7 @@ pub fn find_plan(
 
       confined = core.confine(search.game.terrain, part)
       if search.best_first(effort.all_turns(confined, ranger_count) / turns_per_chance) { break }
-      if not can_catch(confined, ranger_count, search.frontier.bytes_left(), thresholds) {
+      if not is_team_enough(confined, ranger_count, search.frontier.bytes_left(), thresholds) {
         return none
       }
     }
@@ -97,7 +97,7 @@ pub fn find_plan(
   search.plan_along(park, try search.route)
 }
 
-fn can_catch(
+fn is_team_enough(
   take terrain: Terrain,
   ranger_count: Size,
   memory_bytes: Size,

@@ -37,9 +37,9 @@ test "a team that can catch the pony can also catch it in any core" (seed: u32) 
   var rng = random.new(seed)
   (ranger_count, max_size) = each((1, 12), (2, 12), (3, 8))
   terrain = Terrain.of(map_file.parse(World.random(edit rng, max_size).map_text()))
-  if not can_catch(terrain, ranger_count, plenty) { return }
+  if not is_team_enough(terrain, ranger_count, plenty) { return }
   for part in core.cores(terrain) + [1 + u64(rng.below(Int(terrain.everywhere)))] {
-    expect can_catch(core.confine(terrain, part), ranger_count, plenty)
+    expect is_team_enough(core.confine(terrain, part), ranger_count, plenty)
   }
 }
 
@@ -102,7 +102,7 @@ const counted = Thresholds { max_rangers_for_primes: 0 }
 
 // The same plain method, for when the number of turns doesn't matter. It explores the least shaded
 // states first, which lets it go further still.
-fn plain_can_catch(world: World, park: Park, ranger_count: Size) -> Bool {
+fn plain_is_team_enough(world: World, park: Park, ranger_count: Size) -> Bool {
   var waiting = List.filled(world.size + 1, List<(List<Int>, Clearings)>())
   var earlier = Map<List<Int>, List<Clearings>>()
   for code in 0..world.size.pow(ranger_count) {
@@ -132,10 +132,10 @@ fn plain_can_catch(world: World, park: Park, ranger_count: Size) -> Bool {
 }
 
 // Returns the fewest rangers, or none if it takes more than `largest_team`.
-fn expect_plain_answers(world: World, largest_team: Size) -> Int? {
+fn expect_same_as_plain(world: World, largest_team: Size) -> Int? {
   park = map_file.parse(world.map_text())
   for count in 1..=largest_team {
-    is_enough = plain_can_catch(world, park, count)
+    is_enough = plain_is_team_enough(world, park, count)
     expect (find_plan(park, count, plenty) is not none) == is_enough
     expect (find_plan(park, count, plenty, eager) is not none) == is_enough
     expect (find_plan(park, count, plenty, counted) is not none) == is_enough
@@ -156,15 +156,15 @@ test "with cores, threads and pauses, it needs as many rangers as a plain search
     World.tangled(edit rng, size, loops)
   }
 
-  _ = expect_plain_answers(world, largest_team)
+  _ = expect_same_as_plain(world, largest_team)
 }
 
 test "those maps include some that take four rangers, and some that take more" {
   set_time_limit(120s)
-  var rng = random.new(0), answers = Set<Int>()
+  var rng = random.new(0), team_sizes = Set<Int>()
   for _ in 0..6 {
-    answers.add(expect_plain_answers(World.tangled(edit rng, 8, 26), 4) else 5)
+    team_sizes.add(expect_same_as_plain(World.tangled(edit rng, 8, 26), 4) else 5)
   }
 
-  expect answers.has(4) and answers.has(5)
+  expect team_sizes.has(4) and team_sizes.has(5)
 }

@@ -1,5 +1,5 @@
 // The teams are dealt out among shards, so that several threads can add masks at once. The number
-// of shards is fixed, so the search takes the same course on any number of cores.
+// of shards is fixed, so the search takes the same course on any number of processors.
 import ./chase { hidden }
 import ./game { Game }
 import ./memory { Budget }

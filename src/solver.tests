@@ -29,7 +29,7 @@ test "with a trail between every two clearings, only one can be left empty" {
   expect rangers_needed("speed 1\ntrail A, B, C, D, E, A, C, E, B, D, A") == 4
 }
 
-test "however little memory there is, the answer never asks for too many rangers" {
+test "however little memory there is, it never asks for too many rangers" {
   park = map_file.parse("speed 9\ntrail A, B, C, F, E, D, G, H, I, F\ntrail A, D\ntrail B, E, H")
   var undecided_counts = Set<Int>(), fewest_counts = Set<Int>()
   for bytes in 0..20_000 by 40 {

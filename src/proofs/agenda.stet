@@ -8,7 +8,7 @@ pub spec fn is_promising(game: Game, origin: Origin, rank: Int) -> Bool {
   not origin.keeps_ground
     and origin.shaded != 0
     and wins(game, origin.team, origin.shaded, rank + 1)
-    and (origin.id is not none or is_start(game, origin.team, origin.shaded))
+    and (origin.id is not none or is_start_state(game, origin.team, origin.shaded))
 }
 
 // The same, and no other state has taken its place.

@@ -58,7 +58,7 @@ pub spec fn Frontier.is_sound(self, game: Game) -> Bool {
 pub spec fn Frontier.has_start(self, game: Game, team: Team, shaded: Clearings) -> Bool {
   opaque
 
-  is_start(game, team, shaded)
+  is_start_state(game, team, shaded)
     and (@is_waiting_start(team, shaded) or every rank: Rank {
       if wins(game, team, shaded, rank.value + 1) {
         some_kept_state_wins(game, @shards, rank.value + 1) or is_known(game, @shards, rank.value)

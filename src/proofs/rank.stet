@@ -257,7 +257,7 @@ pub proof fn lower_start_wins(
   rangers: [Clearing],
 ) {
   require wins(game, team, shaded, rank + 1),
-    is_start(game, team, shaded),
+    is_start_state(game, team, shaded),
     game.numbering.is_unpacked(team, rangers)
   require any symmetry in game.symmetries {
     game.numbering.number(images_of(symmetry, rangers)) < team
@@ -286,7 +286,7 @@ pub proof fn lower_start_wins(
 }
 
 proof fn unpacked_start_is_hidden(game: Game, team: Team, shaded: Clearings, rangers: [Clearing]) {
-  require is_start(game, team, shaded), game.numbering.is_unpacked(team, rangers)
+  require is_start_state(game, team, shaded), game.numbering.is_unpacked(team, rangers)
   claim shaded == hidden(game.terrain, rangers)
 
   prove every placed: Places {
