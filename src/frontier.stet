@@ -215,7 +215,9 @@ pub fn Frontier.bytes_left(self) -> Size { @budget.bytes_left }
 
 pub fn Frontier.has_met(self) -> Bool { not @meetings.is_empty() }
 
-pub fn Frontier.shortest_route(self) -> List<Waypoint>? { @states.shortest_route(@meetings) }
+pub fn Frontier.shortest_itinerary(self) -> List<Waypoint>? {
+  @states.shortest_itinerary(@meetings)
+}
 
 fn take_in(game: Game, edit shards: [Shard], explorers: [Explorer], edit budget: Budget) {
   claim if succeeds and game.order is :least_shaded_first {

@@ -10,7 +10,7 @@ import ./memory { Budget, OutOfMemory }
 import ./park { Clearing, Park }
 import ./plan { Plan, is_too_few }
 import ./proofs/ordering { is_rising }
-import ./route
+import ./itinerary { moves_along }
 import ./states { Order, Waypoint }
 import ./team { is_to_come, next_placement }
 import ./terrain { Terrain }
@@ -35,13 +35,13 @@ type Search {
   frontier: Frontier,
   next_start: List<Clearing>,
   has_more_starts: Bool = true,
-  route: List<Waypoint>? = none,  // the way to catch the pony that `best_first` found
+  itinerary: List<Waypoint>? = none,  // the way to catch the pony that `best_first` found
 }
 
 // Nothing has been overlooked so far. Each start has been given to the frontier, or is still to
 // come.
 spec fn Search.is_thorough(self) -> Bool {
-  @game.order is :least_shaded_first and (@route is not none or @has_lost_nothing())
+  @game.order is :least_shaded_first and (@itinerary is not none or @has_lost_nothing())
 }
 
 spec fn Search.has_lost_nothing(self) -> Bool {
@@ -94,7 +94,7 @@ pub fn find_plan(
   }
 
   _ = search.best_first()
-  search.plan_along(park, try search.route)
+  search.plan_along(park, try search.itinerary)
 }
 
 fn is_team_enough(
@@ -108,7 +108,7 @@ fn is_team_enough(
 
   var search = Search.new(terrain, ranger_count, :least_shaded_first, memory_bytes, thresholds)
   _ = search.best_first()
-  search.route is not none
+  search.itinerary is not none
 }
 
 // Returns the shortest plan for as many rangers, or the same plan if that's too costly to find.
@@ -157,21 +157,21 @@ fn Search.new(
   search
 }
 
-// Looks for a route, and returns true once it has one or there's nothing left to explore. If it
-// runs out of effort first, a later call can carry on. Exploring the least shaded states first
+// Looks for an itinerary, and returns true once it has one or there's nothing left to explore. If
+// it runs out of effort first, a later call can carry on. Exploring the least shaded states first
 // heads straight for a plan. If there's none, it finds small masks early, and they rule out the
 // most states.
 fn Search.best_first(edit self, max_effort: F64? = none) -> Bool {
   proved require @is_thorough()
   claim identical(@game, old @game)
   claim if succeeds { @is_thorough() and (result or max_effort is not none) }
-  claim if succeeds and result and @route is none {
+  claim if succeeds and result and @itinerary is none {
     is_hopeless(@game.terrain, @game.numbering.ranger_count)
   }
 
   claim if succeeds { Budget.spend never failed OutOfMemory }
 
-  while @route is none {
+  while @itinerary is none {
     invariant @is_thorough()
 
     if max_effort is some(limit) and F64(@frontier.effort()) >= limit { return false }
@@ -189,14 +189,14 @@ fn Search.best_first(edit self, max_effort: F64? = none) -> Bool {
       }
 
       if @add_starts(round_size) is some(start) {
-        @route = [start]
+        @itinerary = [start]
         break
       }
     }
 
     @frontier.explore(@game)
     if @frontier.has_met() {
-      @route = @frontier.shortest_route() else panic("a meeting has a route")
+      @itinerary = @frontier.shortest_itinerary() else panic("a meeting has an itinerary")
     }
   }
 
@@ -226,7 +226,7 @@ fn Search.breadth_first(edit self, known_turns: Int, max_effort: Int) -> List<Wa
     (layers_done, earlier_effort) = (layers_done + 1, spent)
   }
 
-  @frontier.shortest_route()
+  @frontier.shortest_itinerary()
 }
 
 // Fills a round with the next starts, unless one of them already has nothing shaded.
@@ -260,6 +260,6 @@ fn Search.add_starts(edit self, count: Size) -> Waypoint? {
 fn Search.plan_along(self, park: Park, waypoints: [Waypoint]) -> Plan {
   claim result.park == park and result.ranger_count() == @game.numbering.ranger_count
 
-  Plan.check(park, route.moves_along(park, @game, waypoints))
+  Plan.check(park, moves_along(park, @game, waypoints))
     else panic("the search proposed a plan that doesn't work")
 }

@@ -54,7 +54,7 @@ pub inline fn States.id_of(edit self, edit origin: Origin, edit budget: Budget) 
 // two states have the same team and no shaded clearing in common, the rangers can therefore take
 // the way to one, and then the way to the other in reverse. This returns the shortest such plan
 // that passes through one of the teams.
-pub fn States.shortest_route(self, teams: [Team]) -> List<Waypoint>? {
+pub fn States.shortest_itinerary(self, teams: [Team]) -> List<Waypoint>? {
   var ends = Map.of(teams, team => (team, List<StateId>()))
   for id, state in @entries {
     if edit ends.get(state.team) is some(ids) { ids.push(StateId(id)) }
@@ -65,8 +65,8 @@ pub fn States.shortest_route(self, teams: [Team]) -> List<Waypoint>? {
     for i, out in ids {
       for back in ids[..=i] {
         if @get(out).shaded & @get(back).shaded != 0 { continue }
-        route = @route_through(out, back)
-        if shortest is none or route.size < (shortest?.size else 0) { shortest = route }
+        itinerary = @itinerary_through(out, back)
+        if shortest is none or itinerary.size < (shortest?.size else 0) { shortest = itinerary }
       }
     }
   }
@@ -74,11 +74,11 @@ pub fn States.shortest_route(self, teams: [Team]) -> List<Waypoint>? {
   shortest
 }
 
-fn States.route_through(self, out: StateId, back: StateId) -> List<Waypoint> {
-  var route = @lineage(out).reversed()
-  if @get(out).shaded == 0 { return route }
-  for state in @lineage(back)[1..] { route.push(Waypoint { ..state, shaded: ~state.shaded }) }
-  route
+fn States.itinerary_through(self, out: StateId, back: StateId) -> List<Waypoint> {
+  var itinerary = @lineage(out).reversed()
+  if @get(out).shaded == 0 { return itinerary }
+  for state in @lineage(back)[1..] { itinerary.push(Waypoint { ..state, shaded: ~state.shaded }) }
+  itinerary
 }
 
 // The state, its parent, and so on back to a start.

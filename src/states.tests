@@ -11,8 +11,8 @@ test "the shortest way out is joined to a way back that has no shading in common
     _ = states.add(state, edit budget)
   }
 
-  expect states.shortest_route([9]) is none
-  expect states.shortest_route([9, 5]) == [
+  expect states.shortest_itinerary([9]) is none
+  expect states.shortest_itinerary([9, 5]) == [
     Waypoint { team: 7, shaded: 0b0111 },
     Waypoint { team: 5, shaded: 0b0011 },
     Waypoint { team: 3, shaded: ~u64(0b1110) },

@@ -14,7 +14,7 @@ import ./rules { Move, is_walked }
 import ./team { Numbering, Team, order_is_ignored, prime, prime_of, product, product_of_join }
 import ./terrain { Terrain, is_near, spread_grows }
 
-part proofs/blockers, proofs/endings, proofs/routes
+part proofs/blockers, proofs/endings, proofs/corridors
 
 // The most turns that one call of `Successors.advance` tries.
 pub const max_endings = 256
@@ -98,12 +98,12 @@ pub inline fn Successors.begin(
     return
   }
 
-  routes = routes_to(terrain, rangers, shaded, savable)
-  @divide_rangers(terrain, numbering, rangers, walks, shaded, routes)
+  corridors = corridors_to(terrain, rangers, shaded, savable)
+  @divide_rangers(terrain, numbering, rangers, walks, shaded, corridors)
   @shaded = shaded
   @after_first_trail = if terrain.speed == 0 { shaded } else { terrain.around(shaded) & ~@posts }
   restart_blockers(edit @blockers, 0)
-  prove @is_begun(terrain, numbering, rangers, walks, savable, routes)
+  prove @is_begun(terrain, numbering, rangers, walks, savable, corridors)
   prove every turn: Moves {
     if is_rising(rangers)
         and is_state(terrain, rangers, shaded)
@@ -117,7 +117,7 @@ pub inline fn Successors.begin(
       )
     }
   } by {
-    every_turn_is_ahead(self, terrain, numbering, rangers, walks, savable, routes, turn.moves)
+    every_turn_is_ahead(self, terrain, numbering, rangers, walks, savable, corridors, turn.moves)
   }
 }
 
@@ -142,16 +142,16 @@ pub spec fn keeps_to(rangers: [Clearing], walks: [Clearings], moves: [Move]) -> 
   }
 }
 
-// Only the clearings that the pony could run through on its way to a savable one are worth
-// blocking.
-inline fn routes_to(
+// The corridors are the clearings that the pony could run through on its way to a savable one. Only
+// they are worth blocking.
+inline fn corridors_to(
   terrain: Terrain,
   rangers: [Clearing],
   shaded: Clearings,
   savable: Clearings,
 ) -> Clearings {
   claim every c in 0..max_clearings {
-    if is_on_route(terrain, shaded, savable, c) { has_bit(result, c) }
+    if is_in_corridor(terrain, shaded, savable, c) { has_bit(result, c) }
   }
 
   if terrain.speed < 2 { return 0 }
@@ -183,21 +183,21 @@ inline fn Successors.divide_rangers(
   rangers: [Clearing],
   walks: [Clearings],
   shaded: Clearings,
-  routes: Clearings,
+  corridors: Clearings,
 ) {
   claim @is_done == old @is_done
-  claim @is_divided(terrain, numbering, rangers, walks, shaded, routes, rangers.size)
+  claim @is_divided(terrain, numbering, rangers, walks, shaded, corridors, rangers.size)
 
   @blockers.clear()
   (@posts, @endings[0], @ending_count, @can_endings_save) = (0, Ending {}, 1, false)
   @division = proof_only(Division { blockers: [], others: [] })
   for i, here in rangers {
-    invariant @is_divided(terrain, numbering, rangers, walks, shaded, routes, i)
+    invariant @is_divided(terrain, numbering, rangers, walks, shaded, corridors, i)
 
     spec before = self
     is_shared = (i > 0 and rangers[i - 1] == here) or rangers.get(i + 1) == here
     if is_shared
-        or terrain.views[here] & routes != 0
+        or terrain.views[here] & corridors != 0
         or not numbering.is_by_primes
         or not @add_to_endings(terrain, here, walks[i], shaded) {
       @blockers.push(Blocker { from: here, to: here, walks: walks[i], untried: 0 })

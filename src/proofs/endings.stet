@@ -16,7 +16,7 @@ spec fn Successors.is_divided(
   rangers: [Clearing],
   walks: [Clearings],
   shaded: Clearings,
-  routes: Clearings,
+  corridors: Clearings,
   count: Int,
 ) -> Bool {
   (chosen, others) = (@division.blockers, @division.others)
@@ -36,7 +36,7 @@ spec fn Successors.is_divided(
       0 <= i < count
         and numbering.is_by_primes
         and is_alone(rangers, i)
-        and terrain.views[rangers[i]] & routes == 0
+        and terrain.views[rangers[i]] & corridors == 0
     })
     and @has_sound_endings()
     and has_all_endings(terrain, shaded, @endings[..@ending_count], rangers, walks, others)
@@ -221,12 +221,12 @@ spec fn Successors.is_begun(
   rangers: [Clearing],
   walks: [Clearings],
   savable: Clearings,
-  routes: Clearings,
+  corridors: Clearings,
 ) -> Bool {
   not @is_done
-    and @is_divided(terrain, numbering, rangers, walks, @shaded, routes, rangers.size)
+    and @is_divided(terrain, numbering, rangers, walks, @shaded, corridors, rangers.size)
     and (every c in 0..max_clearings {
-      if is_on_route(terrain, @shaded, savable, c) { has_bit(routes, c) }
+      if is_in_corridor(terrain, @shaded, savable, c) { has_bit(corridors, c) }
     })
     and (every c in 0..max_clearings {
       if terrain.speed > 0 and has_bit(@after_first_trail, c) {
@@ -243,12 +243,12 @@ proof fn every_turn_is_ahead(
   rangers: [Clearing],
   walks: [Clearings],
   savable: Clearings,
-  routes: Clearings,
+  corridors: Clearings,
   moves: [Move],
 ) {
   spec shaded = successors.shaded
 
-  require successors.is_begun(terrain, numbering, rangers, walks, savable, routes)
+  require successors.is_begun(terrain, numbering, rangers, walks, savable, corridors)
   require is_rising(rangers),
     is_state(terrain, rangers, shaded),
     saves_only(terrain, rangers, shaded, savable)
@@ -290,7 +290,7 @@ proof fn every_turn_is_ahead(
       rangers,
       shaded,
       savable,
-      routes,
+      corridors,
       moves,
       blocking.moves,
       others,
@@ -330,10 +330,10 @@ proof fn teams_multiply(numbering: Numbering, moves: [Move], blocking: [Move], o
   product_of_join(ends(blocking), ends(others))
 }
 
-// Each of the others has a clearing to themselves, and sees none of the pony's routes from it.
-spec fn are_apart(terrain: Terrain, routes: Clearings, moves: [Move], others: [Move]) -> Bool {
+// Each of the others has a clearing to themselves, and sees none of the corridors from it.
+spec fn are_apart(terrain: Terrain, corridors: Clearings, moves: [Move], others: [Move]) -> Bool {
   every other in others {
-    terrain.views[other.from] & routes == 0 and every move in moves {
+    terrain.views[other.from] & corridors == 0 and every move in moves {
       if move.from == other.from { move == other }
     }
   }

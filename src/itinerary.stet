@@ -1,20 +1,21 @@
-// Turns the states that the search went through into moves for each ranger.
+// An itinerary is the list of waypoints that the search found for the rangers. This turns one into
+// moves for each ranger.
 import ./game { Game }
 import ./park { Clearing, Clearings, Park, has }
 import ./rules { Move }
 import ./states { Waypoint }
 
 // Returns the start and each turn's moves, up to the turn that catches the pony.
-pub fn moves_along(park: Park, game: Game, route: [Waypoint]) -> List<List<Move>> {
+pub fn moves_along(park: Park, game: Game, waypoints: [Waypoint]) -> List<List<Move>> {
   claim result.size > 0 and result[0].size == game.numbering.ranger_count
 
   var turns: List<List<Move>> = [
-    rangers_at(game, route[0]).map(here => Move { from: here, to: here }),
+    rangers_at(game, waypoints[0]).map(here => Move { from: here, to: here }),
   ]
   var shaded = rules.unseen(park, turns[0], park.everywhere())
-  for t in 1..route.size {
+  for t in 1..waypoints.size {
     if shaded == 0 { break }
-    turns.push(moves_to(park, game, turns[t - 1].map(move => move.to), shaded, route[t]))
+    turns.push(moves_to(park, game, turns[t - 1].map(move => move.to), shaded, waypoints[t]))
     shaded = rules.shaded_after(park, turns[t], shaded)
   }
 

@@ -2,7 +2,12 @@
 part of successors
 
 // The pony could run through this clearing, over unshaded ground, on its way to a savable one.
-spec fn is_on_route(terrain: Terrain, shaded: Clearings, savable: Clearings, c: Clearing) -> Bool {
+spec fn is_in_corridor(
+  terrain: Terrain,
+  shaded: Clearings,
+  savable: Clearings,
+  c: Clearing,
+) -> Bool {
   clear = terrain.everywhere & ~shaded
   terrain.speed >= 2
     and terrain.spreads_to(savable, clear, terrain.speed - 1, c)
@@ -10,13 +15,13 @@ spec fn is_on_route(terrain: Terrain, shaded: Clearings, savable: Clearings, c: 
     and terrain.trails[c] & clear != 0
 }
 
-// Every move is a blocker's or one of the others', who keep away from the routes.
+// Every move is a blocker's or one of the others', who keep away from the corridors.
 spec fn is_split(
   terrain: Terrain,
   rangers: [Clearing],
   shaded: Clearings,
   savable: Clearings,
-  routes: Clearings,
+  corridors: Clearings,
   moves: [Move],
   blocking: [Move],
   others: [Move],
@@ -25,9 +30,9 @@ spec fn is_split(
     and (every move in moves {
       rangers.has(move.from) and (blocking.has(move) or others.has(move))
     })
-    and are_apart(terrain, routes, moves, others)
+    and are_apart(terrain, corridors, moves, others)
     and every c in 0..max_clearings {
-      if is_on_route(terrain, shaded, savable, c) { has_bit(routes, c) }
+      if is_in_corridor(terrain, shaded, savable, c) { has_bit(corridors, c) }
     }
 }
 
@@ -36,7 +41,7 @@ proof fn ending_completes_turn(
   rangers: [Clearing],
   shaded: Clearings,
   savable: Clearings,
-  routes: Clearings,
+  corridors: Clearings,
   moves: [Move],
   blocking: [Move],
   others: [Move],
@@ -46,10 +51,10 @@ proof fn ending_completes_turn(
     saves_only(terrain, rangers, shaded, savable),
     can_move(terrain, rangers, moves)
   require is_permutation(blocking + others, moves),
-    are_apart(terrain, routes, moves, others),
+    are_apart(terrain, corridors, moves, others),
     sums_up(terrain, shaded, ending, others)
   require every c in 0..max_clearings {
-    if is_on_route(terrain, shaded, savable, c) { has_bit(routes, c) }
+    if is_in_corridor(terrain, shaded, savable, c) { has_bit(corridors, c) }
   }
 
   claim after(terrain, blocking, shaded)
@@ -71,7 +76,7 @@ proof fn ending_completes_turn(
     }
   } by {
     savable_is_reached(
-      terrain, rangers, shaded, savable, routes, moves, blocking, others, terrain.speed, c,
+      terrain, rangers, shaded, savable, corridors, moves, blocking, others, terrain.speed, c,
     )
   }
 }
@@ -94,14 +99,14 @@ proof fn savable_is_reached(
   rangers: [Clearing],
   shaded: Clearings,
   savable: Clearings,
-  routes: Clearings,
+  corridors: Clearings,
   moves: [Move],
   blocking: [Move],
   others: [Move],
   trails: Int,
   to: Clearing,
 ) {
-  require is_split(terrain, rangers, shaded, savable, routes, moves, blocking, others),
+  require is_split(terrain, rangers, shaded, savable, corridors, moves, blocking, others),
     0 <= trails <= terrain.speed
   require has_bit(savable, to),
     can_reach(terrain, blocking, shaded, trails, to),
@@ -121,7 +126,7 @@ proof fn savable_is_reached(
       rangers,
       shaded,
       savable,
-      routes,
+      corridors,
       moves,
       blocking,
       others,
@@ -148,7 +153,7 @@ proof fn savable_is_reached(
       rangers,
       shaded,
       savable,
-      routes,
+      corridors,
       moves,
       blocking,
       others,
@@ -159,7 +164,7 @@ proof fn savable_is_reached(
     if is_walked(moves, from, to) {
       run_spreads(terrain, blocking, shaded, trails, to)
       leaver_is_followed(
-        terrain, rangers, shaded, savable, routes, moves, blocking, others, trails, from, to,
+        terrain, rangers, shaded, savable, corridors, moves, blocking, others, trails, from, to,
       )
     }
   }
@@ -171,7 +176,7 @@ proof fn leaver_is_followed(
   rangers: [Clearing],
   shaded: Clearings,
   savable: Clearings,
-  routes: Clearings,
+  corridors: Clearings,
   moves: [Move],
   blocking: [Move],
   others: [Move],
@@ -179,7 +184,7 @@ proof fn leaver_is_followed(
   from: Clearing,
   to: Clearing,
 ) {
-  require is_split(terrain, rangers, shaded, savable, routes, moves, blocking, others),
+  require is_split(terrain, rangers, shaded, savable, corridors, moves, blocking, others),
     1 <= trails <= terrain.speed
   require has_bit(savable, to),
     has_bit(terrain.trails[to], from),
@@ -192,7 +197,7 @@ proof fn leaver_is_followed(
 
   (clear, ways_in) = (terrain.everywhere & ~shaded, terrain.trails[to] & shaded)
   spread_grows(terrain, savable, clear, 0, terrain.speed - 1)
-  prove not has_bit(routes, to)
+  prove not has_bit(corridors, to)
   prove terrain.speed == 1 or terrain.trails[to] & clear == 0
   prove terrain.speed == 1 or ways_in == terrain.trails[to]
   prove has_bit(ways_in, from) and ways_in != u64(1) << from
@@ -219,7 +224,7 @@ proof fn run_is_unblocked(
   rangers: [Clearing],
   shaded: Clearings,
   savable: Clearings,
-  routes: Clearings,
+  corridors: Clearings,
   moves: [Move],
   blocking: [Move],
   others: [Move],
@@ -229,7 +234,7 @@ proof fn run_is_unblocked(
 ) {
   spec clear = terrain.everywhere & ~shaded
 
-  require is_split(terrain, rangers, shaded, savable, routes, moves, blocking, others),
+  require is_split(terrain, rangers, shaded, savable, corridors, moves, blocking, others),
     0 <= trails < terrain.speed
   require can_reach(terrain, blocking, shaded, trails, at),
     has_bit(terrain.trails[at], next),
@@ -253,7 +258,7 @@ proof fn run_is_unblocked(
       rangers,
       shaded,
       savable,
-      routes,
+      corridors,
       moves,
       blocking,
       others,
@@ -275,7 +280,7 @@ proof fn run_is_unblocked(
       rangers,
       shaded,
       savable,
-      routes,
+      corridors,
       moves,
       blocking,
       others,
