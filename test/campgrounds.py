@@ -1,13 +1,8 @@
-#!/usr/bin/env python3
+#!/usr/bin/env -S python3 -B
 """Runs the built program on campgrounds of 30 to 64 clearings, and plays out what it prints."""
-import os
 import re
-import subprocess
-import sys
 
-sys.dont_write_bytecode = True
-sys.path.insert(0, os.path.join(os.path.dirname(os.path.abspath(__file__)), "..", "bench"))
-from season import campground
+from helpers import campground, expect_rangers, solve
 
 # The fewest rangers for each seed in turn, or - if that search didn't finish. These came from the
 # program as it was before it had threads or any shortcut (commit 4285079).
@@ -44,21 +39,15 @@ class Park:
 
 
 def check(text, fewest):
-    run = subprocess.run(
-        [os.environ["PROGRAM"], "-"], input=text, text=True, capture_output=True, check=True
-    )
-    heading, *turns = run.stdout.strip().split("\n\n")
-    assert heading == f"Fewest rangers: {fewest}\nTurns: {len(turns) - 1}", heading
-
+    plan = expect_rangers(solve(text, timeout=None), fewest)
     park = Park(text)
     ponies, rangers = set(park.trails), None
-    for turn in turns:
-        _, *lines, shading = [re.findall(r"c\d+", line) for line in turn.splitlines()]
-        moves = [(line[0], line[-1]) for line in lines]
+    for turn in plan:
+        moves = turn.moves
         assert len(moves) == fewest and all(a == b or b in park.trails[a] for a, b in moves), turn
         assert rangers in (None, [a for a, _ in moves]), turn
         ponies, rangers = park.survivors(ponies, moves), [b for _, b in moves]
-        assert sorted(shading) == sorted(ponies), turn
+        assert sorted(turn.shaded) == sorted(ponies), turn
     assert not ponies
 
 

@@ -1,9 +1,9 @@
-#!/usr/bin/env python3
+#!/usr/bin/env -S python3 -B
 """Marks answers of ten rangers and 1,000 turns on 64 clearings, which should each take under a second."""
 import itertools
-import os
 import resource
-import subprocess
+
+from helpers import mark
 
 TURNS = 1000
 
@@ -21,19 +21,16 @@ def processor_seconds():
     return usage.ru_utime + usage.ru_stime
 
 
-def mark(label, speed, trails, lookouts, stops):
-    with open("answer", "w") as file:
-        file.write(f"ranger {', '.join(map(str, stops))}\n" * 10)
+def expect_quick_escape(label, speed, trails, lookouts, stops):
     lines = [f"speed {speed}"] + [f"trail {a}, {b}" for a, b in trails]
     lines += [f"lookout {a}: {b}" for a, b in lookouts]
-    command = [os.environ["PROGRAM"], "--check", "answer", "--memory", "0", "-"]
     before = processor_seconds()
-    run = subprocess.run(command, input="\n".join(lines), text=True, capture_output=True, timeout=60)
+    marked = mark("\n".join(lines), [stops] * 10, "--memory", "0")
     seconds = processor_seconds() - before
     print(f"{label}, speed {speed}: {seconds:.2f} s", flush=True)
-    assert seconds < 1 and run.returncode == 4, run.stderr
+    assert seconds < 1 and marked.returncode == 4, marked.stderr
 
-    heading, *sections, escape = run.stdout.split("\n\n")
+    heading, *sections, escape = marked.stdout.split("\n\n")
     assert heading == f"Answer: lets the pony escape\nRangers: 10\nTurns: {TURNS}", heading
     assert len(sections) == TURNS + 1 and len(escape.splitlines()) == TURNS + 2
     return escape.splitlines()[1:]
@@ -42,11 +39,11 @@ def mark(label, speed, trails, lookouts, stops):
 pacing = [turn % 2 for turn in range(TURNS + 1)]
 for speed in [0, 1, 7, 63, 2**63 - 1]:
     for shape, trails in SHAPES.items():
-        mark(shape, speed, trails, [], pacing)
+        expect_quick_escape(shape, speed, trails, [], pacing)
 
 # Each lookout leaves one end of the line unseen, so the pony runs its whole length in every turn.
 lookouts = [(0, c) for c in range(1, 63)] + [(1, c) for c in range(3, 64)]
-start, *runs = mark("to and fro", 2**63 - 1, SHAPES["line"], lookouts, pacing)
+start, *runs = expect_quick_escape("to and fro", 2**63 - 1, SHAPES["line"], lookouts, pacing)
 assert start == "  The pony starts at 63", start
 for turn, run in enumerate(runs, 1):
     way = sorted(range(2, 64), reverse=turn % 2 == 1)
