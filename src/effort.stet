@@ -21,9 +21,9 @@ pub data Thresholds {
   max_rangers_for_primes: Size = max_clearings,
 }
 
-// Each of these was set to go somewhat further than a plain search does in 20 million turns, if it
-// tries them all, trims no state and doesn't join two halves. Those gain the most against a slow
-// pony.
+// The most effort that's spent on looking for the shortest plan. These were set by trial on about a
+// thousand generated maps, and mostly come to a few tenths of a second. A slow pony needs less,
+// since trimming states and joining two halves save the most against it.
 pub table shortening_effort(speed: Int) -> Int {
   1    => 2_000_000
   2    => 2_700_000
@@ -34,7 +34,9 @@ pub table shortening_effort(speed: Int) -> Int {
 // Reading a block of masks in vain takes far less time than trying a turn.
 pub const misses_per_effort = 4
 
-// The plain search goes twice as deep, so it couldn't finish if one half had more turns than this.
+// The shortest plan isn't looked for at all if one half of it is estimated to have more turns to
+// try than this. It's above every `shortening_effort`, since the estimate includes turns that are
+// skipped.
 const max_turns_to_meet = 10_000_000.0
 
 const sample_size = 256

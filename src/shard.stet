@@ -10,12 +10,13 @@ import ./rank {
   unpacked_rangers_win, winner_is_a_state, wins,
 }
 import ./states { Origin }
-import ./team { Team }
+import ./team { Team, hash_of }
 import ./visited { Visited }
 
 part proofs/shard
 
-pub const shard_count = 8
+const shard_bits = 3
+pub const shard_count = 1 << shard_bits
 
 // A state that's one turn on from one of the round's origins, or a mirror image of one. If its own
 // image has a lower team and is a candidate too, it's only noted so as to discard its repeats.
@@ -36,10 +37,11 @@ pub fn Shard.new(ranger_count: Size, edit budget: Budget) -> Shard {
   Shard { rangers: List.filled(ranger_count, 0), visited: Visited.new(edit budget) }
 }
 
+// The top bits of a team's hash choose its shard.
 pub inline fn shard_of(team: Team) -> Int {
   claim result == home_of(team)
 
-  Int((team *% 0x9e37_79b9_7f4a_7c15) >> 61)
+  Int(hash_of(team) >> (64 - shard_bits))
 }
 
 // A state needn't be explored if a smaller mask has been found for its team. A start has the

@@ -77,6 +77,10 @@ pub fn States.shortest_itinerary(self, teams: [Team]) -> List<Waypoint>? {
 fn States.itinerary_through(self, out: StateId, back: StateId) -> List<Waypoint> {
   var itinerary = @lineage(out).reversed()
   if @get(out).shaded == 0 { return itinerary }
+
+  // On the way back, the pony can only be where these states have no shading. From one of their
+  // shaded clearings, it could retrace its steps to one that both `out` and `back` shade, and there
+  // is none. The last state is a start, which shades all that's out of sight, so that's the catch.
   for state in @lineage(back)[1..] { itinerary.push(Waypoint { ..state, shaded: ~state.shaded }) }
   itinerary
 }

@@ -19,6 +19,11 @@ part proofs/blockers, proofs/endings, proofs/corridors
 // The most turns that one call of `Successors.advance` tries.
 pub const max_endings = 256
 
+// Up to this speed, the pony is always run its full number of trails. To stop once it gets nowhere
+// new would save one trail at most, at the price of a branch that's hard to predict. A faster pony
+// has to be stopped then, since its speed can be any number.
+const max_speed_run_in_full = 3
+
 // Where the rangers are and what's shaded after a turn from one of the round's origins.
 pub data Outcome { team: Team, shaded: Clearings, origin: u32 }
 
@@ -468,7 +473,7 @@ inline fn Successors.run_pony(edit self, terrain: Terrain, watched: Clearings) -
     invariant if is_ready { is_reached(terrain, moves, @shaded, trails, reached) }
 
     further = @next_trail(terrain, reached) & ~watched
-    if terrain.speed > 3 and further == reached {
+    if terrain.speed > max_speed_run_in_full and further == reached {
       proof chase.reach_grows(terrain, moves, @shaded, trails, terrain.speed)
       break
     }
@@ -553,8 +558,11 @@ inline fn Successors.next_trail(self, terrain: Terrain, reached: Clearings) -> C
       open_trails_are_runnable(terrain, moves_of(@blockers), blocker.from, open, reached)
     }
 
+    // The pony can run to the post by an open trail, and on from it if it has got there. Both are
+    // hard to predict, so neither is a branch. 0 - 1 wraps around to a mask with every bit set.
     further |= u64(open & reached != 0) << blocker.from
-    further |= open & (0 -% ((reached >> blocker.from) & 1))
+    all_if_post_is_reached = 0 -% ((reached >> blocker.from) & 1)
+    further |= open & all_if_post_is_reached
   }
 
   further

@@ -10,6 +10,13 @@ part proofs/team
 // rangers, teams are counted off from 1 instead.
 pub type Team = u64
 
+// This is 2^64 divided by the golden ratio, as in Fibonacci hashing.
+const hash_multiplier: u64 = 0x9e37_79b9_7f4a_7c15
+
+// Only the high bits are well mixed, since each bit of a product depends on just the bits up to it.
+// `shard_of` takes the very highest, and `chain_of` takes others from the high half.
+pub inline fn hash_of(team: Team) -> u64 { team *% hash_multiplier }
+
 // `key *% inverse` is key / value if that's a whole number, and otherwise above `max_quotient`.
 type Prime { value: u64, inverse: u64, max_quotient: u64 }
 

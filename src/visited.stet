@@ -3,7 +3,7 @@
 // kept, in a hash table whose chains are made of blocks that each fill a cache line.
 import ./memory { Budget, OutOfMemory }
 import ./park { Clearings }
-import ./team { Team }
+import ./team { Team, hash_of }
 
 part proofs/visited
 
@@ -229,9 +229,11 @@ inline fn Visited.walk(
   false
 }
 
+// All of a shard's teams have the same top bits in their hashes, so choosing by those would leave
+// most chains empty. This starts from the other end of the hash's high half.
 inline fn chain_of(team: Team, chain_count: Size) -> Int {
   require chain_count > 0
   claim result == chain_for(team, chain_count) and 0 <= result < chain_count
 
-  Int(((team *% 0x9e37_79b9_7f4a_7c15) >> 32) & u64(chain_count - 1))
+  Int((hash_of(team) >> 32) & u64(chain_count - 1))
 }

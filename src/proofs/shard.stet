@@ -1,6 +1,8 @@
 // What the shards know, and why taking in a candidate loses nothing.
 part of shard
 
+// What `shard_of` has to return. Its numbers are written out apart from the code's, so the proof
+// fails if only one side changes. The shift is 64 less `shard_bits`.
 pub spec fn home_of(team: Team) -> Int {
   opaque
 

@@ -1,6 +1,7 @@
 // How the hash table's blocks are linked, and what they hold.
 part of visited
 
+// What `chain_of` has to return, with its numbers written out apart from the code's.
 spec fn chain_for(team: Team, chain_count: Int) -> Int {
   opaque
 
