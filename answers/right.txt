@@ -1,0 +1,2 @@
+ranger Gate, Meadow
+ranger Old Oak, Pond, Ridge, Tower

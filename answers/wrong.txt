@@ -1,0 +1,2 @@
+ranger Gate, Gate, Gate, Old Oak
+ranger Meadow, Pond, Ridge, Tower
